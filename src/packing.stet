@@ -1,0 +1,111 @@
+// Packs one category's dots around a center line. An offset is a sideways distance from that line,
+// and is negative on its low side.
+
+// A dot that has yet to be placed.
+pub data Disc { position: F64, radius: F64 }
+
+// The offsets are in the order of the discs, with none for a disc that found no place. The placed
+// discs reach sideways from low to high.
+pub data Packing { offsets: List<F64?>, low: F64, high: F64 }
+
+pub fn Packing.width(self) -> F64 { @high - @low }
+
+// Gives each disc the nearest free offset that keeps the swarm no wider than the room. Two discs
+// may overlap by the tolerance.
+pub fn pack(discs: [Disc], room: F64, tolerance: F64) -> Packing {
+  claim result.offsets.size == discs.size
+
+  var packing = Packing { offsets: List.filled(discs.size, none), low: 0.0, high: 0.0 }
+  var front = Front {}
+  for index in sweep_order(discs, tolerance) {
+    disc = discs[index]
+    core = core_of(disc, tolerance)
+    lowest = packing.high - room + disc.radius
+    highest = packing.low + room - disc.radius
+    if 2.0 * disc.radius > room { continue }
+
+    front.advance_to(core)
+    offset = front.nearest_free(lowest, highest, packing.high > -packing.low) else continue
+    front.add(core, offset)
+    packing.offsets[index] = offset
+    packing.low = min(packing.low, offset - disc.radius)
+    packing.high = max(packing.high, offset + disc.radius)
+  }
+
+  packing
+}
+
+// The part of a disc that no other core may enter. Its radius is negative if the disc is small
+// enough to hide within the tolerance.
+fn core_of(disc: Disc, tolerance: F64) -> Disc {
+  Disc { position: disc.position, radius: disc.radius - tolerance / 2.0 }
+}
+
+pub fn Disc.start(self) -> F64 { @position - @radius }
+pub fn Disc.end(self) -> F64 { @position + @radius }
+
+// Discs are placed in order of where they start, and not of their centers, so one that ends before
+// the current one starts can be forgotten, however large the later ones are. The rest of the key
+// keeps the picture from depending on the order of the input.
+fn sweep_order(discs: [Disc], tolerance: F64) -> List<Size> {
+  var keys = List.filled_by(discs.size, index => {
+    disc = discs[index]
+    (core_of(disc, tolerance).start(), -disc.radius, disc.position, Size(index))
+  })
+
+  keys.sort()
+  keys.map(key => key.3)
+}
+
+data Placed { core: Disc, offset: F64 }
+
+// The offsets strictly between low and high are taken.
+data Blocked { low: F64, high: F64 }
+
+// The placed discs that the sweep hasn't yet passed, and what each denies to the current disc. Both
+// lists are in order of the discs' offsets.
+type Front { placed: List<Placed> = [], blocked: List<Blocked> = [] }
+
+fn Front.advance_to(edit self, core: Disc) {
+  // Rounding can make two edges equal but never swaps them, so an equal edge has to stay.
+  start = core.start()
+  @placed.retain(other => other.core.end() >= start)
+
+  @blocked.clear()
+  for other in @placed {
+    reach = core.radius + other.core.radius
+    along = (core.position - other.core.position).abs()
+    if along < reach {
+      across = ((reach - along) * (reach + along)).sqrt()
+      @blocked.push(Blocked { low: other.offset - across, high: other.offset + across })
+    }
+  }
+}
+
+// Returns the free offset from lowest to highest that's nearest to the center line, if there is
+// one.
+fn Front.nearest_free(self, lowest: F64, highest: F64, ties_go_low: Bool) -> F64? {
+  // One pass each way is enough. The spans are in order of their middles, so stepping over one
+  // can't land in an earlier one, unless that contains it and was stepped over already.
+  var above = max(0.0, lowest), below = min(0.0, highest)
+  for span in @blocked {
+    if span.low < above < span.high { above = span.high }
+  }
+
+  for span in reverse @blocked {
+    if span.low < below < span.high { below = span.low }
+  }
+
+  if above > highest {
+    return if below < lowest { none } else { below }
+  }
+
+  if below < lowest { return above }
+  if -below < above or (-below == above and ties_go_low) { below } else { above }
+}
+
+fn Front.add(edit self, core: Disc, offset: F64) {
+  // A core with no area blocks nothing that comes after it in the sweep.
+  if core.radius <= 0.0 { return }
+  @placed.insert(@placed.partition_point(other => other.offset < offset), Placed { core, offset })
+}
