@@ -1,0 +1,62 @@
+fn tied(count: Size, category: Str = "", position: F64 = 0.0) -> List<Observation> {
+  List.filled(count, Observation { position, radius: 5.0, category })
+}
+
+fn bands_of(layout: Layout) -> List<(F64, F64)> {
+  layout.swarms.map(swarm => (swarm.band.low, swarm.band.high))
+}
+
+test "one category spreads out from the middle of the width" {
+  [swarm] = lay_out(tied(3, position: 42.0), 100.0).swarms else panic("there's one category")
+  expect swarm.center_line == 50.0
+  expect swarm.dots == [
+    Dot { observation: 0, position: 42.0, across: 50.0, radius: 5.0 },
+    Dot { observation: 1, position: 42.0, across: 60.0, radius: 5.0 },
+    Dot { observation: 2, position: 42.0, across: 40.0, radius: 5.0 },
+  ]
+}
+
+test "the center line moves aside for a lopsided swarm that just fits" {
+  expect lay_out(tied(2), 20.0).swarms[0].dots.map(dot => dot.across) == [5.0, 15.0]
+}
+
+test "a busy category gets a wider band" {
+  layout = lay_out(tied(1, "quiet") + tied(7, "busy"), 104.0, Options { gap: 4.0 })
+  expect bands_of(layout) == [(0.0, 20.0), (24.0, 104.0)]
+}
+
+test "listed categories come first, once each, even if they're empty" {
+  observations = tied(1, "z") + tied(1, "a") + tied(1, "b") + tied(1, "z")
+  layout = lay_out(observations, 400.0, Options { categories: ["b", "empty", "b"] })
+  expect layout.swarms.map(swarm => swarm.category) == ["b", "empty", "z", "a"]
+  expect layout.swarms.map(swarm => swarm.dots.map(dot => dot.observation))
+    == [[2], [], [0, 3], [1]]
+}
+
+test "no observations make no swarms" { expect lay_out([], 100.0).swarms.is_empty() }
+
+test "the layout states its tolerance" {
+  expect lay_out(tied(2), 1000.0, Options { tolerance: 0.5 }).tolerance.is_near(0.500001, 1e-12)
+}
+
+test "a number that can't be a length is refused, and named" {
+  bad = each(F64.nan(), F64.infinity(), -F64.infinity(), 1e101, -1e101)
+  expect lay_out(tied(2) + tied(1, position: bad), 100.0) fails :bad_position(2)
+  expect lay_out(tied(1) + [Observation { position: 0.0, radius: bad }], 100.0) fails :bad_radius(1)
+  expect lay_out([], bad) fails :bad_width
+  expect lay_out([], 100.0, Options { gap: bad }) fails :bad_gap
+  expect lay_out([], 100.0, Options { tolerance: bad }) fails :bad_tolerance
+}
+
+test "only a position may be negative, and the width can't be 0" {
+  expect lay_out(tied(1, position: -1.0), 100.0).swarms[0].dots[0].position == -1.0
+  expect lay_out([Observation { position: 0.0, radius: -1.0 }], 100.0) fails :bad_radius(0)
+  expect lay_out([], each(0.0, -1.0)) fails :bad_width
+  expect lay_out([], 100.0, Options { gap: -1.0 }) fails :bad_gap
+  expect lay_out([], 100.0, Options { tolerance: -1.0 }) fails :bad_tolerance
+}
+
+test "gaps that leave no room are refused" {
+  options = Options { categories: ["a", "b", "c"], gap: 50.0 }
+  expect lay_out([], 100.0, options) fails :gaps_fill_width
+}
