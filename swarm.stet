@@ -6,6 +6,7 @@
 pub module
 
 import ./src/bands
+import ./src/fitting
 import ./src/input
 import ./src/packing { Disc, Packing }
 
@@ -17,12 +18,16 @@ pub data Options {
   categories: List<Text> = [],
   // The space between one band and the next.
   gap: F64 = 0.0,
+  // How far the dots may shrink, as a fraction of their radii. At 1, they never do.
+  min_scale: F64 = 0.5,
   // How deeply two dots may overlap. At 0, they just touch.
   tolerance: F64 = 0.0,
 }
 
 pub data Layout {
   swarms: List<Swarm>,
+  // What every radius was multiplied by, from min_scale to 1.
+  scale: F64,
   // No two dots overlap more deeply than this. It's the tolerance that was asked for, plus a
   // billionth of the width for rounding.
   tolerance: F64,
@@ -52,6 +57,7 @@ pub type Problem =
   | bad_radius(Size)
   | bad_width
   | bad_gap
+  | bad_min_scale
   | bad_tolerance
   | gaps_fill_width
   | too_crowded
@@ -63,6 +69,7 @@ Problem is Shown {
       :bad_radius(index) => "the radius of observation {index} must be from 0 to 1e100"
       :bad_width => "the width must be from 1e-100 to 1e100"
       :bad_gap => "the gap must be from 0 to 1e100"
+      :bad_min_scale => "min_scale must be above 0 and at most 1"
       :bad_tolerance => "the tolerance must be from 0 to 1e100"
       :gaps_fill_width => "the gaps between the bands take up the whole width"
       :too_crowded => "the dots don't fit in the width"
@@ -78,37 +85,39 @@ pub fn lay_out(observations: [Observation], width: F64, options: Options = Optio
   room = width - options.gap * F64(max(groups.size - 1, 0))
   if room <= 0.0 { fail :gaps_fill_width }
 
-  packings = groups.map(group => {
-    discs = group.members.map(index => {
-      Disc { position: observations[index].position, radius: observations[index].radius }
-    })
-
-    packing.pack(discs, room, options.tolerance)
-  })
-
-  needs = packings.map(each => each.width())
-  if packings.any(each => each.offsets.has(none)) or needs.sum() > room { fail :too_crowded }
+  discs = groups.map(group => group.members.map(index => disc_of(observations[index])))
+  fit = fitting.largest(discs, room, options.min_scale, options.tolerance) else fail :too_crowded
+  widths = bands.share_spare(fit.packings.map(packed => packed.width()), room)
 
   var swarms = List<Swarm>()
-  for at, band in bands.side_by_side(bands.share_spare(needs, room), options.gap, width) {
-    swarms.push(build_swarm(observations, groups[at], packings[at], band))
+  for at, band in bands.side_by_side(widths, options.gap, width) {
+    swarms.push(build_swarm(observations, groups[at], fit.packings[at], fit.scale, band))
   }
 
-  Layout { swarms, tolerance: options.tolerance + width * 1e-9 }
+  Layout { swarms, scale: fit.scale, tolerance: options.tolerance + width * 1e-9 }
+}
+
+fn disc_of(observation: Observation) -> Disc {
+  Disc { position: observation.position, radius: observation.radius }
 }
 
 fn build_swarm(
   observations: [Observation],
   group: input.Group,
   packed: Packing,
+  scale: F64,
   band: Band,
 ) -> Swarm {
   center_line = min(max(band.middle(), band.low - packed.low), band.high - packed.high)
   var dots = List<Dot>()
   for at, index in group.members {
     offset = packed.offsets[at] else continue
-    Observation { position, radius, .. } = observations[index]
-    dots.push(Dot { observation: index, position, across: center_line + offset, radius })
+    dots.push(Dot {
+      observation: index,
+      position: observations[index].position,
+      across: center_line + offset,
+      radius: observations[index].radius * scale,
+    })
   }
 
   Swarm { category: group.category, band, center_line, dots }

@@ -25,6 +25,32 @@ test "a busy category gets a wider band" {
   expect bands_of(layout) == [(0.0, 20.0), (24.0, 104.0)]
 }
 
+test "dots keep their size if a wider band is enough" {
+  expect lay_out(tied(1, "quiet") + tied(9, "busy"), 100.0).scale == 1.0
+}
+
+test "an exact fit isn't lost to rounding" (count: u8) {
+  observations = List.filled(count, Observation { position: 0.3, radius: 0.1 })
+  expect lay_out(observations, F64(max(count, 1)) / 5.0).scale == 1.0
+}
+
+test "all dots shrink together, and hardly more than they have to" {
+  layout = lay_out(tied(1, "quiet") + tied(9, "busy"), 80.0)
+  expect 0.796 <= layout.scale <= 0.8
+  expect layout.swarms.all(swarm => swarm.dots.all(dot => dot.radius == 5.0 * layout.scale))
+  expect layout.swarms.map(swarm => swarm.dots.size) == [1, 9]
+}
+
+test "the search is as close from a tiny min_scale" {
+  options = Options { min_scale: each(1e-3, 1e-300, 5e-324) }
+  expect 0.0995 <= lay_out(tied(100), 100.0, options).scale <= 0.1
+}
+
+test "min_scale has to be a fraction" {
+  options = Options { min_scale: each(0.0, -0.5, 1.01, F64.nan()) }
+  expect lay_out([], 100.0, options) fails :bad_min_scale
+}
+
 test "listed categories come first, once each, even if they're empty" {
   observations = tied(1, "z") + tied(1, "a") + tied(1, "b") + tied(1, "z")
   layout = lay_out(observations, 400.0, Options { categories: ["b", "empty", "b"] })

@@ -8,6 +8,7 @@ const smallest_width = 1e-100
 
 pub fn check(observations: [Observation], width: F64, options: Options) fails Problem {
   if not (smallest_width <= width <= largest_length) { fail :bad_width }
+  if not (0.0 < options.min_scale <= 1.0) { fail :bad_min_scale }
   if not is_length(options.gap) { fail :bad_gap }
   if not is_length(options.tolerance) { fail :bad_tolerance }
 

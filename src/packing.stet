@@ -15,21 +15,38 @@ pub fn Packing.width(self) -> F64 { @high - @low }
 pub fn pack(discs: [Disc], room: F64, tolerance: F64) -> Packing {
   claim result.offsets.size == discs.size
 
+  sweep(discs, room, tolerance, :carry_on)
+}
+
+// Does the same, but returns none as soon as a disc finds no place.
+pub fn pack_all(discs: [Disc], room: F64, tolerance: F64) -> Packing? {
+  packing = sweep(discs, room, tolerance, :give_up)
+  if packing.offsets.all(offset => offset is not none) { packing } else { none }
+}
+
+type WhenFull = carry_on | give_up
+
+fn sweep(discs: [Disc], room: F64, tolerance: F64, when_full: WhenFull) -> Packing {
+  claim result.offsets.size == discs.size
+
   var packing = Packing { offsets: List.filled(discs.size, none), low: 0.0, high: 0.0 }
   var front = Front {}
   for index in sweep_order(discs, tolerance) {
     disc = discs[index]
     core = core_of(disc, tolerance)
+    front.advance_to(core)
+
     lowest = packing.high - room + disc.radius
     highest = packing.low + room - disc.radius
-    if 2.0 * disc.radius > room { continue }
-
-    front.advance_to(core)
-    offset = front.nearest_free(lowest, highest, packing.high > -packing.low) else continue
-    front.add(core, offset)
-    packing.offsets[index] = offset
-    packing.low = min(packing.low, offset - disc.radius)
-    packing.high = max(packing.high, offset + disc.radius)
+    nearest = front.nearest_free(lowest, highest, ties_go_low: packing.high > -packing.low)
+    if nearest is some(offset) and 2.0 * disc.radius <= room {
+      front.add(core, offset)
+      packing.offsets[index] = offset
+      packing.low = min(packing.low, offset - disc.radius)
+      packing.high = max(packing.high, offset + disc.radius)
+    } else if when_full is :give_up {
+      break
+    }
   }
 
   packing
