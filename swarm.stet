@@ -6,9 +6,10 @@
 pub module
 
 import ./src/bands
-import ./src/fitting
+import ./src/fitting { Share }
 import ./src/input
-import ./src/packing { Disc, Packing }
+import ./src/markers
+import ./src/packing { Disc }
 
 pub data Observation { position: F64, radius: F64, category: Text = "" }
 
@@ -22,6 +23,8 @@ pub data Options {
   min_scale: F64 = 0.5,
   // How deeply two dots may overlap. At 0, they just touch.
   tolerance: F64 = 0.0,
+  // The size of an overflow marker. It's reduced if markers would take over half of their band.
+  marker_radius: F64 = 10.0,
 }
 
 pub data Layout {
@@ -40,6 +43,8 @@ pub data Swarm {
   center_line: F64,
   // These are in the order of the observations.
   dots: List<Dot>,
+  // These count the observations that have no dot, and are in order of position.
+  markers: List<Marker>,
 }
 
 // A category's share of the width.
@@ -51,6 +56,12 @@ pub fn Band.middle(self) -> F64 { (@low + @high) / 2.0 }
 // `observation` is an index into the observations that were laid out.
 pub data Dot { observation: Size, position: F64, across: F64, radius: F64 }
 
+// Stands for withheld observations, whose positions are all within its radius of its own. It's a
+// circle beside the swarm, clear of every dot and every other marker.
+pub data Marker { observations: List<Size>, position: F64, across: F64, radius: F64 }
+
+pub fn Marker.count(self) -> Size { @observations.size }
+
 // A case's number is the index of the observation.
 pub type Problem =
   | bad_position(Size)
@@ -59,8 +70,8 @@ pub type Problem =
   | bad_gap
   | bad_min_scale
   | bad_tolerance
+  | bad_marker_radius
   | gaps_fill_width
-  | too_crowded
 
 Problem is Shown {
   fn text(self) -> Text {
@@ -71,13 +82,14 @@ Problem is Shown {
       :bad_gap => "the gap must be from 0 to 1e100"
       :bad_min_scale => "min_scale must be above 0 and at most 1"
       :bad_tolerance => "the tolerance must be from 0 to 1e100"
+      :bad_marker_radius => "marker_radius must be from 0 to 1e100"
       :gaps_fill_width => "the gaps between the bands take up the whole width"
-      :too_crowded => "the dots don't fit in the width"
     }
   }
 }
 
-// Lays out one swarm for each category, side by side in the width.
+// Lays out one swarm for each category, side by side in the width. If they don't fit, all the dots
+// shrink together. If they still don't fit at min_scale, markers count the ones that are left over.
 pub fn lay_out(observations: [Observation], width: F64, options: Options = Options {}) -> Layout
     fails Problem {
   input.check(observations, width, options)
@@ -86,12 +98,12 @@ pub fn lay_out(observations: [Observation], width: F64, options: Options = Optio
   if room <= 0.0 { fail :gaps_fill_width }
 
   discs = groups.map(group => group.members.map(index => disc_of(observations[index])))
-  fit = fitting.largest(discs, room, options.min_scale, options.tolerance) else fail :too_crowded
-  widths = bands.share_spare(fit.packings.map(packed => packed.width()), room)
+  fit = fitting.fit(discs, room, options)
+  widths = fit.shares.map(share => share.width)
 
   var swarms = List<Swarm>()
   for at, band in bands.side_by_side(widths, options.gap, width) {
-    swarms.push(build_swarm(observations, groups[at], fit.packings[at], fit.scale, band))
+    swarms.push(build_swarm(observations, groups[at], fit.shares[at], fit.scale, band))
   }
 
   Layout { swarms, scale: fit.scale, tolerance: options.tolerance + width * 1e-9 }
@@ -104,14 +116,21 @@ fn disc_of(observation: Observation) -> Disc {
 fn build_swarm(
   observations: [Observation],
   group: input.Group,
-  packed: Packing,
+  share: Share,
   scale: F64,
   band: Band,
 ) -> Swarm {
-  center_line = min(max(band.middle(), band.low - packed.low), band.high - packed.high)
-  var dots = List<Dot>()
+  packed = share.packed
+  lane_low = band.high - 2.0 * share.marker_radius
+  center_line = min(max(band.middle(), band.low - packed.low), lane_low - packed.high)
+
+  var dots = List<Dot>(), withheld = List<Size>()
   for at, index in group.members {
-    offset = packed.offsets[at] else continue
+    offset = packed.offsets[at] else {
+      withheld.push(index)
+      continue
+    }
+
     dots.push(Dot {
       observation: index,
       position: observations[index].position,
@@ -120,5 +139,7 @@ fn build_swarm(
     })
   }
 
-  Swarm { category: group.category, band, center_line, dots }
+  lane_middle = band.high - share.marker_radius
+  counted = markers.gather(observations, withheld, lane_middle, share.marker_radius)
+  Swarm { category: group.category, band, center_line, dots, markers: counted }
 }

@@ -46,6 +46,37 @@ test "the search is as close from a tiny min_scale" {
   expect 0.0995 <= lay_out(tied(100), 100.0, options).scale <= 0.1
 }
 
+test "nothing is withheld if the dots fit at their smallest" {
+  layout = lay_out(tied(20), 100.0)
+  expect layout.scale == 0.5 and layout.swarms[0].dots.size == 20
+}
+
+test "what doesn't fit at the smallest size is counted beside the swarm" {
+  layout = lay_out(tied(21) + tied(1, position: 500.0), 100.0)
+  expect layout.scale == 0.5
+  expect layout.swarms[0].dots.size == 17
+  expect layout.swarms[0].dots.last()?.position == 500.0
+  expect layout.swarms[0].markers
+    == [Marker { observations: [16, 17, 18, 19, 20], position: 0.0, across: 90.0, radius: 10.0 }]
+}
+
+test "a quiet category loses nothing to an overcrowded one" {
+  layout = lay_out(tied(10, "quiet") + tied(5000, "busy"), 100.0)
+  expect layout.swarms.map(swarm => swarm.dots.size) == [10, 6]
+  expect layout.swarms.map(swarm => swarm.markers.sum(marker => marker.count())) == [0, 4994]
+}
+
+test "the more overcrowded category gets the wider band" {
+  layout = lay_out(tied(100, "busy") + tied(300, "busier"), 200.0)
+  expect 50.0 < layout.swarms[0].band.width() < layout.swarms[1].band.width()
+}
+
+test "a dot that's wider than its band is counted, by a marker that fits" {
+  [swarm] = lay_out(tied(1), 4.0).swarms else panic("there's one category")
+  expect swarm.dots.is_empty()
+  expect swarm.markers == [Marker { observations: [0], position: 0.0, across: 3.0, radius: 1.0 }]
+}
+
 test "min_scale has to be a fraction" {
   options = Options { min_scale: each(0.0, -0.5, 1.01, F64.nan()) }
   expect lay_out([], 100.0, options) fails :bad_min_scale
@@ -70,6 +101,7 @@ test "a number that can't be a length is refused, and named" {
   expect lay_out(tied(2) + tied(1, position: bad), 100.0) fails :bad_position(2)
   expect lay_out(tied(1) + [Observation { position: 0.0, radius: bad }], 100.0) fails :bad_radius(1)
   expect lay_out([], bad) fails :bad_width
+  expect lay_out([], 100.0, Options { marker_radius: bad }) fails :bad_marker_radius
   expect lay_out([], 100.0, Options { gap: bad }) fails :bad_gap
   expect lay_out([], 100.0, Options { tolerance: bad }) fails :bad_tolerance
 }

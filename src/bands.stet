@@ -8,6 +8,20 @@ pub fn share_spare(needs: [F64], room: F64) -> List<F64> {
   needs.map(need => need + spare / F64(needs.size))
 }
 
+// Shares a room that's too small for the needs. A category that fits in an equal share gets what it
+// needs. The others each get a floor, and the rest in proportion to what they still lack.
+pub fn ration(needs: [F64], room: F64) -> List<F64> {
+  if needs.sum() <= room { return share_spare(needs, room) }
+
+  // The floor keeps one huge category from starving the other crowded ones, and keeps those from
+  // ending up narrower than a quiet one.
+  equal_share = room / F64(needs.size)
+  floor = max(equal_share / 2.0, needs.filter(need => need <= equal_share).max() else 0.0)
+  rest = room - needs.sum(need => min(need, floor))
+  lacking = needs.sum(need => max(need - floor, 0.0))
+  needs.map(need => if need <= floor { need } else { floor + rest * ((need - floor) / lacking) })
+}
+
 // Puts the bands in a row that starts at 0. Rounding can't carry one past the total width.
 pub fn side_by_side(widths: [F64], gap: F64, total_width: F64) -> List<Band> {
   claim result.size == widths.size

@@ -1,5 +1,7 @@
-// Finds how large the dots can be, and packs every category at that size.
+// Finds how large the dots can be and how wide each band is, and packs every category to suit.
 
+import ../swarm { Options }
+import ./bands
 import ./packing { Disc, Packing }
 
 // The search stops when the scale that fits is within half a percent of one that doesn't.
@@ -12,20 +14,27 @@ const most_rounds = 18
 // after rounding. This factor forgives that, and stays far inside the layout's tolerance.
 const rounding_slack = 1.0 + 1e-12
 
-// There's a packing for each category.
-pub data Fit { scale: F64, packings: List<Packing> }
+// There's a share for each category.
+pub data Fit { scale: F64, shares: List<Share> }
+
+// The width includes a lane for markers, which is twice their radius.
+pub data Share { packed: Packing, width: F64, marker_radius: F64 = 0.0 }
+
+pub fn fit(categories: [List<Disc>], room: F64, options: Options) -> Fit {
+  largest(categories, room, options) else overcrowded(categories, room, options)
+}
 
 // Returns the largest scale that it finds at which every dot has a place, or none if they don't fit
 // even at min_scale. A smaller scale nearly always needs less room, so it searches by halves.
-pub fn largest(categories: [List<Disc>], room: F64, min_scale: F64, tolerance: F64) -> Fit? {
-  if at_scale(categories, room, 1.0, tolerance) is some(full_size) { return full_size }
+fn largest(categories: [List<Disc>], room: F64, options: Options) -> Fit? {
+  if at_scale(categories, room, 1.0, options.tolerance) is some(full_size) { return full_size }
 
-  var best = try at_scale(categories, room, min_scale, tolerance), too_large = 1.0
+  var best = try at_scale(categories, room, options.min_scale, options.tolerance), too_large = 1.0
   for _ in 0..most_rounds {
     scale = best.scale.sqrt() * too_large.sqrt()
     if too_large <= best.scale * scale_precision or not (best.scale < scale < too_large) { break }
-    match at_scale(categories, room, scale, tolerance) {
-      some(fit) => best = fit
+    match at_scale(categories, room, scale, options.tolerance) {
+      some(larger) => best = larger
       none => too_large = scale
     }
   }
@@ -42,7 +51,40 @@ fn at_scale(categories: [List<Disc>], room: F64, scale: F64, tolerance: F64) -> 
     packings.push(packed)
   }
 
-  Fit { scale, packings }
+  widths = bands.share_spare(packings.map(packed => packed.width()), room)
+  shares = List.filled_by(packings.size, at => Share { packed: packings[at], width: widths[at] })
+  Fit { scale, shares }
+}
+
+// Packs the dots at their smallest, and withholds those that their bands have no place for.
+fn overcrowded(categories: [List<Disc>], room: F64, options: Options) -> Fit {
+  smallest = categories.map(discs => scaled(discs, options.min_scale))
+  whole = smallest.map(discs => packing.pack_all(discs, room * rounding_slack, options.tolerance))
+  needs = List.filled_by(smallest.size, at => match whole[at] {
+    some(packed) => packed.width()
+    none => max(room, packing.estimate_width(smallest[at], options.tolerance))
+  })
+
+  var shares = List<Share>()
+  for at, width in bands.ration(needs, room) {
+    if whole[at] is some(packed) and packed.width() <= width * rounding_slack {
+      shares.push(Share { packed, width })
+    } else {
+      shares.push(beside_markers(smallest[at], width, options))
+    }
+  }
+
+  Fit { scale: options.min_scale, shares }
+}
+
+fn beside_markers(discs: [Disc], width: F64, options: Options) -> Share {
+  marker_radius = min(options.marker_radius, width / 4.0)
+  room = width - 2.0 * marker_radius
+  Share {
+    packed: packing.pack(discs, room * rounding_slack, options.tolerance),
+    width,
+    marker_radius,
+  }
 }
 
 fn scaled(discs: [Disc], scale: F64) -> List<Disc> {

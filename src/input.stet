@@ -10,6 +10,7 @@ pub fn check(observations: [Observation], width: F64, options: Options) fails Pr
   if not (smallest_width <= width <= largest_length) { fail :bad_width }
   if not (0.0 < options.min_scale <= 1.0) { fail :bad_min_scale }
   if not is_length(options.gap) { fail :bad_gap }
+  if not is_length(options.marker_radius) { fail :bad_marker_radius }
   if not is_length(options.tolerance) { fail :bad_tolerance }
 
   for index, observation in observations {

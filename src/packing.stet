@@ -52,6 +52,26 @@ fn sweep(discs: [Disc], room: F64, tolerance: F64, when_full: WhenFull) -> Packi
   packing
 }
 
+// Estimates the width that the discs need, as the most that their diameters add up to at any one
+// position. Packing them to find out could take time that's quadratic in their number.
+pub fn estimate_width(discs: [Disc], tolerance: F64) -> F64 {
+  var changes = List<(F64, F64)>()
+  for disc in discs {
+    core = core_of(disc, tolerance)
+    if core.radius <= 0.0 { continue }
+    changes.extend([(core.start(), 2.0 * core.radius), (core.end(), -2.0 * core.radius)])
+  }
+
+  changes.sort_by(((position, change)) => (position, -change))
+  var width = 0.0, widest = 0.0
+  for (_, change) in changes {
+    width += change
+    widest = max(widest, width)
+  }
+
+  widest
+}
+
 // The part of a disc that no other core may enter. Its radius is negative if the disc is small
 // enough to hide within the tolerance.
 fn core_of(disc: Disc, tolerance: F64) -> Disc {

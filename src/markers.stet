@@ -1,0 +1,27 @@
+// Counts the withheld observations in markers, which stand in a lane at the high side of the band.
+
+import ../swarm { Marker, Observation }
+
+// Returns markers that don't overlap, in order of position. Each observation goes to one that
+// covers its position.
+pub fn gather(
+  observations: [Observation],
+  withheld: [Size],
+  across: F64,
+  radius: F64,
+) -> List<Marker> {
+  var markers = List<Marker>(), first = 0.0, earliest = -F64.infinity()
+  for index in withheld.sorted_by(index => observations[index].position) {
+    position = observations[index].position
+    if edit markers.last() is some(marker) and position - first <= 2.0 * radius {
+      marker.observations.push(index)
+      marker.position = max(first + (position - first) / 2.0, earliest)
+    } else {
+      if markers.last() is some(previous) { earliest = previous.position + 2.0 * radius }
+      first = position
+      markers.push(Marker { observations: [index], position: max(first, earliest), across, radius })
+    }
+  }
+
+  markers
+}

@@ -1,0 +1,18 @@
+// Returns each marker's position and observations.
+fn gathered(positions: [F64], radius: F64) -> List<(F64, List<Size>)> {
+  observations = positions.map(position => Observation { position, radius: 1.0 })
+  withheld = List.filled_by(positions.size, index => Size(index))
+  gather(observations, withheld, 0.0, radius).map(marker => (marker.position, marker.observations))
+}
+
+test "nearby observations share a marker, which stands midway" {
+  expect gathered([8.0, 100.0, 0.0, 1.0], 5.0) == [(4.0, [2, 3, 0]), (100.0, [1])]
+}
+
+test "a marker moves along to clear the one before it" {
+  expect gathered([0.0, 10.0, 11.0], 5.0) == [(5.0, [0, 1]), (15.0, [2])]
+}
+
+test "markers with no radius only gather ties" {
+  expect gathered([2.0, 1.0, 2.0], 0.0) == [(1.0, [1]), (2.0, [0, 2])]
+}
