@@ -1,0 +1,202 @@
+// Tries the rules in NOTES.md on whole layouts, by comparing everything with everything. It uses
+// only what a caller can see.
+import random
+import swarm { Dot, Layout, Observation, Options, Swarm }
+
+data Plot { observations: List<Observation>, width: F64, options: Options }
+
+// Between them, the seeds give plots that fit, shrink and overflow, with ties, clusters, mixed
+// radii and empty categories.
+fn random_plot(seed: Int) -> Plot {
+  var rng = random.new(seed)
+  names: List<Text> = ["a", "b", "c", "d"]
+  category_count = 1 + rng.below(4)
+  spread = [0.0, 3.0, 20.0, 200.0][rng.below(4)]
+  has_ties = rng.chance(0.4)
+  has_mixed_radii = rng.chance(0.5)
+
+  var observations = List<Observation>()
+  for _ in 0..rng.below(90) {
+    position = spread * rng.normal()
+    observations.push(Observation {
+      position: if has_ties { position.round() } else { position },
+      radius: if has_mixed_radii { rng.normal().exp() * F64(rng.below(5)) } else { 3.0 },
+      category: names[min(rng.below(category_count), rng.below(category_count))],
+    })
+  }
+
+  options = Options {
+    categories: if rng.chance(0.2) { ["empty", "b"] } else { [] },
+    gap: F64(rng.below(3)),
+    min_scale: [0.1, 0.5, 1.0][rng.below(3)],
+    tolerance: [0.0, 0.0, 0.7][rng.below(3)],
+    marker_radius: [0.0, 4.0, 10.0][rng.below(3)],
+  }
+
+  Plot { observations, width: 10.0 + 200.0 * rng.float(), options }
+}
+
+fn Plot.layout(self) -> Layout { swarm.lay_out(@observations, @width, @options) }
+
+fn has_overflow(layout: Layout) -> Bool { layout.swarms.any(group => not group.markers.is_empty()) }
+
+fn overlap(a: Dot, b: Dot) -> F64 {
+  a.radius + b.radius - (a.position - b.position).hypot(a.across - b.across)
+}
+
+fn expect_true_dots(plot: Plot, layout: Layout) {
+  expect plot.options.min_scale <= layout.scale <= 1.0
+  if has_overflow(layout) { expect layout.scale == plot.options.min_scale }
+  for dot in layout.swarms.flat_map(group => group.dots) {
+    expect dot.position.bits() == plot.observations[dot.observation].position.bits()
+    expect dot.radius == plot.observations[dot.observation].radius * layout.scale
+  }
+}
+
+fn expect_no_overlap(plot: Plot, layout: Layout) {
+  expect layout.tolerance <= plot.options.tolerance + plot.width * 1e-9
+  dots = layout.swarms.flat_map(group => group.dots)
+  for at, dot in dots {
+    for other in dots[..at] { expect overlap(dot, other) <= layout.tolerance }
+  }
+}
+
+fn expect_each_shown_once(plot: Plot, layout: Layout) {
+  var shown = List<(Size, Text)>()
+  for group in layout.swarms {
+    for dot in group.dots { shown.push((dot.observation, group.category)) }
+    for index in group.markers.flat_map(marker => marker.observations) {
+      shown.push((index, group.category))
+    }
+  }
+
+  expect shown.sorted()
+    == List.filled_by(plot.observations.size, at => (Size(at), plot.observations[at].category))
+}
+
+fn expect_own_bands(plot: Plot, layout: Layout) {
+  rounding = plot.width * 1e-9
+  var edge = 0.0
+  for group in layout.swarms {
+    expect group.band.low.is_near(edge, rounding)
+      and group.band.low <= group.band.high <= plot.width
+    edge = group.band.high + plot.options.gap
+    for dot in group.dots {
+      expect dot.across - dot.radius >= group.band.low - rounding
+      expect dot.across + dot.radius <= dot_limit(group) + rounding
+    }
+  }
+
+  if layout.swarms.last() is some(last) { expect last.band.high.is_near(plot.width, rounding) }
+}
+
+// Where the markers' lane begins, or else where the band ends.
+fn dot_limit(group: Swarm) -> F64 {
+  marker = group.markers.first() else return group.band.high
+  marker.across - marker.radius
+}
+
+fn expect_clear_markers(plot: Plot, layout: Layout) {
+  for group in layout.swarms {
+    for at, marker in group.markers {
+      rounding = plot.width * 1e-9 + marker.position.abs() * 1e-15
+      expect marker.count() > 0
+      expect (marker.across + marker.radius).is_near(group.band.high, plot.width * 1e-9)
+      expect marker.across - marker.radius >= group.band.low
+      if at > 0 {
+        expect marker.position - group.markers[at - 1].position >= 2.0 * marker.radius - rounding
+      }
+
+      for index in marker.observations {
+        expect plot.observations[index].position.is_near(marker.position, marker.radius + rounding)
+      }
+    }
+  }
+}
+
+// Returns the places in the band where a dot would be clear of all the others, with a little to
+// spare. If there's any, the nearest to the center line is among these.
+fn free_places(plot: Plot, group: Swarm, dot: Dot) -> List<F64> {
+  spare = plot.width * 1e-7
+  low = group.band.low + dot.radius + spare
+  high = dot_limit(group) - dot.radius - spare
+  others = group.dots.filter(other => other.observation != dot.observation)
+
+  var places: List<F64> = [group.center_line, low, high]
+  for other in others {
+    reach = dot.radius + other.radius - plot.options.tolerance + 2.0 * spare
+    square = reach * reach - (dot.position - other.position).powi(2)
+    if square > 0.0 {
+      places.extend([other.across - square.sqrt(), other.across + square.sqrt()])
+    }
+  }
+
+  places.filter(
+    across => low <= across <= high and others.all(other => {
+      overlap(Dot { ..dot, across }, other) <= plot.options.tolerance - spare
+    })
+  )
+}
+
+fn expect_no_better_place(plot: Plot, layout: Layout) {
+  for group in layout.swarms {
+    for dot in group.dots {
+      distance = (dot.across - group.center_line).abs() - plot.width * 1e-9
+      for place in free_places(plot, group, dot) {
+        expect (place - group.center_line).abs() >= distance
+      }
+    }
+
+    for index in group.markers.flat_map(marker => marker.observations) {
+      Observation { position, radius, .. } = plot.observations[index]
+      dot = Dot { observation: index, position, across: 0.0, radius: radius * layout.scale }
+      expect free_places(plot, group, dot) == []
+    }
+  }
+}
+
+fn expect_rules(plot: Plot) {
+  layout = plot.layout()
+  expect_true_dots(plot, layout)
+  expect_no_overlap(plot, layout)
+  expect_each_shown_once(plot, layout)
+  expect_own_bands(plot, layout)
+  expect_clear_markers(plot, layout)
+  expect_no_better_place(plot, layout)
+}
+
+test "the rules hold for random plots" (seed: Int) { expect_rules(random_plot(seed)) }
+
+test "the random plots include ones that fit, shrink and overflow" {
+  layouts = List.filled_by(100, seed => random_plot(seed).layout())
+  expect layouts.count(layout => not has_overflow(layout) and layout.scale == 1.0) >= 15
+  expect layouts.count(layout => not has_overflow(layout) and layout.scale < 1.0) >= 15
+  expect layouts.count(has_overflow) >= 15
+}
+
+test "the rules hold at the extremes of size" {
+  lengths = [0.0, 5e-324, 1e-100, 1e-9, 1.0, 1e17, 1e100]
+  width = each(1e-100, 1.0, 1e17, 1e100)
+  position = each(0.0, 1.0, 1e17, 1e100)
+  var observations = List<Observation>()
+  for radius in lengths[..] + [width / 7.0, width / 11.0] {
+    for at in [position, position, -position, position.nextafter(0.0)] {
+      observations.push(Observation { position: at, radius })
+    }
+  }
+
+  expect_rules(Plot { observations, width, options: Options { tolerance: each(0.0, 1.0, 1e100) } })
+}
+
+test "the order of the observations doesn't change the picture" (seed: Int) {
+  var plot = random_plot(seed), rng = random.new(seed)
+  plot.options.categories = ["a", "b", "c", "d"]
+  before = circles(plot.layout())
+  rng.shuffle(edit plot.observations)
+  expect circles(plot.layout()) == before
+}
+
+fn circles(layout: Layout) -> List<(F64, F64, F64)> {
+  dots = layout.swarms.flat_map(group => group.dots)
+  dots.map(dot => (dot.position, dot.across, dot.radius)).sorted()
+}
