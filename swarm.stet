@@ -9,6 +9,7 @@ import ./src/bands
 import ./src/fitting { Share }
 import ./src/input
 import ./src/markers
+import ./src/outline
 import ./src/packing { Disc }
 
 pub data Observation { position: F64, radius: F64, category: Text = "" }
@@ -43,6 +44,9 @@ pub data Swarm {
   center_line: F64,
   // These are in the order of the observations.
   dots: List<Dot>,
+  // The corners of a polygon that has all the dots inside it, and stays in the band. The last
+  // corner joins the first. It's empty if there are no dots.
+  outline: List<Point>,
   // These count the observations that have no dot, and are in order of position.
   markers: List<Marker>,
 }
@@ -55,6 +59,8 @@ pub fn Band.middle(self) -> F64 { (@low + @high) / 2.0 }
 
 // `observation` is an index into the observations that were laid out.
 pub data Dot { observation: Size, position: F64, across: F64, radius: F64 }
+
+pub data Point { position: F64, across: F64 }
 
 // Stands for withheld observations, whose positions are all within its radius of its own. It's a
 // circle beside the swarm, clear of every dot and every other marker.
@@ -140,6 +146,12 @@ fn build_swarm(
   }
 
   lane_middle = band.high - share.marker_radius
-  counted = markers.gather(observations, withheld, lane_middle, share.marker_radius)
-  Swarm { category: group.category, band, center_line, dots, markers: counted }
+  Swarm {
+    category: group.category,
+    band,
+    center_line,
+    outline: outline.around(dots),
+    dots,
+    markers: markers.gather(observations, withheld, lane_middle, share.marker_radius),
+  }
 }

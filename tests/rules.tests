@@ -1,7 +1,7 @@
 // Tries the rules in NOTES.md on whole layouts, by comparing everything with everything. It uses
 // only what a caller can see.
 import random
-import swarm { Dot, Layout, Observation, Options, Swarm }
+import swarm { Dot, Layout, Observation, Options, Point, Swarm }
 
 data Plot { observations: List<Observation>, width: F64, options: Options }
 
@@ -114,6 +114,46 @@ fn expect_clear_markers(plot: Plot, layout: Layout) {
   }
 }
 
+// Returns the lowest and highest places at which the polygon's edges cross a position.
+fn span_at(polygon: [Point], position: F64) -> (F64, F64) {
+  var low = F64.infinity(), high = -F64.infinity()
+  for at, a in polygon {
+    b = polygon[(at + 1) % polygon.size]
+    if not (min(a.position, b.position) <= position <= max(a.position, b.position)) { continue }
+    part = if position == a.position {
+      0.0
+    } else {
+      (position - a.position) / (b.position - a.position)
+    }
+
+    across = a.across + part * (b.across - a.across)
+    (low, high) = (min(low, across), max(high, across))
+  }
+
+  (low, high)
+}
+
+fn expect_outlines(plot: Plot, layout: Layout) {
+  for group in layout.swarms {
+    expect group.outline.is_empty() == group.dots.is_empty()
+    for point in group.outline {
+      expect group.band.low - plot.width * 1e-9
+        <= point.across
+        <= dot_limit(group) + plot.width * 1e-9
+    }
+
+    for dot in group.dots {
+      rounding = plot.width * 1e-9 + dot.position.abs() * 1e-15
+      for degrees in 0..=180 by 15 {
+        angle = F64(degrees).to_radians()
+        (low, high) = span_at(group.outline, dot.position + dot.radius * angle.cos())
+        reach = dot.radius * angle.sin() - rounding
+        expect low <= dot.across - reach and dot.across + reach <= high
+      }
+    }
+  }
+}
+
 // Returns the places in the band where a dot would be clear of all the others, with a little to
 // spare. If there's any, the nearest to the center line is among these.
 fn free_places(plot: Plot, group: Swarm, dot: Dot) -> List<F64> {
@@ -162,6 +202,7 @@ fn expect_rules(plot: Plot) {
   expect_each_shown_once(plot, layout)
   expect_own_bands(plot, layout)
   expect_clear_markers(plot, layout)
+  expect_outlines(plot, layout)
   expect_no_better_place(plot, layout)
 }
 
