@@ -10,6 +10,7 @@ import ./src/fitting { Share }
 import ./src/input
 import ./src/markers
 import ./src/outline
+import ./src/overlap
 import ./src/packing { Disc }
 
 pub data Observation { position: F64, radius: F64, category: Text = "" }
@@ -98,6 +99,10 @@ Problem is Shown {
 // shrink together. If they still don't fit at min_scale, markers count the ones that are left over.
 pub fn lay_out(observations: [Observation], width: F64, options: Options = Options {}) -> Layout
     fails Problem {
+  claim if succeeds {
+    overlap.has_no_overlap(result.swarms.flat_map(each => each.dots), result.tolerance)
+  }
+
   input.check(observations, width, options)
   groups = input.group(observations, options.categories)
   room = width - options.gap * F64(max(groups.size - 1, 0))
@@ -112,7 +117,12 @@ pub fn lay_out(observations: [Observation], width: F64, options: Options = Optio
     swarms.push(build_swarm(observations, groups[at], fit.shares[at], fit.scale, band))
   }
 
-  Layout { swarms, scale: fit.scale, tolerance: options.tolerance + width * 1e-9 }
+  tolerance = options.tolerance + width * 1e-9
+  if not overlap.are_all_apart(swarms.flat_map(each => each.dots), tolerance) {
+    panic("two dots overlap, which is a bug in the swarm package")
+  }
+
+  Layout { swarms, scale: fit.scale, tolerance }
 }
 
 fn disc_of(observation: Observation) -> Disc {
