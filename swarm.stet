@@ -99,6 +99,17 @@ Problem is Shown {
 // shrink together. If they still don't fit at min_scale, markers count the ones that are left over.
 pub fn lay_out(observations: [Observation], width: F64, options: Options = Options {}) -> Layout
     fails Problem {
+  // No position is altered, and all the dots shrink together.
+  claim if succeeds {
+    every each in result.swarms { are_true_dots(each.dots, observations, result.scale) }
+  }
+
+  // Dots shrink as far as they may, and no farther, before any is withheld.
+  claim if succeeds { options.min_scale <= result.scale <= 1.0 }
+  claim if succeeds {
+    every each in result.swarms { each.markers.is_empty() or result.scale == options.min_scale }
+  }
+
   claim if succeeds {
     overlap.has_no_overlap(result.swarms.flat_map(each => each.dots), result.tolerance)
   }
@@ -114,6 +125,9 @@ pub fn lay_out(observations: [Observation], width: F64, options: Options = Optio
 
   var swarms = List<Swarm>()
   for at, band in bands.side_by_side(widths, options.gap, width) {
+    invariant every each in swarms { are_true_dots(each.dots, observations, fit.scale) }
+    invariant every each in swarms { each.markers.is_empty() or fit.scale == options.min_scale }
+
     swarms.push(build_swarm(observations, groups[at], fit.shares[at], fit.scale, band))
   }
 
@@ -136,12 +150,18 @@ fn build_swarm(
   scale: F64,
   band: Band,
 ) -> Swarm {
+  claim are_true_dots(result.dots, observations, scale)
+  claim if share.packed.is_whole() { result.markers.is_empty() }
+
   packed = share.packed
   lane_low = band.high - 2.0 * share.marker_radius
   center_line = min(max(band.middle(), band.low - packed.low), lane_low - packed.high)
 
   var dots = List<Dot>(), withheld = List<Size>()
   for at, index in group.members {
+    invariant are_true_dots(dots, observations, scale)
+    invariant if packed.is_whole() { withheld.is_empty() }
+
     offset = packed.offsets[at] else {
       withheld.push(index)
       continue
@@ -163,5 +183,16 @@ fn build_swarm(
     outline: outline.around(dots),
     dots,
     markers: markers.gather(observations, withheld, lane_middle, share.marker_radius),
+  }
+}
+
+// The claims above are written in terms of these definitions, which are never compiled.
+
+// Each dot has its observation's position, bit for bit, and its radius times the scale.
+spec fn are_true_dots(dots: [Dot], observations: [Observation], scale: F64) -> Bool {
+  every dot in dots {
+    dot.observation < observations.size
+      and identical(dot.position, observations[dot.observation].position)
+      and identical(dot.radius, observations[dot.observation].radius * scale)
   }
 }

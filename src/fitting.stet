@@ -17,20 +17,36 @@ const rounding_slack = 1.0 + 1e-12
 // There's a share for each category.
 pub data Fit { scale: F64, shares: List<Share> }
 
+spec fn Fit.is_whole(self) -> Bool {
+  every share in @shares { share.packed.is_whole() }
+}
+
 // The width includes a lane for markers, which is twice their radius.
 pub data Share { packed: Packing, width: F64, marker_radius: F64 = 0.0 }
 
 pub fn fit(categories: [List<Disc>], room: F64, options: Options) -> Fit {
+  require 0.0 < options.min_scale <= 1.0
+
+  claim options.min_scale <= result.scale <= 1.0
+  claim result.scale == options.min_scale
+    or every share in result.shares { share.packed.is_whole() }
+
   largest(categories, room, options) else overcrowded(categories, room, options)
 }
 
 // Returns the largest scale that it finds at which every dot has a place, or none if they don't fit
 // even at min_scale. A smaller scale nearly always needs less room, so it searches by halves.
 fn largest(categories: [List<Disc>], room: F64, options: Options) -> Fit? {
+  require options.min_scale <= 1.0
+
+  claim if result is some(found) { found.is_whole() and options.min_scale <= found.scale <= 1.0 }
+
   if at_scale(categories, room, 1.0, options.tolerance) is some(full_size) { return full_size }
 
   var best = try at_scale(categories, room, options.min_scale, options.tolerance), too_large = 1.0
   for _ in 0..most_rounds {
+    invariant best.is_whole() and options.min_scale <= best.scale <= too_large <= 1.0
+
     scale = best.scale.sqrt() * too_large.sqrt()
     if too_large <= best.scale * scale_precision or not (best.scale < scale < too_large) { break }
     match at_scale(categories, room, scale, options.tolerance) {
@@ -43,8 +59,12 @@ fn largest(categories: [List<Disc>], room: F64, options: Options) -> Fit? {
 }
 
 fn at_scale(categories: [List<Disc>], room: F64, scale: F64, tolerance: F64) -> Fit? {
+  claim if result is some(found) { found.is_whole() and identical(found.scale, scale) }
+
   var packings = List<Packing>(), used = 0.0
   for discs in categories {
+    invariant every each in packings { each.is_whole() }
+
     packed = try packing.pack_all(scaled(discs, scale), room * rounding_slack, tolerance)
     used += packed.width()
     if used > room * rounding_slack * rounding_slack { return none }
@@ -58,6 +78,8 @@ fn at_scale(categories: [List<Disc>], room: F64, scale: F64, tolerance: F64) -> 
 
 // Packs the dots at their smallest, and withholds those that their bands have no place for.
 fn overcrowded(categories: [List<Disc>], room: F64, options: Options) -> Fit {
+  claim identical(result.scale, options.min_scale)
+
   smallest = categories.map(discs => scaled(discs, options.min_scale))
   whole = smallest.map(discs => packing.pack_all(discs, room * rounding_slack, options.tolerance))
   needs = List.filled_by(smallest.size, at => match whole[at] {

@@ -7,6 +7,8 @@ const largest_length = 1e100
 const smallest_width = 1e-100
 
 pub fn check(observations: [Observation], width: F64, options: Options) fails Problem {
+  claim if succeeds { 0.0 < options.min_scale <= 1.0 }
+
   if not (smallest_width <= width <= largest_length) { fail :bad_width }
   if not (0.0 < options.min_scale <= 1.0) { fail :bad_min_scale }
   if not is_length(options.gap) { fail :bad_gap }

@@ -10,6 +10,8 @@ pub fn gather(
   across: F64,
   radius: F64,
 ) -> List<Marker> {
+  claim if withheld.is_empty() { result.is_empty() }
+
   var markers = List<Marker>(), first = 0.0, earliest = -F64.infinity()
   for index in withheld.sorted_by(index => observations[index].position) {
     position = observations[index].position

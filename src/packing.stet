@@ -10,6 +10,8 @@ pub data Packing { offsets: List<F64?>, low: F64, high: F64 }
 
 pub fn Packing.width(self) -> F64 { @high - @low }
 
+pub fn Packing.is_whole(self) -> Bool { @offsets.all(offset => offset is not none) }
+
 // Gives each disc the nearest free offset that keeps the swarm no wider than the room. Two discs
 // may overlap by the tolerance.
 pub fn pack(discs: [Disc], room: F64, tolerance: F64) -> Packing {
@@ -20,8 +22,10 @@ pub fn pack(discs: [Disc], room: F64, tolerance: F64) -> Packing {
 
 // Does the same, but returns none as soon as a disc finds no place.
 pub fn pack_all(discs: [Disc], room: F64, tolerance: F64) -> Packing? {
+  claim if result is some(packing) { packing.is_whole() }
+
   packing = sweep(discs, room, tolerance, :give_up)
-  if packing.offsets.all(offset => offset is not none) { packing } else { none }
+  if packing.is_whole() { packing } else { none }
 }
 
 type WhenFull = carry_on | give_up
