@@ -110,6 +110,17 @@ pub fn lay_out(observations: [Observation], width: F64, options: Options = Optio
     every each in result.swarms { each.markers.is_empty() or result.scale == options.min_scale }
   }
 
+  // Each category has one swarm, which draws or counts each of its observations once, and no other.
+  claim if succeeds { has_each_category_once(result.swarms, observations) }
+  claim if succeeds {
+    every each in result.swarms { each.accounts_for(observations) }
+  }
+
+  // Crowding is never a reason to fail.
+  claim if input.is_valid(observations, width, options) { succeeds or fails :gaps_fill_width }
+  claim if input.is_valid(observations, width, options) and options.gap == 0.0 { succeeds }
+
+  // No two dots overlap. This holds because every call checks it at the end.
   claim if succeeds {
     overlap.has_no_overlap(result.swarms.flat_map(each => each.dots), result.tolerance)
   }
@@ -125,11 +136,20 @@ pub fn lay_out(observations: [Observation], width: F64, options: Options = Optio
 
   var swarms = List<Swarm>()
   for at, band in bands.side_by_side(widths, options.gap, width) {
+    invariant swarms.size == at and every i in 0..at { swarms[i].category == groups[i].category }
+    invariant every each in swarms { each.accounts_for(observations) }
     invariant every each in swarms { are_true_dots(each.dots, observations, fit.scale) }
     invariant every each in swarms { each.markers.is_empty() or fit.scale == options.min_scale }
 
     swarms.push(build_swarm(observations, groups[at], fit.shares[at], fit.scale, band))
   }
+
+  prove swarms.size == groups.size
+  prove every group in groups {
+    any each in swarms { each.category == group.category }
+  }
+
+  prove has_each_category_once(swarms, observations)
 
   tolerance = options.tolerance + width * 1e-9
   if not overlap.are_all_apart(swarms.flat_map(each => each.dots), tolerance) {
@@ -150,6 +170,11 @@ fn build_swarm(
   scale: F64,
   band: Band,
 ) -> Swarm {
+  claim result.category == group.category and result.total() == group.members.size
+  claim every index in 0..observations.size {
+    result.times_shown(index) == group.members.count_of(index)
+  }
+
   claim are_true_dots(result.dots, observations, scale)
   claim if share.packed.is_whole() { result.markers.is_empty() }
 
@@ -159,6 +184,12 @@ fn build_swarm(
 
   var dots = List<Dot>(), withheld = List<Size>()
   for at, index in group.members {
+    invariant dots.size + withheld.size == at
+    invariant every i in 0..observations.size {
+      dots.count(dot => dot.observation == i) + withheld.count_of(i)
+        == group.members[..at].count_of(i)
+    }
+
     invariant are_true_dots(dots, observations, scale)
     invariant if packed.is_whole() { withheld.is_empty() }
 
@@ -195,4 +226,27 @@ spec fn are_true_dots(dots: [Dot], observations: [Observation], scale: F64) -> B
       and identical(dot.position, observations[dot.observation].position)
       and identical(dot.radius, observations[dot.observation].radius * scale)
   }
+}
+
+spec fn has_each_category_once(swarms: [Swarm], observations: [Observation]) -> Bool {
+  (every observation in observations {
+    any each in swarms { each.category == observation.category }
+  })
+    and every i in 0..swarms.size {
+      every j in 0..i { swarms[i].category != swarms[j].category }
+    }
+}
+
+spec fn Swarm.accounts_for(self, observations: [Observation]) -> Bool {
+  @total() == observations.count(observation => observation.category == @category)
+    and every index, observation in observations {
+      @times_shown(index) == if observation.category == @category { 1 } else { 0 }
+    }
+}
+
+spec fn Swarm.total(self) -> Int { @dots.size + @markers.sum(marker => marker.count()) }
+
+spec fn Swarm.times_shown(self, index: Int) -> Int {
+  @dots.count(dot => dot.observation == index)
+    + @markers.sum(marker => marker.observations.count_of(index))
 }

@@ -27,6 +27,7 @@ pub data Share { packed: Packing, width: F64, marker_radius: F64 = 0.0 }
 pub fn fit(categories: [List<Disc>], room: F64, options: Options) -> Fit {
   require 0.0 < options.min_scale <= 1.0
 
+  claim result.shares.size == categories.size
   claim options.min_scale <= result.scale <= 1.0
   claim result.scale == options.min_scale
     or every share in result.shares { share.packed.is_whole() }
@@ -39,12 +40,14 @@ pub fn fit(categories: [List<Disc>], room: F64, options: Options) -> Fit {
 fn largest(categories: [List<Disc>], room: F64, options: Options) -> Fit? {
   require options.min_scale <= 1.0
 
+  claim if result is some(found) { found.shares.size == categories.size }
   claim if result is some(found) { found.is_whole() and options.min_scale <= found.scale <= 1.0 }
 
   if at_scale(categories, room, 1.0, options.tolerance) is some(full_size) { return full_size }
 
   var best = try at_scale(categories, room, options.min_scale, options.tolerance), too_large = 1.0
   for _ in 0..most_rounds {
+    invariant best.shares.size == categories.size
     invariant best.is_whole() and options.min_scale <= best.scale <= too_large <= 1.0
 
     scale = best.scale.sqrt() * too_large.sqrt()
@@ -59,6 +62,7 @@ fn largest(categories: [List<Disc>], room: F64, options: Options) -> Fit? {
 }
 
 fn at_scale(categories: [List<Disc>], room: F64, scale: F64, tolerance: F64) -> Fit? {
+  claim if result is some(found) { found.shares.size == categories.size }
   claim if result is some(found) { found.is_whole() and identical(found.scale, scale) }
 
   var packings = List<Packing>(), used = 0.0
@@ -78,7 +82,7 @@ fn at_scale(categories: [List<Disc>], room: F64, scale: F64, tolerance: F64) -> 
 
 // Packs the dots at their smallest, and withholds those that their bands have no place for.
 fn overcrowded(categories: [List<Disc>], room: F64, options: Options) -> Fit {
-  claim identical(result.scale, options.min_scale)
+  claim result.shares.size == categories.size and identical(result.scale, options.min_scale)
 
   smallest = categories.map(discs => scaled(discs, options.min_scale))
   whole = smallest.map(discs => packing.pack_all(discs, room * rounding_slack, options.tolerance))

@@ -7,7 +7,7 @@ const largest_length = 1e100
 const smallest_width = 1e-100
 
 pub fn check(observations: [Observation], width: F64, options: Options) fails Problem {
-  claim if succeeds { 0.0 < options.min_scale <= 1.0 }
+  claim succeeds == is_valid(observations, width, options)
 
   if not (smallest_width <= width <= largest_length) { fail :bad_width }
   if not (0.0 < options.min_scale <= 1.0) { fail :bad_min_scale }
@@ -21,6 +21,15 @@ pub fn check(observations: [Observation], width: F64, options: Options) fails Pr
   }
 }
 
+pub spec fn is_valid(observations: [Observation], width: F64, options: Options) -> Bool {
+  1e-100 <= width <= 1e100
+    and 0.0 < options.min_scale <= 1.0
+    and 0.0 <= options.gap <= 1e100
+    and 0.0 <= options.marker_radius <= 1e100
+    and 0.0 <= options.tolerance <= 1e100
+    and every each in observations { each.position.abs() <= 1e100 and 0.0 <= each.radius <= 1e100 }
+}
+
 // This is false for NaN.
 fn is_length(length: F64) -> Bool { 0.0 <= length <= largest_length }
 
@@ -29,11 +38,40 @@ pub data Group { category: Text, members: List<Size> }
 
 // Returns the listed categories, and then the others in order of their first observations.
 pub fn group(observations: [Observation], listed: [Text]) -> List<Group> {
+  claim every each in result { are_members(each.members, each.category, observations) }
+  claim every observation in observations {
+    any each in result { each.category == observation.category }
+  }
+
+  claim every i in 0..result.size {
+    every j in 0..i { result[i].category != result[j].category }
+  }
+
   var members_of = Map<Text, List<Size>>()
-  for category in listed { members_of[category] = [] }
+  for category in listed {
+    invariant every _, members in members_of { members.is_empty() }
+
+    members_of[category] = []
+  }
+
   for index, observation in observations {
+    invariant every category, members in members_of {
+      are_members(members, category, observations[..index])
+    }
+
+    invariant every earlier in observations[..index] { members_of.has(earlier.category) }
+
     members_of.get_or_insert(observation.category, []).push(index)
   }
 
   members_of.map((category, members) => Group { category, members })
+}
+
+// The members are the indexes of the category's observations, once each.
+pub spec fn are_members(members: [Size], category: Str, observations: [Observation]) -> Bool {
+  members.size == observations.count(observation => observation.category == category)
+    and (every index in members { index < observations.size })
+    and every index, observation in observations {
+      members.count_of(index) == if observation.category == category { 1 } else { 0 }
+    }
 }

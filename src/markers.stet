@@ -11,9 +11,19 @@ pub fn gather(
   radius: F64,
 ) -> List<Marker> {
   claim if withheld.is_empty() { result.is_empty() }
+  claim result.sum(marker => marker.count()) == withheld.size
+  claim every i in 0..observations.size {
+    result.sum(marker => marker.observations.count_of(i)) == withheld.count_of(i)
+  }
 
   var markers = List<Marker>(), first = 0.0, earliest = -F64.infinity()
-  for index in withheld.sorted_by(index => observations[index].position) {
+  in_order = withheld.sorted_by(index => observations[index].position)
+  for at, index in in_order {
+    invariant markers.sum(marker => marker.count()) == at
+    invariant every i in 0..observations.size {
+      markers.sum(marker => marker.observations.count_of(i)) == in_order[..at].count_of(i)
+    }
+
     position = observations[index].position
     if edit markers.last() is some(marker) and position - first <= 2.0 * radius {
       marker.observations.push(index)
