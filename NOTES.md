@@ -13,3 +13,14 @@
 5. No dot is farther from its swarm's center line than it has to be, and none is withheld if its band has a place for it.
 6. A swarm stays in its own band, the bands stay in my width, and a busier category never gets a narrower band.
 7. An outline has all of its swarm's dots inside it, and a marker covers no dot and no other marker.
+
+## Other rules
+- Dots are placed in order of their low edges on the value axis, larger ones first in a tie, and each takes the nearest place that's still free. So the picture doesn't depend on the order of a category's observations, though which of two identical ones is withheld does: the later one.
+- If both sides are as near, a dot goes to the side on which the swarm is narrower, or else to the high side.
+- The scale is within half a percent of one that didn't fit. The packing is greedy, so a larger scale may happen to fit too, and isn't looked for.
+- In an overcrowded plot, a category that fits in an equal share of the width keeps all of its dots. Each other one gets at least half of an equal share, and the rest goes by what they lack. The need of a swarm that's wider than the whole plot is estimated.
+- A band that's too narrow for its swarm gives up a lane on its high side to markers. Markers shrink so that the lane is at most half of the band, and dots stay out of it along the whole axis.
+- A dot that's too large for its band is withheld like any other.
+- A radius may be 0. An empty category has no dots and no outline, and its band has no width unless there's some to spare.
+- Categories are the same only if their names are the same bytes. One that's listed twice gets one band.
+- The width has to be at least 1e-100, and no number may be beyond 1e100, because lengths are squared.

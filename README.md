@@ -1,2 +1,74 @@
 # swarm
-Lays out swarm plots, in which every observation is a dot of its own. SPEC.md says what it's to do.
+Lays out swarm plots, in which every observation is a dot of its own. You give each observation's position on the value axis, its radius and its category, and the total width. You get back dots, outlines and overflow markers, to draw with whatever you like.
+
+1. Each dot keeps its position, and moves sideways to the nearest free place.
+2. Each category gets a band as wide as its swarm needs, plus an equal part of the spare width.
+3. If the swarms don't fit, all the dots shrink together, down to `min_scale`.
+4. If they still don't fit, the dots that have no place are withheld, and markers beside the swarm count them.
+
+## Using it
+Add this folder to your project with `stet add DIR plots/swarm`.
+
+```stet
+import plots/swarm { Observation, Options }
+
+fn main() {
+  var observations = List.filled(30, Observation { position: 120.0, radius: 5.0, category: "bus" })
+  observations.push(Observation { position: 300.0, radius: 5.0, category: "bus" })
+  observations.push(Observation { position: 80.0, radius: 5.0, category: "train" })
+
+  layout = swarm.lay_out(observations, 100.0, Options { gap: 10.0 })
+  Console.print("dots are scaled by {layout.scale}")
+  for group in layout.swarms {
+    Console.print("{group.category}: {group.dots.size} dots, from {group.band.low} to {group.band.high}")
+    for marker in group.markers {
+      Console.print("  +{marker.count()} at x = {marker.across}, y = {marker.position}")
+    }
+  }
+}
+```
+```text
+dots are scaled by 0.5
+bus: 14 dots, from 0 to 85
+  +17 at x = 75, y = 120
+train: 1 dots, from 95 to 100
+```
+Positions, radii and the width share one unit, so turn your values into pixels first. A `position` is along the value axis, and `across` is sideways, from 0 to the width. Either can be your x. Draw each dot at its own `radius`, which is already scaled, and **draw the markers too,** or a crowded plot will hide data.
+
+demo/main.stet draws a whole plot as SVG, at three widths. Build it with `stet build demo/main.stet -o tmp/demo`, and run `tmp/demo > tmp/demo.svg`.
+
+| Option | Default | What it sets |
+|-|-|-|
+| `categories` | none | The first bands, in order, even if they're empty. Others follow in order of first appearance. |
+| `gap` | 0 | The space between bands. Leave enough for your labels, since a band can be as narrow as its swarm. |
+| `min_scale` | 0.5 | How far dots may shrink. At 1, they never do. |
+| `tolerance` | 0 | How deeply two dots may overlap. `layout.tolerance` is this plus a billionth of the width, for rounding. |
+| `marker_radius` | 10 | The size of a marker. |
+
+| A swarm's field | What it holds |
+|-|-|
+| `category`, `band`, `center_line` | Its name, its share of the width, and the line that it spreads out from. |
+| `dots` | Each one's center and radius, and the index of its `observation`, in the order that you gave. |
+| `outline` | A polygon around the dots. |
+| `markers` | Circles beside the swarm, each with a `count()` and the indexes of the `observations` that it stands for. |
+
+`lay_out` fails with a `Problem` if a number is NaN, beyond 1e100 or outside its range, as a negative radius is, or if the gaps take up the whole width.
+
+The time grows with the number of observations times the number of dots that sit side by side. In a width of 1,200, ten thousand observations take under 0.1 s, and a million take 1 to 3 s (test/large.stet). Tens of thousands of ties take much longer if `min_scale` is so small that they all fit in one row.
+
+## What's proved
+These hold for every layout that's returned.
+- Every dot has exactly its observation's position, and its observation's radius times the layout's one `scale`.
+- That scale is from `min_scale` to 1, and it's `min_scale` if anything is withheld.
+- Each category in the data has one swarm, whose dots and markers' counts add up to its number of observations. Each observation is drawn once or counted once, in its own category and no other.
+- The call never fails with a `Problem` if the numbers are in range and there's no gap. With a gap, it can only fail with `gaps_fill_width`.
+
+## What's checked on every call
+No two dots overlap by more than `layout.tolerance`. The check is proved to cover every pair, and the call would panic if one failed. Its distance formula, and that the packing always passes it, are only tested.
+
+## What's only tested
+- A dot is at the nearest free place in its band, and is withheld only if there's none.
+- Dots shrink only if they don't fit, and hardly more than they have to.
+- Swarms stay in their bands, the bands fill the width, and a busier category's band is no narrower.
+- An outline contains its dots and stays in its band.
+- A marker covers the positions that it counts, and overlaps no dot or other marker.
