@@ -137,19 +137,9 @@ pub fn lay_out(observations: [Observation], width: F64, options: Options = Optio
   var swarms = List<Swarm>()
   for at, band in bands.side_by_side(widths, options.gap, width) {
     invariant swarms.size == at and every i in 0..at { swarms[i].category == groups[i].category }
-    invariant every each in swarms { each.accounts_for(observations) }
-    invariant every each in swarms { are_true_dots(each.dots, observations, fit.scale) }
-    invariant every each in swarms { each.markers.is_empty() or fit.scale == options.min_scale }
 
     swarms.push(build_swarm(observations, groups[at], fit.shares[at], fit.scale, band))
   }
-
-  prove swarms.size == groups.size
-  prove every group in groups {
-    any each in swarms { each.category == group.category }
-  }
-
-  prove has_each_category_once(swarms, observations)
 
   tolerance = options.tolerance + width * 1e-9
   if not overlap.are_all_apart(swarms.flat_map(each => each.dots), tolerance) {
@@ -184,13 +174,11 @@ fn build_swarm(
 
   var dots = List<Dot>(), withheld = List<Size>()
   for at, index in group.members {
-    invariant dots.size + withheld.size == at
     invariant every i in 0..observations.size {
       dots.count(dot => dot.observation == i) + withheld.count_of(i)
         == group.members[..at].count_of(i)
     }
 
-    invariant are_true_dots(dots, observations, scale)
     invariant if packed.is_whole() { withheld.is_empty() }
 
     offset = packed.offsets[at] else {

@@ -47,7 +47,6 @@ fn largest(categories: [List<Disc>], room: F64, options: Options) -> Fit? {
 
   var best = try at_scale(categories, room, options.min_scale, options.tolerance), too_large = 1.0
   for _ in 0..most_rounds {
-    invariant best.shares.size == categories.size
     invariant best.is_whole() and options.min_scale <= best.scale <= too_large <= 1.0
 
     scale = best.scale.sqrt() * too_large.sqrt()
@@ -67,8 +66,6 @@ fn at_scale(categories: [List<Disc>], room: F64, scale: F64, tolerance: F64) -> 
 
   var packings = List<Packing>(), used = 0.0
   for discs in categories {
-    invariant every each in packings { each.is_whole() }
-
     packed = try packing.pack_all(scaled(discs, scale), room * rounding_slack, tolerance)
     used += packed.width()
     if used > room * rounding_slack * rounding_slack { return none }

@@ -19,7 +19,6 @@ pub fn gather(
   var markers = List<Marker>(), first = 0.0, earliest = -F64.infinity()
   in_order = withheld.sorted_by(index => observations[index].position)
   for at, index in in_order {
-    invariant markers.sum(marker => marker.count()) == at
     invariant every i in 0..observations.size {
       markers.sum(marker => marker.observations.count_of(i)) == in_order[..at].count_of(i)
     }

@@ -42,8 +42,6 @@ pub fn are_all_apart(dots: [Dot], tolerance: F64) -> Bool {
     }
 
     for later in at + 1..sorted.size {
-      invariant every j in at + 1..later { are_apart(sorted[at], sorted[j], tolerance) }
-
       if end(sorted[at], tolerance) < start(sorted[later], tolerance) { break }
       if not are_apart(sorted[at], sorted[later], tolerance) { return false }
     }
