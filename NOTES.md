@@ -10,7 +10,7 @@
 2. No two dots overlap by more than the stated tolerance, even in different categories.
 3. No dot is withheld until the dots have shrunk as far as I allow, and all of them shrink by the same factor.
 4. Each of my observations is drawn once or counted once, in its own category.
-5. No dot is farther from its swarm's center line than it has to be, and none is withheld if its band has a place for it.
+5. No dot is farther from its swarm's center line than it has to be, and none is withheld if its band has a place for it beside the markers' lane.
 6. A swarm stays in its own band, the bands stay in my width, and a busier category never gets a narrower band.
 7. An outline has all of its swarm's dots inside it, and a marker covers no dot and no other marker.
 

@@ -67,7 +67,7 @@ These hold for every layout that's returned.
 No two dots overlap by more than `layout.tolerance`. The check is proved to cover every pair, and the call would panic if one failed. Its distance formula, and that the packing always passes it, are only tested.
 
 ## What's only tested
-- A dot is at the nearest free place in its band, and is withheld only if there's none.
+- A dot is at the nearest free place in its band, and is withheld only if there's none. The lane that holds a band's markers doesn't count as free.
 - Dots shrink only if they don't fit, and hardly more than they have to.
 - Swarms stay in their bands, the bands fill the width, and a busier category's band is no narrower.
 - An outline contains its dots and stays in its band.

@@ -122,6 +122,10 @@ pub fn lay_out(observations: [Observation], width: F64, options: Options = Optio
 
   // No two dots overlap. This holds because every call checks it at the end.
   claim if succeeds {
+    identical(result.tolerance, options.tolerance + width * 1e-9)
+  }
+
+  claim if succeeds {
     overlap.has_no_overlap(result.swarms.flat_map(each => each.dots), result.tolerance)
   }
 
