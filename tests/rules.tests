@@ -2,43 +2,7 @@
 // only what a caller can see.
 import random
 import swarm { Dot, Layout, Observation, Options, Point, Swarm }
-
-data Plot { observations: List<Observation>, width: F64, options: Options }
-
-// Between them, the seeds give plots that fit, shrink and overflow, with ties, clusters, mixed
-// radii and empty categories.
-fn random_plot(seed: Int) -> Plot {
-  var rng = random.new(seed)
-  names: List<Text> = ["a", "b", "c", "d"]
-  category_count = 1 + rng.below(4)
-  spread = [0.0, 3.0, 20.0, 200.0][rng.below(4)]
-  has_ties = rng.chance(0.4)
-  has_mixed_radii = rng.chance(0.5)
-
-  var observations = List<Observation>()
-  for _ in 0..rng.below(90) {
-    position = spread * rng.normal()
-    observations.push(Observation {
-      position: if has_ties { position.round() } else { position },
-      radius: if has_mixed_radii { rng.normal().exp() * F64(rng.below(5)) } else { 3.0 },
-      category: names[min(rng.below(category_count), rng.below(category_count))],
-    })
-  }
-
-  options = Options {
-    categories: if rng.chance(0.2) { ["empty", "b"] } else { [] },
-    gap: F64(rng.below(3)),
-    min_scale: [0.1, 0.5, 1.0][rng.below(3)],
-    tolerance: [0.0, 0.0, 0.7][rng.below(3)],
-    marker_radius: [0.0, 4.0, 10.0][rng.below(3)],
-  }
-
-  Plot { observations, width: 10.0 + 200.0 * rng.float(), options }
-}
-
-fn Plot.layout(self) -> Layout { swarm.lay_out(@observations, @width, @options) }
-
-fn has_overflow(layout: Layout) -> Bool { layout.swarms.any(group => not group.markers.is_empty()) }
+import ./plots { Plot, has_overflow, random_plot, uneven_plot }
 
 fn overlap(a: Dot, b: Dot) -> F64 {
   a.radius + b.radius - (a.position - b.position).hypot(a.across - b.across)
@@ -207,6 +171,8 @@ fn expect_rules(plot: Plot) {
 }
 
 test "the rules hold for random plots" (seed: Int) { expect_rules(random_plot(seed)) }
+
+test "the rules hold for uneven plots" (seed: Int) { expect_rules(uneven_plot(seed)) }
 
 test "the random plots include ones that fit, shrink and overflow" {
   layouts = List.filled_by(100, seed => random_plot(seed).layout())

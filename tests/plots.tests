@@ -1,0 +1,70 @@
+// Makes plots for the other tests in this folder.
+import random
+import swarm { Layout, Observation, Options }
+
+pub data Plot { observations: List<Observation>, width: F64, options: Options }
+
+// Between them, the seeds give plots that fit, shrink and overflow, with ties, clusters, mixed
+// radii and empty categories.
+pub fn random_plot(seed: Int) -> Plot {
+  var rng = random.new(seed)
+  names: List<Text> = ["a", "b", "c", "d"]
+  category_count = 1 + rng.below(4)
+  spread = [0.0, 3.0, 20.0, 200.0][rng.below(4)]
+  has_ties = rng.chance(0.4)
+  has_mixed_radii = rng.chance(0.5)
+
+  var observations = List<Observation>()
+  for _ in 0..rng.below(90) {
+    position = spread * rng.normal()
+    observations.push(Observation {
+      position: if has_ties { position.round() } else { position },
+      radius: if has_mixed_radii { rng.normal().exp() * F64(rng.below(5)) } else { 3.0 },
+      category: names[min(rng.below(category_count), rng.below(category_count))],
+    })
+  }
+
+  options = Options {
+    categories: if rng.chance(0.2) { ["empty", "b"] } else { [] },
+    gap: F64(rng.below(3)),
+    min_scale: [0.1, 0.5, 1.0][rng.below(3)],
+    tolerance: [0.0, 0.0, 0.7][rng.below(3)],
+    marker_radius: [0.0, 4.0, 10.0][rng.below(3)],
+  }
+
+  Plot { observations, width: 10.0 + 200.0 * rng.float(), options }
+}
+
+// Each category has a shape of its own: a few rows of ties, which may be blurred, and may just
+// touch or just miss. So the category with the most observations often isn't the busiest.
+pub fn uneven_plot(seed: Int) -> Plot {
+  var rng = random.new(seed), observations = List<Observation>()
+  for category in 0..2 + rng.below(3) {
+    radius = [2.0, 5.0][rng.below(2)]
+    spacing = radius * [0.5, 1.0, 1.98, 2.1][rng.below(4)]
+    blur = [0.0, 0.0, 0.3, 2.0][rng.below(4)]
+    variation = [0.0, 0.0, 0.5][rng.below(3)]
+    row_count = 1 + rng.below(3)
+    for _ in 0..1 + rng.below(30) {
+      observations.push(Observation {
+        position: spacing * F64(rng.below(row_count)) + blur * rng.normal(),
+        radius: radius * (variation * rng.normal()).exp(),
+        category: "{category}",
+      })
+    }
+  }
+
+  options = Options {
+    gap: F64(rng.below(3)),
+    min_scale: [0.5, 1.0][rng.below(2)],
+    tolerance: [0.0, 0.0, 0.7][rng.below(3)],
+  }
+
+  Plot { observations, width: 20.0 + 200.0 * rng.float().powi(2), options }
+}
+
+pub fn Plot.layout(self) -> Layout { swarm.lay_out(@observations, @width, @options) }
+
+pub fn has_overflow(layout: Layout) -> Bool {
+  layout.swarms.any(group => not group.markers.is_empty())
+}

@@ -1,0 +1,90 @@
+// Tries the rules about sharing the width on whole layouts. It finds what a swarm needs as a caller
+// could, by laying it out alone with width to spare and measuring the dots.
+import swarm { Layout, Observation, Options }
+import ./plots { Plot, has_overflow, random_plot, uneven_plot }
+
+fn need_of(plot: Plot, category: Str, scale: F64) -> F64 {
+  alone = plot.observations
+    .filter(each => each.category == category)
+    .map(each => Observation { ..each, radius: each.radius * scale })
+  if alone.is_empty() { return 0.0 }
+
+  // This is twice what the dots would take in one row, so none has a reason to shrink or go.
+  ample = 1.0 + 4.0 * alone.sum(each => each.radius)
+  layout = swarm.lay_out(alone, ample, Options { tolerance: plot.options.tolerance })
+  dots = layout.swarms[0].dots
+  expect layout.scale == 1.0 and dots.size == alone.size
+
+  edges = dots.flat_map(dot => [dot.across - dot.radius, dot.across + dot.radius]).sorted()
+  edges[edges.size - 1] - edges[0]
+}
+
+fn needs_of(plot: Plot, layout: Layout, scale: F64) -> List<F64> {
+  layout.swarms.map(group => need_of(plot, group.category, scale))
+}
+
+fn room_of(plot: Plot, layout: Layout) -> F64 {
+  plot.width - plot.options.gap * F64(max(layout.swarms.size - 1, 0))
+}
+
+// Returns the plot with just this much room for its bands.
+fn with_room(plot: Plot, room: F64) -> Plot {
+  Plot { ..plot, width: plot.width - room_of(plot, plot.layout()) + room }
+}
+
+fn expect_no_needless_loss(plot: Plot) {
+  layout = plot.layout()
+  room = room_of(plot, layout)
+  if needs_of(plot, layout, 1.0).sum() <= room { expect layout.scale == 1.0 }
+
+  least_needs = needs_of(plot, layout, plot.options.min_scale)
+  if least_needs.sum() <= room { expect not has_overflow(layout) }
+  for at, group in layout.swarms {
+    if least_needs[at] <= room / F64(layout.swarms.size) { expect group.markers.is_empty() }
+  }
+}
+
+test "dots shrink or are withheld only for want of room" (seed: Int) {
+  expect_no_needless_loss(random_plot(seed))
+  expect_no_needless_loss(uneven_plot(seed))
+}
+
+test "dots keep their size if there's only just room" (seed: Int) {
+  for plot in [random_plot(seed), uneven_plot(seed)] {
+    layout = with_room(plot, needs_of(plot, plot.layout(), 1.0).sum() + 1e-9).layout()
+    expect layout.scale == 1.0 and not has_overflow(layout)
+  }
+}
+
+test "nothing is withheld if there's only just room at min_scale" (seed: Int) {
+  for plot in [random_plot(seed), uneven_plot(seed)] {
+    room = needs_of(plot, plot.layout(), plot.options.min_scale).sum() + 1e-9
+    expect not has_overflow(with_room(plot, room).layout())
+  }
+}
+
+test "a category that only just fits in an equal share keeps its dots" (seed: Int) {
+  for plot in [random_plot(seed), uneven_plot(seed)] {
+    needs = needs_of(plot, plot.layout(), plot.options.min_scale)
+    for at, need in needs {
+      layout = with_room(plot, need * F64(needs.size) + 1e-9).layout()
+      expect layout.swarms[at].markers.is_empty()
+    }
+  }
+}
+
+// The packing is greedy, so some of the larger scales may happen to fit.
+test "dots that shrink are within half a percent of a size that doesn't fit" {
+  var shrunk_count = 0
+  for seed in 0..100 {
+    plot = random_plot(seed)
+    layout = plot.layout()
+    if layout.scale == 1.0 { continue }
+
+    shrunk_count += 1
+    larger = List.filled_by(5, step => min(layout.scale * (1.005 - 0.001 * F64(step)), 1.0))
+    expect larger.any(scale => needs_of(plot, layout, scale).sum() > room_of(plot, layout))
+  }
+
+  expect shrunk_count >= 30
+}
