@@ -66,6 +66,13 @@ test "a quiet category loses nothing to an overcrowded one" {
   expect layout.swarms.map(swarm => swarm.markers.sum(marker => marker.count())) == [0, 4994]
 }
 
+test "a category that fills an equal share exactly loses nothing to rounding" {
+  count = Size(each(1..20))
+  quiet = List.filled(count, Observation { position: 0.3, radius: 0.1, category: "quiet" })
+  layout = lay_out(quiet + tied(50, "busy"), F64(count) * 2.0 / 5.0, Options { min_scale: 1.0 })
+  expect layout.swarms[0].dots.size == count
+}
+
 test "the more overcrowded category gets the wider band" {
   layout = lay_out(tied(100, "busy") + tied(300, "busier"), 200.0)
   expect 50.0 < layout.swarms[0].band.width() < layout.swarms[1].band.width()

@@ -2,6 +2,10 @@
 
 import ../swarm { Band }
 
+// A swarm that fits exactly, such as three dots of radius 0.1 in a width of 0.6, may seem too wide
+// after rounding. This factor forgives that, and stays far inside the layout's tolerance.
+pub const rounding_slack = 1.0 + 1e-12
+
 // Gives each category the width that it needs, and an equal part of the room that's left.
 pub fn share_spare(needs: [F64], room: F64) -> List<F64> {
   spare = max(room - needs.sum(), 0.0)
@@ -16,8 +20,9 @@ pub fn ration(needs: [F64], room: F64) -> List<F64> {
   // The floor keeps one huge category from starving the other crowded ones, and keeps those from
   // ending up narrower than a quiet one.
   equal_share = room / F64(needs.size)
-  floor = max(equal_share / 2.0, needs.filter(need => need <= equal_share).max() else 0.0)
-  rest = room - needs.sum(need => min(need, floor))
+  quiet_needs = needs.filter(need => need <= equal_share * rounding_slack)
+  floor = max(equal_share / 2.0, quiet_needs.max() else 0.0)
+  rest = max(room - needs.sum(need => min(need, floor)), 0.0)
   lacking = needs.sum(need => max(need - floor, 0.0))
   needs.map(need => if need <= floor { need } else { floor + rest * ((need - floor) / lacking) })
 }

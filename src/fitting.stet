@@ -1,7 +1,7 @@
 // Finds how large the dots can be and how wide each band is, and packs every category to suit.
 
 import ../swarm { Options }
-import ./bands
+import ./bands { rounding_slack }
 import ./packing { Disc, Packing }
 
 // The search stops when the scale that fits is within half a percent of one that doesn't.
@@ -9,10 +9,6 @@ const scale_precision = 1.005
 
 // That takes this many rounds from the smallest scale that a float can hold.
 const most_rounds = 18
-
-// A swarm that fits exactly, such as three dots of radius 0.1 in a width of 0.6, may seem too wide
-// after rounding. This factor forgives that, and stays far inside the layout's tolerance.
-const rounding_slack = 1.0 + 1e-12
 
 // There's a share for each category.
 pub data Fit { scale: F64, shares: List<Share> }
