@@ -78,6 +78,31 @@ test "the more overcrowded category gets the wider band" {
   expect 50.0 < layout.swarms[0].band.width() < layout.swarms[1].band.width()
 }
 
+test "two rows that barely meet are less busy than one longer row" {
+  observations = tied(12, "a") + tied(12, "a", position: 9.9) + tied(20, "b")
+  [a, b] =
+    lay_out(observations, 100.0, Options { min_scale: 1.0 }).swarms else panic("there are two")
+
+  // They need 121.4 and 200. Each gets 25, and the other 50 go by what they lack.
+  expect a.band.width().is_near(42.76, 0.01) and b.band.width().is_near(57.24, 0.01)
+}
+
+test "of swarms that are too large to measure, a busier one's band is no narrower" {
+  observations = tied(6000, "a") + tied(6000, "a", position: 9.9) + tied(10_000, "b")
+  layout = lay_out(observations + tied(30_000, "c"), 300.0, Options { min_scale: 1.0 })
+  [a, b, c] = layout.swarms.map(swarm => swarm.band.width()) else panic("there are three")
+  expect a.is_near(b, 1e-9) and b < c
+}
+
+test "a swarm that can squeeze into its band gives up no lane" {
+  lopsided = tied(2) + [Observation { position: 50.0, radius: 10.0 }]
+  expect lay_out(lopsided, 1000.0).swarms[0].dots.map(dot => dot.across) == [500.0, 510.0, 500.0]
+
+  layout = lay_out(lopsided + tied(3, "other"), 46.0, Options { min_scale: 1.0 })
+  expect 20.0 < layout.swarms[0].band.width() < 25.0
+  expect layout.swarms[0].dots.size == 3
+}
+
 test "a dot that's wider than its band is counted, by a marker that fits" {
   [swarm] = lay_out(tied(1), 4.0).swarms else panic("there's one category")
   expect swarm.dots.is_empty()

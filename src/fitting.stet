@@ -2,6 +2,7 @@
 
 import ../swarm { Options }
 import ./bands { rounding_slack }
+import ./needs { Range }
 import ./packing { Disc, Packing }
 
 // The search stops when the scale that fits is within half a percent of one that doesn't.
@@ -9,6 +10,9 @@ const scale_precision = 1.005
 
 // That takes this many rounds from the smallest scale that a float can hold.
 const most_rounds = 18
+
+// A plot of fewer dots than this has time to measure swarms that are wider than its room.
+const measuring_budget = 20_000.0
 
 // There's a share for each category.
 pub data Fit { scale: F64, shares: List<Share> }
@@ -78,25 +82,39 @@ fn overcrowded(categories: [List<Disc>], room: F64, options: Options) -> Fit {
   claim result.shares.size == categories.size and identical(result.scale, options.min_scale)
 
   smallest = categories.map(discs => scaled(discs, options.min_scale))
-  whole = smallest.map(discs => packing.pack_all(discs, room * rounding_slack, options.tolerance))
-  needs = List.filled_by(smallest.size, at => match whole[at] {
-    some(packed) => packed.width()
-    none => max(room, packing.estimate_width(smallest[at], options.tolerance))
+  limit = measuring_limit(categories, room)
+  spreads = smallest.map(discs => packing.spread(discs, limit, options.tolerance))
+  ranges = List.filled_by(smallest.size, at => match spreads[at] {
+    some(packed) => Range { least: packed.width(), most: packed.width() }
+    none => needs.range_of(smallest[at], options.tolerance).at_least(limit)
   })
 
   var shares = List<Share>()
-  for at, width in bands.ration(needs, room) {
-    if whole[at] is some(packed) and packed.width() <= width * rounding_slack {
+  for at, width in bands.ration(needs.settle(ranges), room) {
+    if spreads[at] is some(packed) and packed.width() <= width * rounding_slack {
       shares.push(Share { packed, width })
     } else {
-      shares.push(beside_markers(smallest[at], width, options))
+      shares.push(confined(smallest[at], width, options))
     }
   }
 
   Fit { scale: options.min_scale, shares }
 }
 
-fn beside_markers(discs: [Disc], width: F64, options: Options) -> Share {
+// Packing takes time in proportion to the number of dots and their swarm's width, so the fewer dots
+// there are, the wider a swarm can be measured.
+fn measuring_limit(categories: [List<Disc>], room: F64) -> F64 {
+  count = categories.sum(discs => F64(discs.size))
+  room * rounding_slack * max(measuring_budget / (count + 1.0), 1.0)
+}
+
+// Packs a swarm whose band is narrower than its need, with a lane for markers unless it squeezes
+// in.
+fn confined(discs: [Disc], width: F64, options: Options) -> Share {
+  if packing.pack_all(discs, width * rounding_slack, options.tolerance) is some(packed) {
+    return Share { packed, width }
+  }
+
   marker_radius = min(options.marker_radius, width / 4.0)
   room = width - 2.0 * marker_radius
   Share {

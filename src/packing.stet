@@ -28,9 +28,24 @@ pub fn pack_all(discs: [Disc], room: F64, tolerance: F64) -> Packing? {
   if packing.is_whole() { packing } else { none }
 }
 
+// Packs the discs with nothing to confine them, but returns none as soon as they spread over more
+// than the limit.
+pub fn spread(discs: [Disc], limit: F64, tolerance: F64) -> Packing? {
+  claim if result is some(packing) { packing.is_whole() }
+
+  packing = sweep(discs, F64.infinity(), tolerance, :give_up, limit)
+  if packing.is_whole() and packing.width() <= limit { packing } else { none }
+}
+
 type WhenFull = carry_on | give_up
 
-fn sweep(discs: [Disc], room: F64, tolerance: F64, when_full: WhenFull) -> Packing {
+fn sweep(
+  discs: [Disc],
+  room: F64,
+  tolerance: F64,
+  when_full: WhenFull,
+  limit: F64 = F64.infinity(),
+) -> Packing {
   claim result.offsets.size == discs.size
 
   var packing = Packing { offsets: List.filled(discs.size, none), low: 0.0, high: 0.0 }
@@ -48,6 +63,7 @@ fn sweep(discs: [Disc], room: F64, tolerance: F64, when_full: WhenFull) -> Packi
       packing.offsets[index] = offset
       packing.low = min(packing.low, offset - disc.radius)
       packing.high = max(packing.high, offset + disc.radius)
+      if packing.width() > limit { break }
     } else if when_full is :give_up {
       break
     }
@@ -56,29 +72,9 @@ fn sweep(discs: [Disc], room: F64, tolerance: F64, when_full: WhenFull) -> Packi
   packing
 }
 
-// Estimates the width that the discs need, as the most that their diameters add up to at any one
-// position. Packing them to find out could take time that's quadratic in their number.
-pub fn estimate_width(discs: [Disc], tolerance: F64) -> F64 {
-  var changes = List<(F64, F64)>()
-  for disc in discs {
-    core = core_of(disc, tolerance)
-    if core.radius <= 0.0 { continue }
-    changes.extend([(core.start(), 2.0 * core.radius), (core.end(), -2.0 * core.radius)])
-  }
-
-  changes.sort_by(((position, change)) => (position, -change))
-  var width = 0.0, widest = 0.0
-  for (_, change) in changes {
-    width += change
-    widest = max(widest, width)
-  }
-
-  widest
-}
-
 // The part of a disc that no other core may enter. Its radius is negative if the disc is small
 // enough to hide within the tolerance.
-fn core_of(disc: Disc, tolerance: F64) -> Disc {
+pub fn core_of(disc: Disc, tolerance: F64) -> Disc {
   Disc { position: disc.position, radius: disc.radius - tolerance / 2.0 }
 }
 

@@ -88,3 +88,26 @@ test "dots that shrink are within half a percent of a size that doesn't fit" {
 
   expect shrunk_count >= 30
 }
+
+fn expect_busier_no_narrower(plot: Plot) {
+  layout = plot.layout()
+  needs = needs_of(plot, layout, layout.scale)
+  rounding = plot.width * 1e-9
+  for at, group in layout.swarms {
+    for other_at, other in layout.swarms {
+      if needs[at] > needs[other_at] { expect group.band.width() >= other.band.width() - rounding }
+    }
+  }
+}
+
+test "a busier category never gets a narrower band" (seed: Int) {
+  expect_busier_no_narrower(random_plot(seed))
+  expect_busier_no_narrower(uneven_plot(seed))
+}
+
+// The specks need no width, but with so many of them no swarm is measured beyond the room.
+test "nor does it in a plot that's too large to measure" {
+  specks = List.filled(20_000, Observation { position: 0.0, radius: 0.0, category: "specks" })
+  plot = uneven_plot(each(0..12))
+  expect_busier_no_narrower(Plot { ..plot, observations: plot.observations + specks })
+}
