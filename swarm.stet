@@ -120,13 +120,18 @@ pub fn lay_out(observations: [Observation], width: F64, options: Options = Optio
   claim if input.is_valid(observations, width, options) { succeeds or fails :gaps_fill_width }
   claim if input.is_valid(observations, width, options) and options.gap == 0.0 { succeeds }
 
-  // No two dots overlap. This holds because every call checks it at the end.
+  // No two dots overlap, and none is off at infinity. This holds because every call checks it at
+  // the end.
   claim if succeeds {
     identical(result.tolerance, options.tolerance + width * 1e-9)
   }
 
   claim if succeeds {
     overlap.has_no_overlap(result.swarms.flat_map(each => each.dots), result.tolerance)
+  }
+
+  claim if succeeds {
+    every dot in result.swarms.flat_map(each => each.dots) { dot.across.is_finite() }
   }
 
   input.check(observations, width, options)

@@ -14,6 +14,18 @@ test "dots may touch, or overlap by the tolerance, but no more" {
 test "a dot that's nowhere doesn't pass" {
   expect not are_all_apart(dots_of([(0.0, 0.0, 1.0), (F64.nan(), 9.0, 1.0)]), 0.0)
   expect not are_all_apart(dots_of([(0.0, 0.0, 1.0), (0.0, F64.nan(), 1.0)]), 0.0)
+  expect not are_all_apart(dots_of([(0.0, 0.0, 1.0), (0.0, F64.infinity(), 1.0)]), 0.0)
+}
+
+test "a large dot is checked against a small one, past others, on either side" {
+  side = each(-1.0, 1.0)
+  between = [(0.0, 0.0, 10.0), (side, 50.0, 0.1), (5.0 * side, 50.0, 0.1)]
+  expect are_all_apart(dots_of(between[..] + [(11.0 * side, 0.0, 1.0)]), 0.0)
+  expect not are_all_apart(dots_of(between[..] + [(10.9 * side, 0.0, 1.0)]), 0.0)
+}
+
+test "dots are checked at positions too large for their radii to register" {
+  expect not are_all_apart(dots_of([(1e30, 0.0, 1.0), (1e30, 1.9, 1.0)]), 0.0)
 }
 
 test "it agrees with exact arithmetic on every pair" (circles: List<(u8, u8, u8)>, depth: u8) {
