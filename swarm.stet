@@ -5,6 +5,8 @@
 
 pub module
 
+must only panic explicitly
+
 import ./src/bands
 import ./src/fitting { Share }
 import ./src/input
@@ -99,6 +101,10 @@ Problem is Shown {
 // shrink together. If they still don't fit at min_scale, markers count the ones that are left over.
 pub fn lay_out(observations: [Observation], width: F64, options: Options = Options {}) -> Layout
     fails Problem {
+  // Every call comes to an end, and only the last check, for overlaps, can panic.
+  claim terminates
+  claim never panics except [dots_overlap]
+
   // No position is altered, and all the dots shrink together.
   claim if succeeds {
     every each in result.swarms { are_true_dots(each.dots, observations, result.scale) }
@@ -139,7 +145,7 @@ pub fn lay_out(observations: [Observation], width: F64, options: Options = Optio
   room = width - options.gap * F64(max(groups.size - 1, 0))
   if room <= 0.0 { fail :gaps_fill_width }
 
-  discs = groups.map(group => group.members.map(index => disc_of(observations[index])))
+  discs = groups.map(group => discs_of(observations, group.members))
   fit = fitting.fit(discs, room, options)
   widths = fit.shares.map(share => share.width)
 
@@ -151,15 +157,22 @@ pub fn lay_out(observations: [Observation], width: F64, options: Options = Optio
   }
 
   tolerance = options.tolerance + width * 1e-9
-  if not overlap.are_all_apart(swarms.flat_map(each => each.dots), tolerance) {
-    panic("two dots overlap, which is a bug in the swarm package")
-  }
+  if not overlap.are_all_apart(swarms.flat_map(each => each.dots), tolerance) { dots_overlap() }
 
   Layout { swarms, scale: fit.scale, tolerance }
 }
 
-fn disc_of(observation: Observation) -> Disc {
-  Disc { position: observation.position, radius: observation.radius }
+fn dots_overlap() -> never {
+  panic("two dots overlap, which is a bug in the swarm package")
+}
+
+fn discs_of(observations: [Observation], members: [Size]) -> List<Disc> {
+  proved require every index in members { index < observations.size }
+
+  members.map(index => Disc {
+    position: observations[index].position,
+    radius: observations[index].radius,
+  })
 }
 
 fn build_swarm(
@@ -169,6 +182,9 @@ fn build_swarm(
   scale: F64,
   band: Band,
 ) -> Swarm {
+  proved require every index in group.members { index < observations.size }
+  proved require share.packed.offsets.size == group.members.size
+
   claim result.category == group.category and result.total() == group.members.size
   claim every index in 0..observations.size {
     result.times_shown(index) == group.members.count_of(index)
@@ -188,6 +204,7 @@ fn build_swarm(
         == group.members[..at].count_of(i)
     }
 
+    invariant every earlier in withheld { earlier < observations.size }
     invariant if packed.is_whole() { withheld.is_empty() }
 
     offset = packed.offsets[at] else {

@@ -21,13 +21,19 @@ spec fn Fit.is_whole(self) -> Bool {
   every share in @shares { share.packed.is_whole() }
 }
 
+// Each category has a share, with an entry for each of its discs.
+pub spec fn Fit.covers(self, categories: [List<Disc>]) -> Bool {
+  @shares.size == categories.size
+    and every at, share in @shares { share.packed.offsets.size == categories[at].size }
+}
+
 // The width includes a lane for markers, which is twice their radius.
 pub data Share { packed: Packing, width: F64, marker_radius: F64 = 0.0 }
 
 pub fn fit(categories: [List<Disc>], room: F64, options: Options) -> Fit {
   require 0.0 < options.min_scale <= 1.0
 
-  claim result.shares.size == categories.size
+  claim result.covers(categories)
   claim options.min_scale <= result.scale <= 1.0
   claim result.scale == options.min_scale
     or every share in result.shares { share.packed.is_whole() }
@@ -40,13 +46,14 @@ pub fn fit(categories: [List<Disc>], room: F64, options: Options) -> Fit {
 fn largest(categories: [List<Disc>], room: F64, options: Options) -> Fit? {
   require options.min_scale <= 1.0
 
-  claim if result is some(found) { found.shares.size == categories.size }
+  claim if result is some(found) { found.covers(categories) }
   claim if result is some(found) { found.is_whole() and options.min_scale <= found.scale <= 1.0 }
 
   if at_scale(categories, room, 1.0, options.tolerance) is some(full_size) { return full_size }
 
   var best = try at_scale(categories, room, options.min_scale, options.tolerance), too_large = 1.0
   for _ in 0..most_rounds {
+    invariant best.covers(categories)
     invariant best.is_whole() and options.min_scale <= best.scale <= too_large <= 1.0
 
     scale = best.scale.sqrt() * too_large.sqrt()
@@ -61,11 +68,14 @@ fn largest(categories: [List<Disc>], room: F64, options: Options) -> Fit? {
 }
 
 fn at_scale(categories: [List<Disc>], room: F64, scale: F64, tolerance: F64) -> Fit? {
-  claim if result is some(found) { found.shares.size == categories.size }
+  claim if result is some(found) { found.covers(categories) }
   claim if result is some(found) { found.is_whole() and identical(found.scale, scale) }
 
   var packings = List<Packing>(), used = 0.0
-  for discs in categories {
+  for at, discs in categories {
+    invariant packings.size == at
+    invariant every i in 0..at { packings[i].offsets.size == categories[i].size }
+
     packed = try packing.pack_all(scaled(discs, scale), room * rounding_slack, tolerance)
     used += packed.width()
     if used > room * rounding_slack * rounding_slack { return none }
@@ -73,13 +83,13 @@ fn at_scale(categories: [List<Disc>], room: F64, scale: F64, tolerance: F64) -> 
   }
 
   widths = bands.share_spare(packings.map(packed => packed.width()), room)
-  shares = List.filled_by(packings.size, at => Share { packed: packings[at], width: widths[at] })
+  shares = List.filled_by(packings.size, i => Share { packed: packings[i], width: widths[i] })
   Fit { scale, shares }
 }
 
 // Packs the dots at their smallest, and withholds those that their bands have no place for.
 fn overcrowded(categories: [List<Disc>], room: F64, options: Options) -> Fit {
-  claim result.shares.size == categories.size and identical(result.scale, options.min_scale)
+  claim result.covers(categories) and identical(result.scale, options.min_scale)
 
   smallest = categories.map(discs => scaled(discs, options.min_scale))
   limit = measuring_limit(categories, room)
@@ -91,6 +101,9 @@ fn overcrowded(categories: [List<Disc>], room: F64, options: Options) -> Fit {
 
   var shares = List<Share>()
   for at, width in bands.ration(needs.settle(ranges), room) {
+    invariant shares.size == at
+    invariant every i in 0..at { shares[i].packed.offsets.size == categories[i].size }
+
     if spreads[at] is some(packed) and packed.width() <= width * rounding_slack {
       shares.push(Share { packed, width })
     } else {
@@ -111,6 +124,8 @@ fn measuring_limit(categories: [List<Disc>], room: F64) -> F64 {
 // Packs a swarm whose band is narrower than its need, with a lane for markers unless it squeezes
 // in.
 fn confined(discs: [Disc], width: F64, options: Options) -> Share {
+  claim result.packed.offsets.size == discs.size
+
   if packing.pack_all(discs, width * rounding_slack, options.tolerance) is some(packed) {
     return Share { packed, width }
   }

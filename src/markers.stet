@@ -10,6 +10,8 @@ pub fn gather(
   across: F64,
   radius: F64,
 ) -> List<Marker> {
+  proved require every index in withheld { index < observations.size }
+
   claim if withheld.is_empty() { result.is_empty() }
   claim result.sum(marker => marker.count()) == withheld.size
   claim every i in 0..observations.size {

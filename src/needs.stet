@@ -63,11 +63,16 @@ fn chord(core: Disc, line: F64) -> F64 {
 // Returns a need for each range. If two ranges overlap, either swarm could be the busier, so they
 // get the same one.
 pub fn settle(ranges: [Range]) -> List<F64> {
-  var levels = List<F64>(), reach = -F64.infinity()
+  claim result.size == ranges.size
+
+  // Each run of overlapping ranges gets the need at which it starts. Only those above 0 are listed.
+  var levels = List<F64>(), reach = 0.0
   for range in ranges.sorted_by(range => range.least) {
     if range.least > reach { levels.push(range.least) }
     reach = max(reach, range.most)
   }
 
-  ranges.map(range => levels[levels.partition_point(level => level <= range.least) - 1])
+  ranges.map(
+    range => levels[..levels.partition_point(level => level <= range.least)].last() else 0.0
+  )
 }

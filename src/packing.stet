@@ -22,7 +22,7 @@ pub fn pack(discs: [Disc], room: F64, tolerance: F64) -> Packing {
 
 // Does the same, but returns none as soon as a disc finds no place.
 pub fn pack_all(discs: [Disc], room: F64, tolerance: F64) -> Packing? {
-  claim if result is some(packing) { packing.is_whole() }
+  claim if result is some(packing) { packing.is_whole() and packing.offsets.size == discs.size }
 
   packing = sweep(discs, room, tolerance, :give_up)
   if packing.is_whole() { packing } else { none }
@@ -31,7 +31,7 @@ pub fn pack_all(discs: [Disc], room: F64, tolerance: F64) -> Packing? {
 // Packs the discs with nothing to confine them, but returns none as soon as they spread over more
 // than the limit.
 pub fn spread(discs: [Disc], limit: F64, tolerance: F64) -> Packing? {
-  claim if result is some(packing) { packing.is_whole() }
+  claim if result is some(packing) { packing.is_whole() and packing.offsets.size == discs.size }
 
   packing = sweep(discs, F64.infinity(), tolerance, :give_up, limit)
   if packing.is_whole() and packing.width() <= limit { packing } else { none }
