@@ -116,6 +116,15 @@ pub fn lay_out(observations: [Observation], width: F64, options: Options = Optio
     every each in result.swarms { each.markers.is_empty() or result.scale == options.min_scale }
   }
 
+  // They shrink only if they don't fit, and none is withheld if they all fit at min_scale.
+  claim if succeeds and would_fit(result.swarms, observations, width, options, 1.0) {
+    result.scale == 1.0 and every each in result.swarms { each.markers.is_empty() }
+  }
+
+  claim if succeeds and would_fit(result.swarms, observations, width, options, options.min_scale) {
+    every each in result.swarms { each.markers.is_empty() }
+  }
+
   // Each category has one swarm, which draws or counts each of its observations once, and no other.
   claim if succeeds { has_each_category_once(result.swarms, observations) }
   claim if succeeds {
@@ -155,6 +164,12 @@ pub fn lay_out(observations: [Observation], width: F64, options: Options = Optio
 
     swarms.push(build_swarm(observations, groups[at], fit.shares[at], fit.scale, band))
   }
+
+  prove every i in 0..groups.size {
+    identical(discs[i], discs_in(swarms[i].category, observations))
+  }
+
+  prove identical(discs, swarms.map(each => discs_in(each.category, observations)))
 
   tolerance = options.tolerance + width * 1e-9
   if not overlap.are_all_apart(swarms.flat_map(each => each.dots), tolerance) { dots_overlap() }
@@ -240,6 +255,26 @@ spec fn are_true_dots(dots: [Dot], observations: [Observation], scale: F64) -> B
       and identical(dot.position, observations[dot.observation].position)
       and identical(dot.radius, observations[dot.observation].radius * scale)
   }
+}
+
+// Only the swarms' categories are read, and not how they were laid out.
+spec fn would_fit(
+  swarms: [Swarm],
+  observations: [Observation],
+  width: F64,
+  options: Options,
+  scale: F64,
+) -> Bool {
+  categories = swarms.map(each => discs_in(each.category, observations))
+  room = width - options.gap * F64(max(swarms.size - 1, 0))
+  fitting.fits(categories, room, scale, options.tolerance)
+}
+
+spec fn discs_in(category: Str, observations: [Observation]) -> [Disc] {
+  input.indexes_in(category, observations, observations.size).map(index => Disc {
+    position: observations[index].position,
+    radius: observations[index].radius,
+  })
 }
 
 spec fn has_each_category_once(swarms: [Swarm], observations: [Observation]) -> Bool {

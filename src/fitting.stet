@@ -38,6 +38,13 @@ pub fn fit(categories: [List<Disc>], room: F64, options: Options) -> Fit {
   claim result.scale == options.min_scale
     or every share in result.shares { share.packed.is_whole() }
 
+  // Dots shrink only if they don't fit, and are withheld only if they don't fit at min_scale.
+  claim if fits(categories, room, 1.0, options.tolerance) {
+    result.scale == 1.0 and result.is_whole()
+  }
+
+  claim if fits(categories, room, options.min_scale, options.tolerance) { result.is_whole() }
+
   largest(categories, room, options) else overcrowded(categories, room, options)
 }
 
@@ -48,6 +55,11 @@ fn largest(categories: [List<Disc>], room: F64, options: Options) -> Fit? {
 
   claim if result is some(found) { found.covers(categories) }
   claim if result is some(found) { found.is_whole() and options.min_scale <= found.scale <= 1.0 }
+  claim if fits(categories, room, 1.0, options.tolerance) {
+    result is some(found) and found.scale == 1.0
+  }
+
+  claim if fits(categories, room, options.min_scale, options.tolerance) { result is not none }
 
   if at_scale(categories, room, 1.0, options.tolerance) is some(full_size) { return full_size }
 
@@ -70,14 +82,24 @@ fn largest(categories: [List<Disc>], room: F64, options: Options) -> Fit? {
 fn at_scale(categories: [List<Disc>], room: F64, scale: F64, tolerance: F64) -> Fit? {
   claim if result is some(found) { found.covers(categories) }
   claim if result is some(found) { found.is_whole() and identical(found.scale, scale) }
+  claim if fits(categories, room, scale, tolerance) { result is not none }
 
   var packings = List<Packing>(), used = 0.0
   for at, discs in categories {
     invariant packings.size == at
     invariant every i in 0..at { packings[i].offsets.size == categories[i].size }
 
-    packed = try packing.pack_all(scaled(discs, scale), room * rounding_slack, tolerance)
+    invariant identical(used, width_of(categories[..at], room, scale, tolerance))
+
+    packed = try pack_at(discs, room, scale, tolerance)
     used += packed.width()
+    prove identical(used, width_of(categories[..at + 1], room, scale, tolerance))
+    proof first_few_fit(categories, at + 1, room, scale, tolerance)
+    proof first_few_fit(categories, 0, room, scale, tolerance)
+    prove if 0.0 <= room {
+      room <= room * rounding_slack <= room * rounding_slack * rounding_slack
+    }
+
     if used > room * rounding_slack * rounding_slack { return none }
     packings.push(packed)
   }
@@ -85,6 +107,10 @@ fn at_scale(categories: [List<Disc>], room: F64, scale: F64, tolerance: F64) -> 
   widths = bands.share_spare(packings.map(packed => packed.width()), room)
   shares = List.filled_by(packings.size, i => Share { packed: packings[i], width: widths[i] })
   Fit { scale, shares }
+}
+
+fn pack_at(discs: [Disc], room: F64, scale: F64, tolerance: F64) -> Packing? {
+  packing.pack_all(scaled(discs, scale), room * rounding_slack, tolerance)
 }
 
 // Packs the dots at their smallest, and withholds those that their bands have no place for.
@@ -141,4 +167,48 @@ fn confined(discs: [Disc], width: F64, options: Options) -> Share {
 
 fn scaled(discs: [Disc], scale: F64) -> List<Disc> {
   discs.map(disc => Disc { position: disc.position, radius: disc.radius * scale })
+}
+
+// The claims above are written in terms of these definitions, which are never compiled.
+
+// The packing can place every category's discs at this scale, and the swarms add up to no more than
+// the room.
+pub spec fn fits(categories: [List<Disc>], room: F64, scale: F64, tolerance: F64) -> Bool {
+  (every discs in categories { packed_width(discs, room, scale, tolerance) is not none })
+    and width_of(categories, room, scale, tolerance) <= room
+}
+
+spec fn width_of(categories: [List<Disc>], room: F64, scale: F64, tolerance: F64) -> F64 {
+  categories.sum(discs => packed_width(discs, room, scale, tolerance) else 0.0)
+}
+
+spec fn packed_width(discs: [Disc], room: F64, scale: F64, tolerance: F64) -> F64? {
+  if discs.size > Size.max_items() { return none }
+  (try pack_at(discs, room, scale, tolerance)).width()
+}
+
+// No swarm has a negative width, so the first few take no more than all of them.
+proof fn first_few_fit(
+  categories: [List<Disc>],
+  count: Int,
+  room: F64,
+  scale: F64,
+  tolerance: F64,
+) {
+  require 0 <= count <= categories.size
+  decreases categories.size - count
+
+  claim if width_of(categories, room, scale, tolerance) <= room {
+    width_of(categories[..count], room, scale, tolerance) <= room
+  }
+
+  if count < categories.size {
+    first_few_fit(categories, count + 1, room, scale, tolerance)
+    spec width = packed_width(categories[count], room, scale, tolerance) else 0.0
+    prove not (width < 0.0)
+    prove identical(
+      width_of(categories[..count + 1], room, scale, tolerance),
+      width_of(categories[..count], room, scale, tolerance) + width,
+    )
+  }
 }

@@ -39,6 +39,10 @@ pub data Group { category: Text, members: List<Size> }
 // Returns the listed categories, and then the others in order of their first observations.
 pub fn group(observations: [Observation], listed: [Text]) -> List<Group> {
   claim every each in result { are_members(each.members, each.category, observations) }
+  claim every each in result {
+    each.members == indexes_in(each.category, observations, observations.size)
+  }
+
   claim every observation in observations {
     any each in result { each.category == observation.category }
   }
@@ -59,12 +63,29 @@ pub fn group(observations: [Observation], listed: [Text]) -> List<Group> {
       are_members(members, category, observations[..index])
     }
 
+    invariant every category, members in members_of {
+      members == indexes_in(category, observations, index)
+    }
+
     invariant every earlier in observations[..index] { members_of.has(earlier.category) }
 
+    spec earlier_indexes = indexes_in(observation.category, observations, index)
+    prove if earlier_indexes.size > 0 { members_of.has(observations[earlier_indexes[0]].category) }
     members_of.get_or_insert(observation.category, []).push(index)
   }
 
   members_of.map((category, members) => Group { category, members })
+}
+
+// The indexes of the category's observations among the first few, in order.
+pub spec fn indexes_in(category: Str, observations: [Observation], count: Int) -> [Int] {
+  claim every index in result {
+    0 <= index < observations.size and index < count and observations[index].category == category
+  }
+
+  if count <= 0 or count > observations.size { return [] }
+  before = indexes_in(category, observations, count - 1)
+  if observations[count - 1].category == category { before + [count - 1] } else { before }
 }
 
 // The members are the indexes of the category's observations, once each.

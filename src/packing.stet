@@ -23,6 +23,7 @@ pub fn pack(discs: [Disc], room: F64, tolerance: F64) -> Packing {
 // Does the same, but returns none as soon as a disc finds no place.
 pub fn pack_all(discs: [Disc], room: F64, tolerance: F64) -> Packing? {
   claim if result is some(packing) { packing.is_whole() and packing.offsets.size == discs.size }
+  claim if result is some(packing) { not (packing.width() < 0.0) }
 
   packing = sweep(discs, room, tolerance, :give_up)
   if packing.is_whole() { packing } else { none }
@@ -47,10 +48,13 @@ fn sweep(
   limit: F64 = F64.infinity(),
 ) -> Packing {
   claim result.offsets.size == discs.size
+  claim not (result.low > 0.0) and not (result.high < 0.0)
 
   var packing = Packing { offsets: List.filled(discs.size, none), low: 0.0, high: 0.0 }
   var front = Front {}
   for index in sweep_order(discs, tolerance) {
+    invariant not (packing.low > 0.0) and not (packing.high < 0.0)
+
     disc = discs[index]
     core = core_of(disc, tolerance)
     front.advance_to(core)
