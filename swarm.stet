@@ -125,6 +125,15 @@ pub fn lay_out(observations: [Observation], width: F64, options: Options = Optio
     every each in result.swarms { each.markers.is_empty() }
   }
 
+  // A category that fits in an equal share keeps all of its dots, however crowded the others are.
+  claim if succeeds {
+    every at, each in result.swarms {
+      if fits_equal_share(result.swarms, at, observations, width, options) {
+        each.markers.is_empty()
+      }
+    }
+  }
+
   // Each category has one swarm, which draws or counts each of its observations once, and no other.
   claim if succeeds { has_each_category_once(result.swarms, observations) }
   claim if succeeds {
@@ -268,6 +277,18 @@ spec fn would_fit(
   categories = swarms.map(each => discs_in(each.category, observations))
   room = width - options.gap * F64(max(swarms.size - 1, 0))
   fitting.fits(categories, room, scale, options.tolerance)
+}
+
+spec fn fits_equal_share(
+  swarms: [Swarm],
+  at: Int,
+  observations: [Observation],
+  width: F64,
+  options: Options,
+) -> Bool {
+  categories = swarms.map(each => discs_in(each.category, observations))
+  room = width - options.gap * F64(max(swarms.size - 1, 0))
+  fitting.is_quiet(categories, at, room, options)
 }
 
 spec fn discs_in(category: Str, observations: [Observation]) -> [Disc] {

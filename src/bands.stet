@@ -8,6 +8,13 @@ pub const rounding_slack = 1.0 + 1e-12
 
 // Gives each category the width that it needs, and an equal part of the room that's left.
 pub fn share_spare(needs: [F64], room: F64) -> List<F64> {
+  claim result.size == needs.size
+  claim if room.is_finite() and needs.sum() <= room {
+    every at, need in needs {
+      if 0.0 <= need { result[at] >= need }
+    }
+  }
+
   spare = max(room - needs.sum(), 0.0)
   needs.map(need => need + spare / F64(needs.size))
 }
@@ -15,6 +22,13 @@ pub fn share_spare(needs: [F64], room: F64) -> List<F64> {
 // Shares a room that's too small for the needs. A category that fits in an equal share gets what it
 // needs. The others each get a floor, and the rest in proportion to what they still lack.
 pub fn ration(needs: [F64], room: F64) -> List<F64> {
+  claim result.size == needs.size
+  claim if room.is_finite() {
+    every at, need in needs {
+      if 0.0 <= need <= room / F64(needs.size) { result[at] >= need }
+    }
+  }
+
   if needs.sum() <= room { return share_spare(needs, room) }
 
   // The floor keeps one huge category from starving the other crowded ones, and keeps those from
@@ -22,6 +36,12 @@ pub fn ration(needs: [F64], room: F64) -> List<F64> {
   equal_share = room / F64(needs.size)
   quiet_needs = needs.filter(need => need <= equal_share * rounding_slack)
   floor = max(equal_share / 2.0, quiet_needs.max() else 0.0)
+  prove if 0.0 <= equal_share { equal_share <= equal_share * rounding_slack }
+  prove every need in quiet_needs { not need.is_nan() }
+  prove every need in needs {
+    if 0.0 <= need <= equal_share { need <= floor }
+  }
+
   rest = max(room - needs.sum(need => min(need, floor)), 0.0)
   lacking = needs.sum(need => max(need - floor, 0.0))
   needs.map(need => if need <= floor { need } else { floor + rest * ((need - floor) / lacking) })

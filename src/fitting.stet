@@ -44,6 +44,7 @@ pub fn fit(categories: [List<Disc>], room: F64, options: Options) -> Fit {
   }
 
   claim if fits(categories, room, options.min_scale, options.tolerance) { result.is_whole() }
+  claim result.spares_the_quiet(categories, room, options)
 
   largest(categories, room, options) else overcrowded(categories, room, options)
 }
@@ -116,20 +117,35 @@ fn pack_at(discs: [Disc], room: F64, scale: F64, tolerance: F64) -> Packing? {
 // Packs the dots at their smallest, and withholds those that their bands have no place for.
 fn overcrowded(categories: [List<Disc>], room: F64, options: Options) -> Fit {
   claim result.covers(categories) and identical(result.scale, options.min_scale)
+  claim result.spares_the_quiet(categories, room, options)
 
   smallest = categories.map(discs => scaled(discs, options.min_scale))
-  limit = measuring_limit(categories, room)
-  spreads = smallest.map(discs => packing.spread(discs, limit, options.tolerance))
+  limit = measuring_limit(categories.sum(discs => F64(discs.size)), room)
+  spreads = categories.map(discs => spread_at_smallest(discs, limit, options))
   ranges = List.filled_by(smallest.size, at => match spreads[at] {
     some(packed) => Range { least: packed.width(), most: packed.width() }
     none => needs.range_of(smallest[at], options.tolerance).at_least(limit)
   })
 
+  // A need that was measured stands as it is, and is no more than the limit.
+  settled = needs.settle(ranges)
+  wanted = List.filled_by(smallest.size, at => spreads[at]?.width() else settled[at])
+  widths = bands.ration(wanted, room)
+
   var shares = List<Share>()
-  for at, width in bands.ration(needs.settle(ranges), room) {
+  for at, width in widths {
+    invariant every i in 0..at {
+      if is_quiet(categories, i, room, options) { shares[i].packed.is_whole() }
+    }
+
     invariant shares.size == at
     invariant every i in 0..at { shares[i].packed.offsets.size == categories[i].size }
 
+    prove if is_quiet(categories, at, room, options) {
+      spreads[at] is some(packed) and 0.0 <= packed.width() <= width
+    }
+
+    prove if 0.0 <= width { width <= width * rounding_slack }
     if spreads[at] is some(packed) and packed.width() <= width * rounding_slack {
       shares.push(Share { packed, width })
     } else {
@@ -140,10 +156,15 @@ fn overcrowded(categories: [List<Disc>], room: F64, options: Options) -> Fit {
   Fit { scale: options.min_scale, shares }
 }
 
+fn spread_at_smallest(discs: [Disc], limit: F64, options: Options) -> Packing? {
+  packing.spread(scaled(discs, options.min_scale), limit, options.tolerance)
+}
+
 // Packing takes time in proportion to the number of dots and their swarm's width, so the fewer dots
 // there are, the wider a swarm can be measured.
-fn measuring_limit(categories: [List<Disc>], room: F64) -> F64 {
-  count = categories.sum(discs => F64(discs.size))
+fn measuring_limit(count: F64, room: F64) -> F64 {
+  claim if 0.0 <= count and 0.0 < room { room <= result }
+
   room * rounding_slack * max(measuring_budget / (count + 1.0), 1.0)
 }
 
@@ -185,6 +206,22 @@ spec fn width_of(categories: [List<Disc>], room: F64, scale: F64, tolerance: F64
 spec fn packed_width(discs: [Disc], room: F64, scale: F64, tolerance: F64) -> F64? {
   if discs.size > Size.max_items() { return none }
   (try pack_at(discs, room, scale, tolerance)).width()
+}
+
+spec fn Fit.spares_the_quiet(self, categories: [List<Disc>], room: F64, options: Options) -> Bool {
+  every at, share in @shares {
+    if is_quiet(categories, at, room, options) { share.packed.is_whole() }
+  }
+}
+
+// At min_scale, the category's swarm is measured to need no more than an equal share of the room.
+pub spec fn is_quiet(categories: [List<Disc>], at: Int, room: F64, options: Options) -> Bool {
+  discs = categories.get(at) else return false
+  if discs.size > Size.max_items() or not room.is_finite() { return false }
+
+  limit = measuring_limit(categories.sum(each => F64(each.size)), room)
+  spread_at_smallest(discs, limit, options) is some(packed)
+    and packed.width() <= room / F64(categories.size)
 }
 
 // No swarm has a negative width, so the first few take no more than all of them.

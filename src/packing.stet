@@ -33,6 +33,7 @@ pub fn pack_all(discs: [Disc], room: F64, tolerance: F64) -> Packing? {
 // than the limit.
 pub fn spread(discs: [Disc], limit: F64, tolerance: F64) -> Packing? {
   claim if result is some(packing) { packing.is_whole() and packing.offsets.size == discs.size }
+  claim if result is some(packing) { 0.0 <= packing.width() <= limit }
 
   packing = sweep(discs, F64.infinity(), tolerance, :give_up, limit)
   if packing.is_whole() and packing.width() <= limit { packing } else { none }
