@@ -8,7 +8,7 @@ pub const rounding_slack = 1.0 + 1e-12
 
 // Gives each category the width that it needs, and an equal part of the room that's left.
 pub fn share_spare(needs: [F64], room: F64) -> List<F64> {
-  claim result.size == needs.size
+  claim favors_the_busy(needs, result)
   claim if room.is_finite() and needs.sum() <= room {
     every at, need in needs {
       if 0.0 <= need { result[at] >= need }
@@ -22,7 +22,7 @@ pub fn share_spare(needs: [F64], room: F64) -> List<F64> {
 // Shares a room that's too small for the needs. A category that fits in an equal share gets what it
 // needs. The others each get a floor, and the rest in proportion to what they still lack.
 pub fn ration(needs: [F64], room: F64) -> List<F64> {
-  claim result.size == needs.size
+  claim favors_the_busy(needs, result)
   claim if room.is_finite() {
     every at, need in needs {
       if 0.0 <= need <= room / F64(needs.size) { result[at] >= need }
@@ -44,7 +44,22 @@ pub fn ration(needs: [F64], room: F64) -> List<F64> {
 
   rest = max(room - needs.sum(need => min(need, floor)), 0.0)
   lacking = needs.sum(need => max(need - floor, 0.0))
-  needs.map(need => if need <= floor { need } else { floor + rest * ((need - floor) / lacking) })
+  proof some_lack(needs, floor)
+  prove every a in needs {
+    every b in needs {
+      if a <= b {
+        not (rationed(b, floor, rest, lacking) < rationed(a, floor, rest, lacking))
+      }
+    }
+  } by {
+    more_gets_no_less(a, b, floor, rest, lacking)
+  }
+
+  needs.map(need => rationed(need, floor, rest, lacking))
+}
+
+fn rationed(need: F64, floor: F64, rest: F64, lacking: F64) -> F64 {
+  if need <= floor { need } else { floor + rest * ((need - floor) / lacking) }
 }
 
 // Puts the bands in a row that starts at 0. Rounding can't carry one past the total width.
@@ -59,4 +74,31 @@ pub fn side_by_side(widths: [F64], gap: F64, total_width: F64) -> List<Band> {
   }
 
   row
+}
+
+// Each category has a width, and a busier one's is never narrower.
+spec fn favors_the_busy(needs: [F64], widths: [F64]) -> Bool {
+  widths.size == needs.size and every i in 0..needs.size {
+    every j in 0..needs.size {
+      if needs[i] <= needs[j] { not (widths[j] < widths[i]) }
+    }
+  }
+}
+
+proof fn some_lack(needs: [F64], floor: F64) {
+  spec lacking = needs.sum(need => max(need - floor, 0.0))
+  claim not (lacking < 0.0)
+  claim every need in needs {
+    if need > floor { lacking != 0.0 }
+  }
+
+  if needs.size > 0 { some_lack(needs[..needs.size - 1], floor) }
+}
+
+proof fn more_gets_no_less(a: F64, b: F64, floor: F64, rest: F64, lacking: F64) {
+  require not (rest < 0.0), not (lacking < 0.0)
+
+  claim if a <= b and (b <= floor or lacking != 0.0) {
+    not (rationed(b, floor, rest, lacking) < rationed(a, floor, rest, lacking))
+  }
 }

@@ -65,14 +65,78 @@ fn chord(core: Disc, line: F64) -> F64 {
 pub fn settle(ranges: [Range]) -> List<F64> {
   claim result.size == ranges.size
 
-  // Each run of overlapping ranges gets the need at which it starts. Only those above 0 are listed.
-  var levels = List<F64>(), reach = 0.0
-  for range in ranges.sorted_by(range => range.least) {
-    if range.least > reach { levels.push(range.least) }
+  // A swarm that could be as busy as another never gets less.
+  claim if are_proper(ranges) {
+    every i, a in ranges {
+      every j, b in ranges {
+        if a.most >= b.least { result[i] >= result[j] }
+      }
+    }
+  }
+
+  starts = starts_of_runs(ranges)
+  ranges.map(range => last_start(starts, range.least))
+}
+
+// Returns where each run of overlapping ranges starts, unless that's at 0.
+fn starts_of_runs(ranges: [Range]) -> List<F64> {
+  claim if are_proper(ranges) { are_rising(result) and split_none(result, ranges) }
+
+  var starts = List<F64>(), reach = 0.0
+  sorted = ranges.sorted_by(range => range.least)
+  prove if are_proper(ranges) { are_proper(sorted) }
+  prove if are_proper(ranges) {
+    every i in 0..sorted.size {
+      every j in i..sorted.size { sorted[i].least <= sorted[j].least }
+    }
+  }
+
+  for at, range in sorted {
+    invariant if are_proper(ranges) {
+      0.0 <= reach and every i in 0..at { sorted[i].most <= reach }
+    }
+
+    invariant if are_proper(ranges) {
+      every start in starts { start <= reach }
+    }
+
+    invariant if are_proper(ranges) { are_rising(starts) }
+    invariant if are_proper(ranges) { split_none(starts, sorted) }
+
+    if range.least > reach { starts.push(range.least) }
     reach = max(reach, range.most)
   }
 
-  ranges.map(
-    range => levels[..levels.partition_point(level => level <= range.least)].last() else 0.0
-  )
+  starts
+}
+
+fn last_start(starts: [F64], need: F64) -> F64 {
+  claim if are_rising(starts) {
+    result == 0.0 or (result <= need and any start in starts { start == result })
+  }
+
+  claim if are_rising(starts) {
+    0.0 <= result and every start in starts {
+      if start <= need { start <= result }
+    }
+  }
+
+  starts[..starts.partition_point(start => start <= need)].last() else 0.0
+}
+
+spec fn are_proper(ranges: [Range]) -> Bool {
+  every range in ranges { 0.0 <= range.least <= range.most }
+}
+
+spec fn are_rising(starts: [F64]) -> Bool {
+  every i in 0..starts.size {
+    every j in i..starts.size { 0.0 <= starts[i] <= starts[j] }
+  }
+}
+
+// No start lies inside a range.
+spec fn split_none(starts: [F64], ranges: [Range]) -> Bool {
+  every start in starts {
+    every range in ranges { start <= range.least or start > range.most }
+  }
 }
