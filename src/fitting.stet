@@ -119,18 +119,9 @@ fn overcrowded(categories: [List<Disc>], room: F64, options: Options) -> Fit {
   claim result.covers(categories) and identical(result.scale, options.min_scale)
   claim result.spares_the_quiet(categories, room, options)
 
-  smallest = categories.map(discs => scaled(discs, options.min_scale))
   limit = measuring_limit(categories.sum(discs => F64(discs.size)), room)
   spreads = categories.map(discs => spread_at_smallest(discs, limit, options))
-  ranges = List.filled_by(smallest.size, at => match spreads[at] {
-    some(packed) => Range { least: packed.width(), most: packed.width() }
-    none => needs.range_of(smallest[at], options.tolerance).at_least(limit)
-  })
-
-  // A need that was measured stands as it is, and is no more than the limit.
-  settled = needs.settle(ranges)
-  wanted = List.filled_by(smallest.size, at => spreads[at]?.width() else settled[at])
-  widths = bands.ration(wanted, room)
+  widths = bands.ration(needs_of(categories, spreads, limit, options), room)
 
   var shares = List<Share>()
   for at, width in widths {
@@ -149,11 +140,36 @@ fn overcrowded(categories: [List<Disc>], room: F64, options: Options) -> Fit {
     if spreads[at] is some(packed) and packed.width() <= width * rounding_slack {
       shares.push(Share { packed, width })
     } else {
-      shares.push(confined(smallest[at], width, options))
+      shares.push(confined(scaled(categories[at], options.min_scale), width, options))
     }
   }
 
   Fit { scale: options.min_scale, shares }
+}
+
+// Returns each swarm's need at min_scale. One with no spread was too wide to measure, so all that's
+// sure of its need here is that it's no less than that of a swarm which is really less busy.
+fn needs_of(
+  categories: [List<Disc>],
+  spreads: [Packing?],
+  limit: F64,
+  options: Options,
+) -> List<F64> {
+  require spreads.size == categories.size
+
+  claim result.size == spreads.size
+  claim every at, spread in spreads {
+    if spread is some(packed) { identical(result[at], packed.width()) }
+  }
+
+  ranges = List.filled_by(spreads.size, at => match spreads[at] {
+    some(packed) => Range { least: packed.width(), most: packed.width() }
+    none =>
+      needs.range_of(scaled(categories[at], options.min_scale), options.tolerance).at_least(limit)
+  })
+
+  settled = needs.settle(ranges)
+  List.filled_by(spreads.size, at => spreads[at]?.width() else settled[at])
 }
 
 fn spread_at_smallest(discs: [Disc], limit: F64, options: Options) -> Packing? {

@@ -159,6 +159,20 @@ fn expect_no_better_place(plot: Plot, layout: Layout) {
   }
 }
 
+// The center line is off the band's middle only if a dot would otherwise stick out.
+fn expect_centered(plot: Plot, layout: Layout) {
+  rounding = plot.width * 1e-9
+  for group in layout.swarms {
+    if group.center_line > group.band.middle() + rounding {
+      expect group.dots.any(dot => dot.across - dot.radius <= group.band.low + rounding)
+    }
+
+    if group.center_line < group.band.middle() - rounding {
+      expect group.dots.any(dot => dot.across + dot.radius >= dot_limit(group) - rounding)
+    }
+  }
+}
+
 fn expect_rules(plot: Plot) {
   layout = plot.layout()
   expect_true_dots(plot, layout)
@@ -168,6 +182,7 @@ fn expect_rules(plot: Plot) {
   expect_clear_markers(plot, layout)
   expect_outlines(plot, layout)
   expect_no_better_place(plot, layout)
+  expect_centered(plot, layout)
 }
 
 test "the rules hold for random plots" (seed: Int) { expect_rules(random_plot(seed)) }
@@ -193,6 +208,29 @@ test "the rules hold at the extremes of size" {
   }
 
   expect_rules(Plot { observations, width, options: Options { tolerance: each(0.0, 1.0, 1e100) } })
+}
+
+// That the packing passes the overlap check isn't proved, and rounding is the likeliest way to
+// fail.
+test "the rules hold in any unit, and however far along the axis" (seed: Int) {
+  var rng = random.new(seed)
+  plot = if rng.chance(0.5) { random_plot(seed) } else { uneven_plot(seed) }
+  unit = F64(10.0).pow(-100.0 + 180.0 * rng.float())
+  origin = F64(10.0).pow(19.0 * rng.float())
+  expect_rules(Plot {
+    observations: plot.observations.map(each => Observation {
+      ..each,
+      position: (origin + each.position) * unit,
+      radius: each.radius * unit,
+    }),
+    width: plot.width * unit,
+    options: Options {
+      ..plot.options,
+      gap: plot.options.gap * unit,
+      tolerance: plot.options.tolerance * unit,
+      marker_radius: plot.options.marker_radius * unit,
+    },
+  })
 }
 
 test "the order of the observations doesn't change the picture" (seed: Int) {
