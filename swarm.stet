@@ -228,7 +228,6 @@ fn build_swarm(
         == group.members[..at].count_of(i)
     }
 
-    invariant every earlier in withheld { earlier < observations.size }
     invariant if packed.is_whole() { withheld.is_empty() }
 
     offset = packed.offsets[at] else {

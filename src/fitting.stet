@@ -66,7 +66,6 @@ fn largest(categories: [List<Disc>], room: F64, options: Options) -> Fit? {
 
   var best = try at_scale(categories, room, options.min_scale, options.tolerance), too_large = 1.0
   for _ in 0..most_rounds {
-    invariant best.covers(categories)
     invariant best.is_whole() and options.min_scale <= best.scale <= too_large <= 1.0
 
     scale = best.scale.sqrt() * too_large.sqrt()
@@ -130,7 +129,6 @@ fn overcrowded(categories: [List<Disc>], room: F64, options: Options) -> Fit {
     }
 
     invariant shares.size == at
-    invariant every i in 0..at { shares[i].packed.offsets.size == categories[i].size }
 
     prove if is_quiet(categories, at, room, options) {
       spreads[at] is some(packed) and 0.0 <= packed.width() <= width

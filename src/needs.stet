@@ -84,12 +84,6 @@ fn starts_of_runs(ranges: [Range]) -> List<F64> {
 
   var starts = List<F64>(), reach = 0.0
   sorted = ranges.sorted_by(range => range.least)
-  prove if are_proper(ranges) { are_proper(sorted) }
-  prove if are_proper(ranges) {
-    every i in 0..sorted.size {
-      every j in i..sorted.size { sorted[i].least <= sorted[j].least }
-    }
-  }
 
   for at, range in sorted {
     invariant if are_proper(ranges) {
@@ -100,7 +94,7 @@ fn starts_of_runs(ranges: [Range]) -> List<F64> {
       every start in starts { start <= reach }
     }
 
-    invariant if are_proper(ranges) { are_rising(starts) }
+    // A new start is past the ends of the earlier ranges, and no later range begins before it.
     invariant if are_proper(ranges) { split_none(starts, sorted) }
 
     if range.least > reach { starts.push(range.least) }

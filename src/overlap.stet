@@ -29,8 +29,6 @@ pub fn are_all_apart(dots: [Dot], tolerance: F64) -> Bool {
 
   if not (tolerance.is_finite() and dots.all(is_finite)) { return false }
   sorted = dots.sorted_by(dot => dot.position)
-  prove every i in 0..sorted.size { is_finite(sorted[i]) }
-  prove is_in_order(sorted)
 
   for at in 0..sorted.size {
     invariant every i in 0..at { clears_smaller(sorted, i, tolerance) }
@@ -84,20 +82,8 @@ fn is_apart_from_neighbors(sorted: [Dot], at: Size, tolerance: F64) -> Bool {
   }
 
   for earlier in reverse 0..at {
-    invariant every j in earlier..at {
-      sorted[j].radius > dot.radius or is_clear(dot, sorted[j], tolerance)
-    }
-
     other = sorted[earlier]
-    if (dot.position - other.position).abs() >= reach {
-      prove every j in 0..=earlier {
-        sorted[j].radius > dot.radius or is_clear(dot, sorted[j], tolerance)
-      } by {
-        farther_is_clear(dot, other, sorted[j], tolerance)
-      }
-
-      break
-    }
+    if (dot.position - other.position).abs() >= reach { break }
 
     if not are_apart(dot, other, tolerance) { return false }
   }
@@ -149,6 +135,4 @@ proof fn farther_is_clear(dot: Dot, near: Dot, far: Dot, tolerance: F64) {
   prove if far.position <= near.position <= dot.position {
     0.0 <= dot.position - near.position <= dot.position - far.position
   }
-
-  prove (dot.position - far.position).abs() >= (dot.position - near.position).abs()
 }

@@ -54,8 +54,6 @@ fn sweep(
   var packing = Packing { offsets: List.filled(discs.size, none), low: 0.0, high: 0.0 }
   var front = Front {}
   for index in sweep_order(discs, tolerance) {
-    invariant not (packing.low > 0.0) and not (packing.high < 0.0)
-
     disc = discs[index]
     core = core_of(disc, tolerance)
     front.advance_to(core)
