@@ -4,7 +4,7 @@ Lays out swarm plots, in which every observation is a dot of its own. You give e
 1. Each dot keeps its position, and moves sideways to the nearest free place.
 2. Each category gets a band as wide as its swarm needs, plus an equal part of the spare width.
 3. If the swarms don't fit, all the dots shrink together, down to `min_scale`.
-4. If they still don't fit, the dots that have no place are withheld, and markers beside the swarm count them.
+4. If they still don't fit, the dots that have no place are withheld, and markers beside the swarm count them. Busier categories still get wider bands, except that in a large plot, swarms that are wider than the whole plot and roughly as busy get equal ones.
 
 ## Using it
 Add this folder to your project with `stet add DIR plots/swarm`.
@@ -57,18 +57,25 @@ demo/main.stet draws a whole plot as SVG, at three widths. Build it with `stet b
 The time grows with the number of observations times the number of dots that sit side by side. In a width of 1,200, ten thousand observations take under 0.1 s, and a million take 1 to 3 s (test/large.stet). Tens of thousands of ties take much longer if `min_scale` is so small that they all fit in one row.
 
 ## What's proved
-These hold for every layout that's returned.
+These hold for every call, or for every layout that's returned. The proofs take Stet's standard library as given, and suppose that memory doesn't run out.
 - Every dot has exactly its observation's position, and its observation's radius times the layout's one `scale`.
 - That scale is from `min_scale` to 1, and it's `min_scale` if anything is withheld.
 - Each category in the data has one swarm, whose dots and markers' counts add up to its number of observations. Each observation is drawn once or counted once, in its own category and no other.
 - The call never fails with a `Problem` if the numbers are in range and there's no gap. With a gap, it can only fail with `gaps_fill_width`.
+- The call comes to an end, and nothing in it can panic but the overlap check below.
+
+The next three **take the packing's word for how wide a swarm is.** That it packs tightly, and gives up only for want of room, is only tested.
+- If the swarms fit in the width at full size, no dot shrinks or is withheld.
+- If they fit at `min_scale`, no dot is withheld.
+- A category that fits in an equal share at `min_scale` keeps all of its dots.
 
 ## What's checked on every call
-No two dots overlap by more than `layout.tolerance`. The check is proved to cover every pair, and the call would panic if one failed. Its distance formula, and that the packing always passes it, are only tested.
+No two dots overlap by more than `layout.tolerance`, and the call would panic if two did. It's proved that a layout passes only if every pair of centers is far enough apart, by a distance formula that's written separately from the check's and worked out in floats. That the packing always passes, and that the check raises no false alarm, are only tested. So a valid call isn't proved to return.
 
 ## What's only tested
+- A busier category's band is no narrower. Two steps of that are proved: a larger need never gets a smaller share, and a swarm whose need is only known as a range never counts as less busy than one that it could exceed. That the ranges are right, and the rule for finished bands, are tested.
 - A dot is at the nearest free place in its band, and is withheld only if there's none. The lane that holds a band's markers doesn't count as free.
-- Dots shrink only if they don't fit, and hardly more than they have to.
-- Swarms stay in their bands, the bands fill the width, and a busier category's band is no narrower.
+- Dots that shrink do so hardly more than they have to.
+- Swarms stay in their bands, as near the middle as they can be, and the bands fill the width.
 - An outline contains its dots and stays in its band.
 - A marker covers the positions that it counts, and overlaps no dot or other marker.
