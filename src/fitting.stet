@@ -120,7 +120,8 @@ fn overcrowded(categories: [List<Disc>], room: F64, options: Options) -> Fit {
 
   limit = measuring_limit(categories.sum(discs => F64(discs.size)), room)
   spreads = categories.map(discs => spread_at_smallest(discs, limit, options))
-  widths = bands.ration(needs_of(categories, spreads, limit, options), room)
+  wanted = needs_of(categories, spreads, limit, options)
+  widths = bands.ration(wanted, room)
 
   var shares = List<Share>()
   for at, width in widths {
@@ -138,7 +139,7 @@ fn overcrowded(categories: [List<Disc>], room: F64, options: Options) -> Fit {
     if spreads[at] is some(packed) and packed.width() <= width * rounding_slack {
       shares.push(Share { packed, width })
     } else {
-      shares.push(confined(scaled(categories[at], options.min_scale), width, options))
+      shares.push(confined(scaled(categories[at], options.min_scale), wanted[at], width, options))
     }
   }
 
@@ -184,10 +185,12 @@ fn measuring_limit(count: F64, room: F64) -> F64 {
 
 // Packs a swarm whose band is narrower than its need, with a lane for markers unless it squeezes
 // in.
-fn confined(discs: [Disc], width: F64, options: Options) -> Share {
+fn confined(discs: [Disc], need: F64, width: F64, options: Options) -> Share {
   claim result.packed.offsets.size == discs.size
 
-  if packing.pack_all(discs, width * rounding_slack, options.tolerance) is some(packed) {
+  // Squeezing only evens out a lopsided swarm, so one that needs twice its band isn't worth a try.
+  if need <= 2.0 * width
+      and packing.pack_all(discs, width * rounding_slack, options.tolerance) is some(packed) {
     return Share { packed, width }
   }
 
