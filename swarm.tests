@@ -2,6 +2,10 @@ fn tied(count: Size, category: Str = "", position: F64 = 0.0) -> List<Observatio
   List.filled(count, Observation { position, radius: 5.0, category })
 }
 
+fn observations_at(positions: [F64], radius: F64) -> List<Observation> {
+  positions.map(position => Observation { position, radius })
+}
+
 fn bands_of(layout: Layout) -> List<(F64, F64)> {
   layout.swarms.map(swarm => (swarm.band.low, swarm.band.high))
 }
@@ -32,6 +36,27 @@ test "dots keep their size if a wider band is enough" {
 test "an exact fit isn't lost to rounding" (count: u8) {
   observations = List.filled(count, Observation { position: 0.3, radius: 0.1 })
   expect lay_out(observations, F64(max(count, 1)) / 5.0).scale == 1.0
+}
+
+test "a dot takes a place that it fits exactly" {
+  observations = observations_at([0.0, 7.0, 7.0, 7.0, 14.0, 14.0, 14.0], 4.0)
+  [swarm] = lay_out(observations, 100.0).swarms else panic("there's one category")
+  expect swarm.dots[4..].map(dot => dot.across.round_to(6)) == [50.0, 42.0, 58.0]
+
+  // The swarm is 27.9 wide.
+  expect lay_out(observations, 28.0).scale == 1.0
+  expect lay_out(observations, 28.0, Options { min_scale: 1.0 }).swarms[0].dots.size == 7
+}
+
+test "dots that just touch along the axis stay in single file" {
+  layout = lay_out(observations_at([100.0, 106.6], 3.3), 6.6, Options { min_scale: 1.0 })
+  expect layout.swarms[0].dots.map(dot => dot.across) == [3.3, 3.3]
+}
+
+test "a dot that's as near on both sides goes to the narrower one" {
+  layout = lay_out(observations_at([0.0, 4.0, 4.0, 4.0, 8.0, 8.0], 5.0), 100.0)
+  expect layout.swarms[0].dots.map(dot => dot.across.round())
+    == [50.0, 59.0, 41.0, 69.0, 32.0, 22.0]
 }
 
 test "all dots shrink together, and hardly more than they have to" {
