@@ -63,6 +63,46 @@ pub fn uneven_plot(seed: Int) -> Plot {
   Plot { observations, width: 20.0 + 200.0 * rng.float().powi(2), options }
 }
 
+// The values are evenly spaced, as ratings and counts are, and the dots are all one size. So many
+// of them have a place that they fit exactly, or one as near on each side.
+pub fn grid_plot(seed: Int) -> Plot {
+  var rng = random.new(seed)
+  radius = F64(2 + rng.below(4))
+  spacing = F64(1 + rng.below(10))
+  row_count = 2 + rng.below(10)
+  category_count = 1 + rng.below(2)
+  observations = List.filled_by(20 + rng.below(60), _ => Observation {
+    position: spacing * F64(rng.below(row_count)),
+    radius,
+    category: "{rng.below(category_count)}",
+  })
+
+  options = Options {
+    min_scale: [0.5, 1.0][rng.below(2)],
+    tolerance: [0.0, 0.0, 1.0][rng.below(3)],
+  }
+
+  Plot { observations, width: F64(20 + rng.below(300)), options }
+}
+
+// Returns the plot moved along the axis, and then with every length multiplied by the unit.
+pub fn Plot.converted(self, origin: F64, unit: F64) -> Plot {
+  Plot {
+    observations: @observations.map(each => Observation {
+      ..each,
+      position: (origin + each.position) * unit,
+      radius: each.radius * unit,
+    }),
+    width: @width * unit,
+    options: Options {
+      ..@options,
+      gap: @options.gap * unit,
+      tolerance: @options.tolerance * unit,
+      marker_radius: @options.marker_radius * unit,
+    },
+  }
+}
+
 pub fn Plot.layout(self) -> Layout { swarm.lay_out(@observations, @width, @options) }
 
 pub fn has_overflow(layout: Layout) -> Bool {

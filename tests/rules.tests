@@ -2,7 +2,7 @@
 // only what a caller can see.
 import random
 import swarm { Dot, Layout, Observation, Options, Point, Swarm }
-import ./plots { Plot, has_overflow, random_plot, uneven_plot }
+import ./plots { Plot, grid_plot, has_overflow, random_plot, uneven_plot }
 
 fn overlap(a: Dot, b: Dot) -> F64 {
   a.radius + b.radius - (a.position - b.position).hypot(a.across - b.across)
@@ -118,17 +118,16 @@ fn expect_outlines(plot: Plot, layout: Layout) {
   }
 }
 
-// Returns the places in the band where a dot would be clear of all the others, with a little to
+// Returns the places in the band where a dot would be clear of all the others, with this much to
 // spare. If there's any, the nearest to the center line is among these.
-fn free_places(plot: Plot, group: Swarm, dot: Dot) -> List<F64> {
-  spare = plot.width * 1e-7
+fn free_places(plot: Plot, group: Swarm, dot: Dot, spare: F64) -> List<F64> {
   low = group.band.low + dot.radius + spare
   high = dot_limit(group) - dot.radius - spare
   others = group.dots.filter(other => other.observation != dot.observation)
 
   var places: List<F64> = [group.center_line, low, high]
   for other in others {
-    reach = dot.radius + other.radius - plot.options.tolerance + 2.0 * spare
+    reach = dot.radius + other.radius - plot.options.tolerance + 2.0 * max(spare, 0.0)
     square = reach * reach - (dot.position - other.position).powi(2)
     if square > 0.0 {
       places.extend([other.across - square.sqrt(), other.across + square.sqrt()])
@@ -142,11 +141,11 @@ fn free_places(plot: Plot, group: Swarm, dot: Dot) -> List<F64> {
   )
 }
 
-fn expect_no_better_place(plot: Plot, layout: Layout) {
+fn expect_no_better_place(plot: Plot, layout: Layout, spare: F64) {
   for group in layout.swarms {
     for dot in group.dots {
       distance = (dot.across - group.center_line).abs() - plot.width * 1e-9
-      for place in free_places(plot, group, dot) {
+      for place in free_places(plot, group, dot, spare) {
         expect (place - group.center_line).abs() >= distance
       }
     }
@@ -154,7 +153,7 @@ fn expect_no_better_place(plot: Plot, layout: Layout) {
     for index in group.markers.flat_map(marker => marker.observations) {
       Observation { position, radius, .. } = plot.observations[index]
       dot = Dot { observation: index, position, across: 0.0, radius: radius * layout.scale }
-      expect free_places(plot, group, dot) == []
+      expect free_places(plot, group, dot, spare) == []
     }
   }
 }
@@ -181,13 +180,21 @@ fn expect_rules(plot: Plot) {
   expect_own_bands(plot, layout)
   expect_clear_markers(plot, layout)
   expect_outlines(plot, layout)
-  expect_no_better_place(plot, layout)
+  expect_no_better_place(plot, layout, spare: plot.width * 1e-7)
   expect_centered(plot, layout)
 }
 
 test "the rules hold for random plots" (seed: Int) { expect_rules(random_plot(seed)) }
 
 test "the rules hold for uneven plots" (seed: Int) { expect_rules(uneven_plot(seed)) }
+
+test "the rules hold for evenly spaced values, where an exact fit is a free place" (seed: Int) {
+  plot = grid_plot(seed)
+  expect_rules(plot)
+
+  // A little less than nothing to spare keeps this test's own rounding from hiding a place.
+  expect_no_better_place(plot, plot.layout(), spare: -1e-12)
+}
 
 test "the random plots include ones that fit, shrink and overflow" {
   layouts = List.filled_by(100, seed => random_plot(seed).layout())
@@ -217,20 +224,22 @@ test "the rules hold in any unit, and however far along the axis" (seed: Int) {
   plot = if rng.chance(0.5) { random_plot(seed) } else { uneven_plot(seed) }
   unit = F64(10.0).pow(-100.0 + 180.0 * rng.float())
   origin = F64(10.0).pow(19.0 * rng.float())
-  expect_rules(Plot {
-    observations: plot.observations.map(each => Observation {
-      ..each,
-      position: (origin + each.position) * unit,
-      radius: each.radius * unit,
-    }),
-    width: plot.width * unit,
-    options: Options {
-      ..plot.options,
-      gap: plot.options.gap * unit,
-      tolerance: plot.options.tolerance * unit,
-      marker_radius: plot.options.marker_radius * unit,
-    },
-  })
+  expect_rules(plot.converted(origin, unit))
+}
+
+// Each unit rounds in its own way, so this fails if rounding decides where any dot goes.
+test "the picture is the same in any unit" (seed: Int) {
+  var rng = random.new(seed)
+  plot = grid_plot(seed)
+  unit = F64(10.0).pow(-3.0 + 6.0 * rng.float())
+  before = plot.layout()
+  after = plot.converted(100.0 * rng.float(), unit).layout()
+  expect after.scale == before.scale
+  for at, group in after.swarms {
+    dots = before.swarms[at].dots
+    expect group.dots.map(dot => dot.observation) == dots.map(dot => dot.observation)
+    for index, dot in group.dots { expect (dot.across / unit).is_near(dots[index].across, 1e-8) }
+  }
 }
 
 test "the order of the observations doesn't change the picture" (seed: Int) {
