@@ -18,6 +18,7 @@
 ## Other rules
 - Dots are placed in order of their low edges on the value axis, larger ones first in a tie, and each takes the nearest place that's still free. So the picture doesn't depend on the order of a category's observations, though which of two identical ones is withheld does: the later one.
 - If both sides are as near, a dot goes to the side on which the swarm is narrower, or else to the high side.
+- A place that a dot fits exactly is free. For that, and for ties between the sides, lengths that differ by less than one part in ten billion count as equal.
 - The scale is within half a percent of one that didn't fit. The packing is greedy, so a larger scale may happen to fit too, and isn't looked for.
 - In an overcrowded plot, a category that fits in an equal share of the width keeps all of its dots. Each other one gets at least half of an equal share, and the rest goes by what they lack.
 - A swarm that's wider than the whole plot is measured only if that's cheap, which is up to about 20,000 / (the number of observations) times the width. Past that, its need is only known to within a factor of about 2 to 4, or more if its radii vary. Categories whose needs can't be told apart, directly or by way of others, get equal bands.

@@ -1,6 +1,11 @@
 // Packs one category's dots around a center line. An offset is a sideways distance from that line,
 // and is negative on its low side.
 
+// Lengths that differ by less than this fraction count as equal. Evenly spaced values give many
+// exact fits and ties, which rounding would otherwise decide. It's a tenth of what the layout's
+// tolerance allows for rounding.
+const closeness = 1e-10
+
 // A dot that has yet to be placed.
 pub data Disc { position: F64, radius: F64 }
 
@@ -60,7 +65,8 @@ fn sweep(
 
     lowest = packing.high - room + disc.radius
     highest = packing.low + room - disc.radius
-    nearest = front.nearest_free(lowest, highest, ties_go_low: packing.high > -packing.low)
+    ties_go_low = is_shorter(-packing.low, packing.high)
+    nearest = front.nearest_free(lowest, highest, ties_go_low)
     if nearest is some(offset) and 2.0 * disc.radius <= room {
       front.add(core, offset)
       packing.offsets[index] = offset
@@ -99,8 +105,11 @@ fn sweep_order(discs: [Disc], tolerance: F64) -> List<Size> {
 
 data Placed { core: Disc, offset: F64 }
 
-// The offsets strictly between low and high are taken.
-data Blocked { low: F64, high: F64 }
+// A disc just touches another at the offsets low and high. Those in between are taken, unless
+// they're within the margin of an end.
+data Blocked { low: F64, high: F64, margin: F64 }
+
+fn Blocked.takes(self, offset: F64) -> Bool { @low + @margin < offset < @high - @margin }
 
 // The placed discs that the sweep hasn't yet passed, and what each denies to the current disc. Both
 // lists are in order of the discs' offsets.
@@ -115,9 +124,13 @@ fn Front.advance_to(edit self, core: Disc) {
   for other in @placed {
     reach = core.radius + other.core.radius
     along = (core.position - other.core.position).abs()
-    if along < reach {
+    if is_shorter(along, reach) {
       across = ((reach - along) * (reach + along)).sqrt()
-      @blocked.push(Blocked { low: other.offset - across, high: other.offset + across })
+      @blocked.push(Blocked {
+        low: other.offset - across,
+        high: other.offset + across,
+        margin: closeness * reach,
+      })
     }
   }
 }
@@ -129,11 +142,11 @@ fn Front.nearest_free(self, lowest: F64, highest: F64, ties_go_low: Bool) -> F64
   // can't land in an earlier one, unless that contains it and was stepped over already.
   var above = max(0.0, lowest), below = min(0.0, highest)
   for span in @blocked {
-    if span.low < above < span.high { above = span.high }
+    if span.takes(above) { above = span.high }
   }
 
   for span in reverse @blocked {
-    if span.low < below < span.high { below = span.low }
+    if span.takes(below) { below = span.low }
   }
 
   if above > highest {
@@ -141,8 +154,12 @@ fn Front.nearest_free(self, lowest: F64, highest: F64, ties_go_low: Bool) -> F64
   }
 
   if below < lowest { return above }
-  if -below < above or (-below == above and ties_go_low) { below } else { above }
+  if is_shorter(-below, above) { return below }
+  if is_shorter(above, -below) { return above }
+  if ties_go_low { below } else { above }
 }
+
+fn is_shorter(length: F64, other: F64) -> Bool { length < other * (1.0 - closeness) }
 
 fn Front.add(edit self, core: Disc, offset: F64) {
   // A core with no area blocks nothing that comes after it in the sweep.
