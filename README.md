@@ -60,8 +60,8 @@ The time grows with the number of observations times the number of dots that sit
 These hold for every call, or for every layout that's returned. The proofs take Stet's standard library as given, and suppose that memory doesn't run out.
 - Every dot has exactly its observation's position, and its observation's radius times the layout's one `scale`.
 - That scale is from `min_scale` to 1, and it's `min_scale` if anything is withheld.
-- Each category in the data has one swarm, whose dots and markers' counts add up to its number of observations. Each observation is drawn once or counted once, in its own category and no other.
-- The call never fails with a `Problem` if the numbers are in range and there's no gap. With a gap, it can only fail with `gaps_fill_width`.
+- There's one swarm for each category that's listed or in the data, and no other. Its dots and markers' counts add up to its number of observations. Each observation is drawn once or counted once, in its own category and no other.
+- The call never fails with a `Problem` if the numbers are in range and the gaps leave some of the width.
 - The call comes to an end, and nothing in it can panic but the overlap check below.
 
 The next three **take the packing's word for how wide a swarm is.** That it packs tightly, and gives up only for want of room, is only tested.

@@ -137,12 +137,23 @@ pub fn lay_out(observations: [Observation], width: F64, options: Options = Optio
   // Each category has one swarm, which draws or counts each of its observations once, and no other.
   claim if succeeds { has_each_category_once(result.swarms, observations) }
   claim if succeeds {
+    has_just_the_categories_given(result.swarms, observations, options.categories)
+  }
+
+  claim if succeeds {
     every each in result.swarms { each.accounts_for(observations) }
   }
 
   // Crowding is never a reason to fail.
   claim if input.is_valid(observations, width, options) { succeeds or fails :gaps_fill_width }
   claim if input.is_valid(observations, width, options) and options.gap == 0.0 { succeeds }
+
+  // Nor is a gap, if the bands are left some width.
+  spec gap_count = max(input.group(observations, options.categories).size - 1, 0)
+  claim if input.is_valid(observations, width, options)
+      and width - options.gap * F64(gap_count) > 0.0 {
+    succeeds
+  }
 
   // No two dots overlap, and none is off at infinity. This holds because every call checks it at
   // the end.
@@ -304,6 +315,16 @@ spec fn has_each_category_once(swarms: [Swarm], observations: [Observation]) -> 
     and every i in 0..swarms.size {
       every j in 0..i { swarms[i].category != swarms[j].category }
     }
+}
+
+spec fn has_just_the_categories_given(
+  swarms: [Swarm],
+  observations: [Observation],
+  listed: [Text],
+) -> Bool {
+  (every category in listed {
+    any each in swarms { each.category == category }
+  }) and every each in swarms { input.is_given(each.category, observations, listed) }
 }
 
 spec fn Swarm.accounts_for(self, observations: [Observation]) -> Bool {

@@ -47,13 +47,20 @@ pub fn group(observations: [Observation], listed: [Text]) -> List<Group> {
     any each in result { each.category == observation.category }
   }
 
+  claim every category in listed {
+    any each in result { each.category == category }
+  }
+
+  claim every each in result { is_given(each.category, observations, listed) }
   claim every i in 0..result.size {
     every j in 0..i { result[i].category != result[j].category }
   }
 
   var members_of = Map<Text, List<Size>>()
-  for category in listed {
+  for at, category in listed {
     invariant every _, members in members_of { members.is_empty() }
+    invariant every name, _ in members_of { is_given(name, observations, listed) }
+    invariant every earlier in listed[..at] { members_of.has(earlier) }
 
     members_of[category] = []
   }
@@ -68,6 +75,8 @@ pub fn group(observations: [Observation], listed: [Text]) -> List<Group> {
     }
 
     invariant every earlier in observations[..index] { members_of.has(earlier.category) }
+    invariant every category in listed { members_of.has(category) }
+    invariant every category, _ in members_of { is_given(category, observations, listed) }
 
     spec earlier_indexes = indexes_in(observation.category, observations, index)
     prove if earlier_indexes.size > 0 { members_of.has(observations[earlier_indexes[0]].category) }
@@ -75,6 +84,12 @@ pub fn group(observations: [Observation], listed: [Text]) -> List<Group> {
   }
 
   members_of.map((category, members) => Group { category, members })
+}
+
+// The category is listed, or an observation has it.
+pub spec fn is_given(category: Str, observations: [Observation], listed: [Text]) -> Bool {
+  (any name in listed { name == category })
+    or any observation in observations { observation.category == category }
 }
 
 // The indexes of the category's observations among the first few, in order.
