@@ -185,10 +185,6 @@ pub fn lay_out(observations: [Observation], width: F64, options: Options = Optio
     swarms.push(build_swarm(observations, groups[at], fit.shares[at], fit.scale, band))
   }
 
-  prove every i in 0..groups.size {
-    identical(discs[i], discs_in(swarms[i].category, observations))
-  }
-
   prove identical(discs, swarms.map(each => discs_in(each.category, observations)))
 
   tolerance = options.tolerance + width * 1e-9
