@@ -4,7 +4,7 @@ Lays out swarm plots, in which every observation is a dot of its own. You give e
 1. Each dot keeps its position, and moves sideways to the nearest free place.
 2. Each category gets a band as wide as its swarm needs, plus an equal part of the spare width.
 3. If the swarms don't fit, all the dots shrink together, down to `min_scale`.
-4. If they still don't fit, the dots that have no place are withheld, and markers beside the swarm count them. Busier categories still get wider bands, except that in a large plot, swarms that are wider than the whole plot and roughly as busy get equal ones.
+4. If they still don't fit, the dots that have no place are withheld, and markers beside the swarm count them. Busier categories still get wider bands, with one exception. From a few thousand observations up, swarms that are wider than the whole plot may get equal bands, even if one is many times as busy (see NOTES.md).
 
 ## Using it
 Add this folder to your project with `stet add DIR plots/swarm`.
@@ -42,7 +42,7 @@ demo/main.stet draws a whole plot as SVG, at three widths. Build it with `stet b
 | `categories` | none | The first bands, in order, even if they're empty. Others follow in order of first appearance. |
 | `gap` | 0 | The space between bands. Leave enough for your labels, since a band can be as narrow as its swarm. |
 | `min_scale` | 0.5 | How far dots may shrink. At 1, they never do. |
-| `tolerance` | 0 | How deeply two dots may overlap. `layout.tolerance` is this plus a billionth of the width, for rounding. |
+| `tolerance` | 0 | How deeply two dots may overlap. It doesn't shrink with them, so keep it well below their smallest radius. `layout.tolerance` is this plus a billionth of the width, for rounding. |
 | `marker_radius` | 10 | The size of a marker. |
 
 | A swarm's field | What it holds |
@@ -54,7 +54,7 @@ demo/main.stet draws a whole plot as SVG, at three widths. Build it with `stet b
 
 `lay_out` fails with a `Problem` if a number is NaN, beyond 1e100 or outside its range, as a negative radius is, or if the gaps take up the whole width.
 
-The time grows with the number of observations times the number of dots that sit side by side. In a width of 1,200, ten thousand observations take under 0.1 s, and a million take 1 to 3 s (test/large.stet). Tens of thousands of ties take much longer if `min_scale` is so small that they all fit in one row.
+The time grows with the number of observations times the number of dots that sit side by side. In a width of 1,200, ten thousand observations take under 0.1 s, and a million take 1 to 3 s (test/large.stet). Ties take much longer if `min_scale` is so small that thousands fit in one row: 100,000 observations of five values take over 30 s at a `min_scale` of 0.001.
 
 ## What's proved
 These hold for every call, or for every layout that's returned. The proofs take Stet's standard library as given, and suppose that memory doesn't run out.
@@ -74,8 +74,8 @@ No two dots overlap by more than `layout.tolerance`, and the call would panic if
 
 ## What's only tested
 - A busier category's band is no narrower. Two steps of that are proved: a larger need never gets a smaller share, and a swarm whose need is only known as a range never counts as less busy than one that it could exceed. That the ranges are right, and the rule for finished bands, are tested.
-- A dot is at the nearest free place in its band, and is withheld only if there's none. The lane that holds a band's markers doesn't count as free.
-- Dots that shrink do so hardly more than they have to.
+- A dot is at the nearest free place in its band, even one that it fits exactly, and is withheld only if there's none. The lane that holds a band's markers doesn't count as free.
+- Dots that shrink are within half a percent of a size that doesn't fit. Now and then a larger size would fit too, and isn't found.
 - Swarms stay in their bands, as near the middle as they can be, and the bands fill the width.
 - An outline contains its dots and stays in its band.
 - A marker covers the positions that it counts, and overlaps no dot or other marker.
