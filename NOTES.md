@@ -3,11 +3,7 @@
 ## Open questions
 - **May a much busier category get just an equal band?** SPEC.md says that busy categories get wider ones. Here, swarms that are too large to measure get equal bands if their needs can't be told apart, directly or by way of others (see below). So 2,000 and 4,000 five-star ratings get 200 each of a width of 400, and bell curves of 5,000, 12,000, 30,000, 75,000 and 180,000 get 60 each of 300. The alternatives are to measure them, in time that's quadratic in their size, or to go by an estimate, which would sometimes break rule 6.
 - **Should the markers' lane cost dots along the whole axis?** Here it does. In a width of 19, with dots of radius 5 that may not shrink, one tied pair leaves no room for any dot, so 49 lone ones are withheld too. The alternative is to keep dots out of the lane only where a marker stands.
-- **Should a dot that can never be drawn count toward its category's need?** Here it does. In a width of 100, one dot of radius 5,000 takes 74 for a band with no dots in it, and a neighbor with 30 ties of radius 5 draws 2. Leaving it out would give that width to the others.
-- **May dots shrink until they can't be seen?** Here they may, if `min_scale` allows it, and then many ties take quadratic time. The alternative is a limit on how many dots sit side by side, which would withhold some before they reach `min_scale`.
-- **Who states the tolerance?** SPEC.md doesn't say. Here the caller may, and it's 0 otherwise. The package adds a billionth of the width for rounding, and returns the sum. It doesn't shrink with the dots, so with a tolerance of 1, 10,000 ties of radius 1 "fit" in a width of 100, piled up at about half size with no marker. And in a width of 1e18, ties of radius 5 are all drawn in one place, which that billionth allows.
-- **How far may dots shrink?** Without a floor nothing would ever overflow. The caller sets one, and it's half size otherwise.
-- **What makes a category busy?** Here it's the width that its swarm needs, and not its number of observations. A thousand dots in single file need one dot's width. A swarm's *need* is the width that it spreads over when nothing confines it, and swarms *fit* in a width if their needs add up to no more. A lopsided swarm may squeeze into less than its need, but that isn't promised.
+- **Should the tolerance shrink with the dots?** Here it doesn't, so with a tolerance of 1, 10,000 ties of radius 1 "fit" in a width of 100, piled up at about half size with no marker.
 
 ## Rules that must always hold
 1. My dot is drawn at exactly the position that I gave it.
@@ -19,6 +15,11 @@
 7. An outline has all of its swarm's dots inside it, and a marker covers no dot and no other marker.
 
 ## Other rules
+- The caller states the tolerance, which is 0 otherwise. The package adds a billionth of the width for rounding, even in a vast width. So in a width of 1e18, ties of radius 5 are all drawn in one place.
+- Dots shrink to half size unless the caller says otherwise. There's no limit on how small, even if they can't be seen and many ties then take quadratic time.
+- A swarm's need, and not its number of observations, makes it busy. Its *need* is the width that it spreads over when nothing confines it, so a thousand dots in single file need one dot's width.
+- Swarms *fit* in a width if their needs add up to no more. A lopsided swarm may squeeze into less than its need, but that isn't promised.
+- A dot that's too large ever to be drawn still counts toward its category's need. In a width of 100, one of radius 5,000 takes 74 for a band with no dots in it.
 - Dots are placed in order of their low edges on the value axis, larger ones first in a tie, and each takes the nearest place that's still free. So the picture doesn't depend on the order of a category's observations, though which of two identical ones is withheld does: the later one.
 - If both sides are as near, a dot goes to the side on which the swarm is narrower, or else to the high side.
 - A place that a dot fits exactly is free. For that, and for ties between the sides, lengths that differ by less than one part in ten billion count as equal.
