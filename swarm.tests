@@ -153,6 +153,26 @@ test "the layout states its tolerance" {
   expect lay_out(tied(2), 1000.0, Options { tolerance: 0.5 }).tolerance.is_near(0.500001, 1e-12)
 }
 
+test "shrunken dots don't pile up within the tolerance" {
+  observations = List.filled(10_000, Observation { position: 0.0, radius: 1.0 })
+  layout = lay_out(observations, 100.0, Options { tolerance: 1.0 })
+  expect layout.scale == 0.5 and layout.tolerance.is_near(0.5000001, 1e-15)
+
+  row = layout.swarms[0].dots.map(dot => dot.across).sorted()
+  expect row.size == 159
+  for at in 1..row.size { expect (row[at] - row[at - 1]).is_near(0.5, 1e-9) }
+  expect layout.swarms[0].markers.map(marker => marker.count()) == [9841]
+}
+
+test "the tolerance shrinks with the dots" {
+  options = Options { tolerance: 2.0 }
+  expect lay_out(tied(3), 26.0, options).scale == 1.0
+
+  layout = lay_out(tied(3), 21.0, options)
+  expect 0.803 <= layout.scale <= 0.808 and layout.swarms[0].dots.size == 3
+  expect layout.tolerance.is_near(2.0 * layout.scale + 0.000000021, 1e-15)
+}
+
 test "a number that can't be a length is refused, and named" {
   bad = each(F64.nan(), F64.infinity(), -F64.infinity(), 1e101, -1e101)
   expect lay_out(tied(2) + tied(1, position: bad), 100.0) fails :bad_position(2)
