@@ -155,10 +155,10 @@ pub fn lay_out(observations: [Observation], width: F64, options: Options = Optio
     succeeds
   }
 
-  // No two dots overlap, and none is off at infinity. This holds because every call checks it at
-  // the end.
+  // No two dots overlap by more than the tolerance times the scale, and none is off at infinity.
+  // This holds because every call checks it at the end.
   claim if succeeds {
-    identical(result.tolerance, options.tolerance + width * 1e-9)
+    identical(result.tolerance, options.tolerance * result.scale + width * 1e-9)
   }
 
   claim if succeeds {

@@ -18,7 +18,7 @@ fn expect_true_dots(plot: Plot, layout: Layout) {
 }
 
 fn expect_no_overlap(plot: Plot, layout: Layout) {
-  expect layout.tolerance <= plot.options.tolerance + plot.width * 1e-9
+  expect layout.tolerance == plot.options.tolerance * layout.scale + plot.width * 1e-9
   dots = layout.swarms.flat_map(group => group.dots)
   for at, dot in dots {
     for other in dots[..at] { expect overlap(dot, other) <= layout.tolerance }
@@ -120,14 +120,14 @@ fn expect_outlines(plot: Plot, layout: Layout) {
 
 // Returns the places in the band where a dot would be clear of all the others, with this much to
 // spare. If there's any, the nearest to the center line is among these.
-fn free_places(plot: Plot, group: Swarm, dot: Dot, spare: F64) -> List<F64> {
+fn free_places(tolerance: F64, group: Swarm, dot: Dot, spare: F64) -> List<F64> {
   low = group.band.low + dot.radius + spare
   high = dot_limit(group) - dot.radius - spare
   others = group.dots.filter(other => other.observation != dot.observation)
 
   var places: List<F64> = [group.center_line, low, high]
   for other in others {
-    reach = dot.radius + other.radius - plot.options.tolerance + 2.0 * max(spare, 0.0)
+    reach = dot.radius + other.radius - tolerance + 2.0 * max(spare, 0.0)
     square = reach * reach - (dot.position - other.position).powi(2)
     if square > 0.0 {
       places.extend([other.across - square.sqrt(), other.across + square.sqrt()])
@@ -135,17 +135,17 @@ fn free_places(plot: Plot, group: Swarm, dot: Dot, spare: F64) -> List<F64> {
   }
 
   places.filter(
-    across => low <= across <= high and others.all(other => {
-      overlap(Dot { ..dot, across }, other) <= plot.options.tolerance - spare
-    })
+    across => low <= across <= high
+      and others.all(other => { overlap(Dot { ..dot, across }, other) <= tolerance - spare })
   )
 }
 
 fn expect_no_better_place(plot: Plot, layout: Layout, spare: F64) {
+  tolerance = plot.options.tolerance * layout.scale
   for group in layout.swarms {
     for dot in group.dots {
       distance = (dot.across - group.center_line).abs() - plot.width * 1e-9
-      for place in free_places(plot, group, dot, spare) {
+      for place in free_places(tolerance, group, dot, spare) {
         expect (place - group.center_line).abs() >= distance
       }
     }
@@ -153,7 +153,7 @@ fn expect_no_better_place(plot: Plot, layout: Layout, spare: F64) {
     for index in group.markers.flat_map(marker => marker.observations) {
       Observation { position, radius, .. } = plot.observations[index]
       dot = Dot { observation: index, position, across: 0.0, radius: radius * layout.scale }
-      expect free_places(plot, group, dot, spare) == []
+      expect free_places(tolerance, group, dot, spare) == []
     }
   }
 }
@@ -239,6 +239,26 @@ test "the picture is the same in any unit" (seed: Int) {
     dots = before.swarms[at].dots
     expect group.dots.map(dot => dot.observation) == dots.map(dot => dot.observation)
     for index, dot in group.dots { expect (dot.across / unit).is_near(dots[index].across, 1e-8) }
+  }
+}
+
+test "shrinking only zooms out, so it hides no more of a dot than full size does" (seed: Int) {
+  var plot = uneven_plot(seed)
+  plot.options.tolerance = each(0.7, 3.0)
+  layout = plot.layout()
+  if has_overflow(layout) { return }
+
+  // The positions and the width grow, in place of the dots shrinking.
+  var zoomed = plot.converted(0.0, 1.0 / layout.scale)
+  for at, observation in plot.observations { zoomed.observations[at].radius = observation.radius }
+  zoomed.options = Options { ..zoomed.options, tolerance: plot.options.tolerance, min_scale: 1.0 }
+
+  for at, group in zoomed.layout().swarms {
+    dots = layout.swarms[at].dots
+    expect group.dots.size == dots.size
+    for index, dot in group.dots {
+      expect (dot.across * layout.scale).is_near(dots[index].across, 1e-6)
+    }
   }
 }
 

@@ -11,7 +11,7 @@ fn need_of(plot: Plot, category: Str, scale: F64) -> F64 {
 
   // This is twice what the dots would take in one row, so none has a reason to shrink or go.
   ample = 1.0 + 4.0 * alone.sum(each => each.radius)
-  layout = swarm.lay_out(alone, ample, Options { tolerance: plot.options.tolerance })
+  layout = swarm.lay_out(alone, ample, Options { tolerance: plot.options.tolerance * scale })
   dots = layout.swarms[0].dots
   expect layout.scale == 1.0 and dots.size == alone.size
 
