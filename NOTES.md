@@ -3,11 +3,10 @@
 ## Open questions
 - **May a much busier category get just an equal band?** SPEC.md says that busy categories get wider ones. Here, swarms that are too large to measure get equal bands if their needs can't be told apart, directly or by way of others (see below). So 2,000 and 4,000 five-star ratings get 200 each of a width of 400, and bell curves of 5,000, 12,000, 30,000, 75,000 and 180,000 get 60 each of 300. The alternatives are to measure them, in time that's quadratic in their size, or to go by an estimate, which would sometimes break rule 6.
 - **Should the markers' lane cost dots along the whole axis?** Here it does. In a width of 19, with dots of radius 5 that may not shrink, one tied pair leaves no room for any dot, so 49 lone ones are withheld too. The alternative is to keep dots out of the lane only where a marker stands.
-- **Should the tolerance shrink with the dots?** Here it doesn't, so with a tolerance of 1, 10,000 ties of radius 1 "fit" in a width of 100, piled up at about half size with no marker.
 
 ## Rules that must always hold
 1. My dot is drawn at exactly the position that I gave it.
-2. No two dots overlap by more than the stated tolerance, even in different categories.
+2. No two dots overlap by more than my tolerance times the scale, plus a billionth of the width, even in different categories.
 3. No dot is withheld until the dots have shrunk as far as I allow, and all of them shrink by the same factor. They shrink only if they don't fit, and none is withheld if they all fit at their smallest.
 4. Each of my observations is drawn once or counted once, in its own category.
 5. No dot is farther from its swarm's center line than it has to be, and none is withheld if its band has a place for it beside the markers' lane.

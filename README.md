@@ -42,7 +42,7 @@ demo/main.stet draws a whole plot as SVG, at three widths. Build it with `stet b
 | `categories` | none | The first bands, in order, even if they're empty. Others follow in order of first appearance. |
 | `gap` | 0 | The space between bands. Leave enough for your labels, since a band can be as narrow as its swarm. |
 | `min_scale` | 0.5 | How far dots may shrink. At 1, they never do. |
-| `tolerance` | 0 | How deeply two dots may overlap. It doesn't shrink with them, so keep it well below their smallest radius. `layout.tolerance` is this plus a billionth of the width, for rounding. |
+| `tolerance` | 0 | How deeply two dots may overlap at full size. Keep it well below their smallest radius. It shrinks with them, so `layout.tolerance` is this times the scale, plus a billionth of the width, for rounding. |
 | `marker_radius` | 10 | The size of a marker. |
 
 | A swarm's field | What it holds |
@@ -70,7 +70,7 @@ The next three **take the packing's word for how wide a swarm is.** That it pack
 - A category that fits in an equal share at `min_scale` keeps all of its dots.
 
 ## What's checked on every call
-No two dots overlap by more than `layout.tolerance`, and the call would panic if two did. It's proved that a layout passes only if every pair of centers is far enough apart, by a distance formula that's written separately from the check's and worked out in floats. That the packing always passes, and that the check raises no false alarm, are only tested. So a valid call isn't proved to return.
+No two dots overlap by more than `layout.tolerance`, which is proved to be your tolerance times the scale plus a billionth of the width. The call would panic if two did. It's proved that a layout passes only if every pair of centers is far enough apart, by a distance formula that's written separately from the check's and worked out in floats. That the packing always passes, and that the check raises no false alarm, are only tested. So a valid call isn't proved to return.
 
 ## What's only tested
 - A busier category's band is no narrower. Two steps of that are proved: a larger need never gets a smaller share, and a swarm whose need is only known as a range never counts as less busy than one that it could exceed. That the ranges are right, and the rule for finished bands, are tested.

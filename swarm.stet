@@ -25,7 +25,7 @@ pub data Options {
   gap: F64 = 0.0,
   // How far the dots may shrink, as a fraction of their radii. At 1, they never do.
   min_scale: F64 = 0.5,
-  // How deeply two dots may overlap. At 0, they just touch.
+  // How deeply two dots may overlap at full size. It shrinks with them. At 0, they just touch.
   tolerance: F64 = 0.0,
   // The size of an overflow marker. It's reduced if markers would take over half of their band.
   marker_radius: F64 = 10.0,
@@ -35,8 +35,8 @@ pub data Layout {
   swarms: List<Swarm>,
   // What every radius was multiplied by, from min_scale to 1.
   scale: F64,
-  // No two dots overlap more deeply than this. It's the tolerance that was asked for, plus a
-  // billionth of the width for rounding.
+  // No two dots overlap more deeply than this. It's the tolerance that was asked for times the
+  // scale, plus a billionth of the width for rounding.
   tolerance: F64,
 }
 
@@ -187,7 +187,7 @@ pub fn lay_out(observations: [Observation], width: F64, options: Options = Optio
 
   prove identical(discs, swarms.map(each => discs_in(each.category, observations)))
 
-  tolerance = options.tolerance + width * 1e-9
+  tolerance = options.tolerance * fit.scale + width * 1e-9
   if not overlap.are_all_apart(swarms.flat_map(each => each.dots), tolerance) { dots_overlap() }
 
   Layout { swarms, scale: fit.scale, tolerance }

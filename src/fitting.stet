@@ -109,8 +109,9 @@ fn at_scale(categories: [List<Disc>], room: F64, scale: F64, tolerance: F64) -> 
   Fit { scale, shares }
 }
 
+// The tolerance is for dots at full size, and shrinks with them.
 fn pack_at(discs: [Disc], room: F64, scale: F64, tolerance: F64) -> Packing? {
-  packing.pack_all(scaled(discs, scale), room * rounding_slack, tolerance)
+  packing.pack_all(scaled(discs, scale), room * rounding_slack, tolerance * scale)
 }
 
 // Packs the dots at their smallest, and withholds those that their bands have no place for.
@@ -163,8 +164,8 @@ fn needs_of(
 
   ranges = List.filled_by(spreads.size, at => match spreads[at] {
     some(packed) => Range { least: packed.width(), most: packed.width() }
-    none =>
-      needs.range_of(scaled(categories[at], options.min_scale), options.tolerance).at_least(limit)
+    none => needs.range_of(scaled(categories[at], options.min_scale), least_tolerance(options))
+      .at_least(limit)
   })
 
   settled = needs.settle(ranges)
@@ -172,8 +173,10 @@ fn needs_of(
 }
 
 fn spread_at_smallest(discs: [Disc], limit: F64, options: Options) -> Packing? {
-  packing.spread(scaled(discs, options.min_scale), limit, options.tolerance)
+  packing.spread(scaled(discs, options.min_scale), limit, least_tolerance(options))
 }
+
+fn least_tolerance(options: Options) -> F64 { options.tolerance * options.min_scale }
 
 // Packing takes time in proportion to the number of dots and their swarm's width, so the fewer dots
 // there are, the wider a swarm can be measured.
@@ -190,14 +193,15 @@ fn confined(discs: [Disc], need: F64, width: F64, options: Options) -> Share {
 
   // Squeezing only evens out a lopsided swarm, so one that needs twice its band isn't worth a try.
   if need <= 2.0 * width
-      and packing.pack_all(discs, width * rounding_slack, options.tolerance) is some(packed) {
+      and packing.pack_all(discs, width * rounding_slack, least_tolerance(options))
+        is some(packed) {
     return Share { packed, width }
   }
 
   marker_radius = min(options.marker_radius, width / 4.0)
   room = width - 2.0 * marker_radius
   Share {
-    packed: packing.pack(discs, room * rounding_slack, options.tolerance),
+    packed: packing.pack(discs, room * rounding_slack, least_tolerance(options)),
     width,
     marker_radius,
   }

@@ -18,9 +18,9 @@ test "needs keep their true order, wherever measuring stops" (seed: Int) {
     limit,
     options,
   )
-  true_needs = categories.map(
-    discs => packing.pack(scaled(discs, options.min_scale), 1e9, options.tolerance).width()
-  )
+  tolerance = options.tolerance * options.min_scale
+  true_needs =
+    categories.map(discs => packing.pack(scaled(discs, options.min_scale), 1e9, tolerance).width())
   for at, need in true_needs {
     expect min(need, limit) <= found[at] <= need + 1e-9
     for other, other_need in true_needs {
