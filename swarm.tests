@@ -6,6 +6,13 @@ fn observations_at(positions: [F64], radius: F64) -> List<Observation> {
   positions.map(position => Observation { position, radius })
 }
 
+// Observation i is at i mod the period.
+fn cycling(count: Size, period: Int, category: Str) -> List<Observation> {
+  List.filled_by(count, i => Observation { position: F64(i % period), radius: 4.0, category })
+}
+
+fn widths_of(layout: Layout) -> List<F64> { layout.swarms.map(swarm => swarm.band.width()) }
+
 fn bands_of(layout: Layout) -> List<(F64, F64)> {
   layout.swarms.map(swarm => (swarm.band.low, swarm.band.high))
 }
@@ -117,6 +124,19 @@ test "of swarms that are too large to measure, a busier one's band is no narrowe
   layout = lay_out(observations + tied(30_000, "c"), 300.0, Options { min_scale: 1.0 })
   [a, b, c] = layout.swarms.map(swarm => swarm.band.width()) else panic("there are three")
   expect a.is_near(b, 1e-9) and b < c
+}
+
+test "much busier categories get wider bands, though they're too large to measure" {
+  observations = cycling(16_000, 50, "a") + cycling(8000, 50, "b") + cycling(4000, 50, "c")
+  [a, b, c, d] =
+    widths_of(lay_out(observations + cycling(2000, 50, "d"), 400.0)) else panic("there are four")
+  expect a > b > c > d >= 50.0 and a >= 2.0 * d
+}
+
+test "the larger crowd gets the wider band, even with fewer observations" {
+  layout = lay_out(cycling(12_000, 50, "a") + cycling(80_000, 1000, "b"), 400.0)
+  [a, b] = widths_of(layout) else panic("there are two")
+  expect a > b
 }
 
 test "a swarm that can squeeze into its band gives up no lane" {
