@@ -119,11 +119,13 @@ test "two rows that barely meet are less busy than one longer row" {
   expect a.band.width().is_near(42.76, 0.01) and b.band.width().is_near(57.24, 0.01)
 }
 
-test "of swarms that are too large to measure, a busier one's band is no narrower" {
+test "of swarms that are too large to measure, rows that barely meet are one crowd" {
   observations = tied(6000, "a") + tied(6000, "a", position: 9.9) + tied(10_000, "b")
   layout = lay_out(observations + tied(30_000, "c"), 300.0, Options { min_scale: 1.0 })
-  [a, b, c] = layout.swarms.map(swarm => swarm.band.width()) else panic("there are three")
-  expect a.is_near(b, 1e-9) and b < c
+  [a, b, c] = widths_of(layout) else panic("there are three")
+
+  // They need about 60,000, 100,000 and 300,000, but the first one's crowd is 120,000.
+  expect b < a < c
 }
 
 test "much busier categories get wider bands, though they're too large to measure" {

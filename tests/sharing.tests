@@ -1,7 +1,8 @@
 // Tries the rules about sharing the width on whole layouts. It finds what a swarm needs as a caller
 // could, by laying it out alone with width to spare and measuring the dots.
+import random
 import swarm { Layout, Observation, Options }
-import ./plots { Plot, has_overflow, random_plot, uneven_plot }
+import ./plots { Plot, grid_plot, has_overflow, random_plot, uneven_plot }
 
 fn need_of(plot: Plot, category: Str, scale: F64) -> F64 {
   alone = plot.observations
@@ -105,9 +106,53 @@ test "a busier category never gets a narrower band" (seed: Int) {
   expect_busier_no_narrower(uneven_plot(seed))
 }
 
+// Tries a line just inside each dot's low edge, so that one which ends there doesn't count.
+fn crowd_of(plot: Plot, category: Str) -> F64 {
+  Options { min_scale, tolerance, .. } = plot.options
+  dots = plot.observations
+    .filter(each => each.category == category)
+    .map(each => (each.position, (2.0 * each.radius - tolerance) * min_scale))
+    .filter(((_, diameter)) => diameter > 0.0)
+  lines = dots.map(((position, diameter)) => position - diameter / 2.0 + 1e-9)
+  sums = lines.map(line => dots.sum(((position, diameter)) => {
+    if (position - line).abs() < diameter / 2.0 { diameter } else { 0.0 }
+  }))
+
+  sums.max() else 0.0
+}
+
 // The specks need no width, but with so many of them no swarm is measured beyond the room.
-test "nor does it in a plot that's too large to measure" {
+fn expect_crowds_decide(plot: Plot) {
   specks = List.filled(20_000, Observation { position: 0.0, radius: 0.0, category: "specks" })
-  plot = uneven_plot(each(0..12))
-  expect_busier_no_narrower(Plot { ..plot, observations: plot.observations + specks })
+  layout = Plot { ..plot, observations: plot.observations + specks }.layout()
+  (room, rounding) = (room_of(plot, layout), plot.width * 1e-9)
+  needs = needs_of(plot, layout, layout.scale)
+  crowds = layout.swarms.map(group => crowd_of(plot, group.category))
+  is_measured = needs.map(need => need <= room + rounding)
+  for at, group in layout.swarms {
+    for other_at, other in layout.swarms {
+      lead = group.band.width() - other.band.width()
+      if is_measured[other_at] {
+        if needs[at] > needs[other_at] { expect lead >= -rounding }
+      } else if not is_measured[at] {
+        // The specks leave their whole share, so there's always width beyond the floors.
+        if crowds[at].is_near(crowds[other_at], 1e-9) {
+          expect lead.abs() <= rounding
+        } else {
+          expect (lead > 0.0) == (crowds[at] > crowds[other_at]) and lead.abs() > rounding
+        }
+      }
+    }
+  }
+}
+
+test "of swarms that are too large to measure, the larger crowd gets the wider band" {
+  expect_crowds_decide(uneven_plot(each(0..12)))
+}
+
+// In so narrow a width, most swarms are too large to measure.
+test "crowds decide in drawn plots, and a dot that's only touched isn't in one" (seed: Int) {
+  var rng = random.new(seed)
+  plot = [uneven_plot(seed), grid_plot(seed), random_plot(seed)][rng.below(3)]
+  expect_crowds_decide(Plot { ..plot, width: 12.0 + 30.0 * rng.float() }.converted(0.3, 0.1))
 }
