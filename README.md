@@ -4,7 +4,9 @@ Lays out swarm plots, in which every observation is a dot of its own. You give e
 1. Each dot keeps its position, and moves sideways to the nearest free place.
 2. Each category gets a band as wide as its swarm needs, plus an equal part of the spare width.
 3. If the swarms don't fit, all the dots shrink together, down to `min_scale`.
-4. If they still don't fit, the dots that have no place are withheld, and markers beside the swarm count them. Busier categories still get wider bands, with one exception. From a few thousand observations up, swarms that are wider than the whole plot may get equal bands, even if one is many times as busy (see NOTES.md).
+4. If they still don't fit, the dots that have no place are withheld, and markers beside the swarm count them. Busier categories still get wider bands.
+
+From a few thousand observations up, a swarm that's wider than the whole plot may take too long to measure. It then counts as busier than any that's measured, and two such swarms are compared by their *crowds*: the greatest sum of diameters that one line across the value axis passes through. A crowd isn't the width that a swarm needs, so **two swarms with near needs may come out in the other order.** Two rows that barely meet are one crowd, though they need little more width than one of them.
 
 ## Using it
 Add this folder to your project with `stet add DIR plots/swarm`.
@@ -64,16 +66,17 @@ These hold for every call, or for every layout that's returned. The proofs take 
 - The call never fails with a `Problem` if the numbers are in range and the gaps leave some of the width.
 - The call comes to an end, and nothing in it can panic but the overlap check below.
 
-The next three **take the packing's word for how wide a swarm is.** That it packs tightly, and gives up only for want of room, is only tested.
+The next four **take the packing's word for how wide a swarm is.** That it packs tightly, and gives up only for want of room, is only tested.
 - If the swarms fit in the width at full size, no dot shrinks or is withheld.
 - If they fit at `min_scale`, no dot is withheld.
 - A category that fits in an equal share at `min_scale` keeps all of its dots.
+- If any dot is withheld, a busier category is allotted no less of the width. Counting a crowd, and setting the bands side by side at those widths, are only tested.
 
 ## What's checked on every call
 No two dots overlap by more than `layout.tolerance`, which is proved to be your tolerance times the scale plus a billionth of the width. The call would panic if two did. It's proved that a layout passes only if every pair of centers is far enough apart, by a distance formula that's written separately from the check's and worked out in floats. That the packing always passes, and that the check raises no false alarm, are only tested. So a valid call isn't proved to return.
 
 ## What's only tested
-- A busier category's band is no narrower. Two steps of that are proved: a larger need never gets a smaller share, and a swarm whose need is only known as a range never counts as less busy than one that it could exceed. That the ranges are right, and the rule for finished bands, are tested.
+- A busier category's finished band is no narrower, up to rounding, whether or not dots are withheld. Of two swarms that are too large to measure, the larger crowd gets a strictly wider one if there's width to share.
 - A dot is at the nearest free place in its band, even one that it fits exactly, and is withheld only if there's none. The lane that holds a band's markers doesn't count as free.
 - Dots that shrink are within half a percent of a size that doesn't fit. Now and then a larger size would fit too, and isn't found.
 - Swarms stay in their bands, as near the middle as they can be, and the bands fill the width.

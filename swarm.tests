@@ -150,6 +150,20 @@ test "a swarm that can squeeze into its band gives up no lane" {
   expect layout.swarms[0].dots.size == 3
 }
 
+test "so does one that's too large to measure, with a crowd of over twice its band" {
+  rows = tied(2) + observations_at([5.95; 3], 1.0) + tied(2, position: 9.9)
+  lopsided = rows + [Observation { position: 50.0, radius: 10.0 }]
+  others = List.filled_by(20_000, i => Observation {
+    position: 2.0 * F64(i),
+    radius: 1.0,
+    category: "file",
+  })
+
+  // It needs more than the whole width, and its crowd is 46.
+  layout = lay_out(lopsided + others, 24.0, Options { min_scale: 1.0 })
+  expect layout.swarms[0].band.width() == 22.0 and layout.swarms[0].dots.size == 8
+}
+
 test "a dot that's wider than its band is counted, by a marker that fits" {
   [swarm] = lay_out(tied(1), 4.0).swarms else panic("there's one category")
   expect swarm.dots.is_empty()

@@ -2,7 +2,7 @@
 
 import ../swarm { Options }
 import ./bands { rounding_slack }
-import ./needs { Range }
+import ./needs
 import ./packing { Disc, Packing }
 
 // The search stops when the scale that fits is within half a percent of one that doesn't.
@@ -45,6 +45,7 @@ pub fn fit(categories: [List<Disc>], room: F64, options: Options) -> Fit {
 
   claim if fits(categories, room, options.min_scale, options.tolerance) { result.is_whole() }
   claim result.spares_the_quiet(categories, room, options)
+  claim result.is_whole() or result.favors_the_busy(categories, room, options)
 
   largest(categories, room, options) else overcrowded(categories, room, options)
 }
@@ -118,6 +119,7 @@ fn pack_at(discs: [Disc], room: F64, scale: F64, tolerance: F64) -> Packing? {
 fn overcrowded(categories: [List<Disc>], room: F64, options: Options) -> Fit {
   claim result.covers(categories) and identical(result.scale, options.min_scale)
   claim result.spares_the_quiet(categories, room, options)
+  claim result.favors_the_busy(categories, room, options)
 
   limit = measuring_limit(categories.sum(discs => F64(discs.size)), room)
   spreads = categories.map(discs => spread_at_smallest(discs, limit, options))
@@ -130,7 +132,7 @@ fn overcrowded(categories: [List<Disc>], room: F64, options: Options) -> Fit {
       if is_quiet(categories, i, room, options) { shares[i].packed.is_whole() }
     }
 
-    invariant shares.size == at
+    invariant shares.size == at and every i in 0..at { identical(shares[i].width, widths[i]) }
 
     prove if is_quiet(categories, at, room, options) {
       spreads[at] is some(packed) and 0.0 <= packed.width() <= width
@@ -140,15 +142,17 @@ fn overcrowded(categories: [List<Disc>], room: F64, options: Options) -> Fit {
     if spreads[at] is some(packed) and packed.width() <= width * rounding_slack {
       shares.push(Share { packed, width })
     } else {
-      shares.push(confined(scaled(categories[at], options.min_scale), wanted[at], width, options))
+      // A crowd can be more than the need, so only the limit is sure for an unmeasured swarm.
+      least_need = min(wanted[at], limit)
+      shares.push(confined(scaled(categories[at], options.min_scale), least_need, width, options))
     }
   }
 
   Fit { scale: options.min_scale, shares }
 }
 
-// Returns each swarm's need at min_scale. One with no spread was too wide to measure, so all that's
-// sure of its need here is that it's no less than that of a swarm which is really less busy.
+// Returns each swarm's need at min_scale. One with no spread was too wide to measure, so its crowd
+// stands in for that.
 fn needs_of(
   categories: [List<Disc>],
   spreads: [Packing?],
@@ -158,18 +162,48 @@ fn needs_of(
   require spreads.size == categories.size
 
   claim result.size == spreads.size
+  claim every i, a in spreads {
+    every j, b in spreads {
+      if a is none
+          and b is none
+          and crowd_at_smallest(categories[i], options)
+            <= crowd_at_smallest(categories[j], options) {
+        result[i] <= result[j]
+      }
+    }
+  }
+
+  claim every at, spread in spreads {
+    if spread is none and 0.0 <= limit { limit <= result[at] }
+  }
+
   claim every at, spread in spreads {
     if spread is some(packed) { identical(result[at], packed.width()) }
   }
 
-  ranges = List.filled_by(spreads.size, at => match spreads[at] {
-    some(packed) => Range { least: packed.width(), most: packed.width() }
-    none => needs.range_of(scaled(categories[at], options.min_scale), least_tolerance(options))
-      .at_least(limit)
+  crowds = List.filled_by(spreads.size, at => {
+    if spreads[at] is none { crowd_at_smallest(categories[at], options) } else { F64.infinity() }
   })
 
-  settled = needs.settle(ranges)
-  List.filled_by(spreads.size, at => spreads[at]?.width() else settled[at])
+  smallest = crowds.min() else limit
+  prove every a in crowds {
+    every b in crowds {
+      if a <= b {
+        needs.stand_in(a, smallest, limit) <= needs.stand_in(b, smallest, limit)
+      }
+    }
+  } by {
+    needs.keeps_order(a, b, smallest, limit)
+  }
+
+  List.filled_by(
+    spreads.size,
+    at => spreads[at]?.width() else needs.stand_in(crowds[at], smallest, limit),
+  )
+}
+
+fn crowd_at_smallest(discs: [Disc], options: Options) -> F64 {
+  needs.crowd_of(scaled(discs, options.min_scale), least_tolerance(options))
 }
 
 fn spread_at_smallest(discs: [Disc], limit: F64, options: Options) -> Packing? {
@@ -188,11 +222,11 @@ fn measuring_limit(count: F64, room: F64) -> F64 {
 
 // Packs a swarm whose band is narrower than its need, with a lane for markers unless it squeezes
 // in.
-fn confined(discs: [Disc], need: F64, width: F64, options: Options) -> Share {
+fn confined(discs: [Disc], least_need: F64, width: F64, options: Options) -> Share {
   claim result.packed.offsets.size == discs.size
 
   // Squeezing only evens out a lopsided swarm, so one that needs twice its band isn't worth a try.
-  if need <= 2.0 * width
+  if least_need <= 2.0 * width
       and packing.pack_all(discs, width * rounding_slack, least_tolerance(options))
         is some(packed) {
     return Share { packed, width }
@@ -232,6 +266,28 @@ spec fn packed_width(discs: [Disc], room: F64, scale: F64, tolerance: F64) -> F6
 spec fn Fit.spares_the_quiet(self, categories: [List<Disc>], room: F64, options: Options) -> Bool {
   every at, share in @shares {
     if is_quiet(categories, at, room, options) { share.packed.is_whole() }
+  }
+}
+
+// A busier category's share is never narrower.
+spec fn Fit.favors_the_busy(self, categories: [List<Disc>], room: F64, options: Options) -> Bool {
+  limit = measuring_limit(categories.sum(each => F64(each.size)), room)
+  @shares.size == categories.size and every i, a in categories {
+    every j, b in categories {
+      if is_no_busier(a, b, limit, options) { not (@shares[j].width < @shares[i].width) }
+    }
+  }
+}
+
+// Measured swarms go by need, and the others come after them and go by crowd.
+spec fn is_no_busier(a: [Disc], b: [Disc], limit: F64, options: Options) -> Bool {
+  if a.size > Size.max_items() or b.size > Size.max_items() { return false }
+
+  match (spread_at_smallest(a, limit, options), spread_at_smallest(b, limit, options)) {
+    (some(of_a), some(of_b)) => of_a.width() <= of_b.width()
+    (some(_), none) => true
+    (none, some(_)) => false
+    (none, none) => crowd_at_smallest(a, options) <= crowd_at_smallest(b, options)
   }
 }
 

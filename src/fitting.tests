@@ -1,6 +1,6 @@
 import random
 
-test "needs keep their true order, wherever measuring stops" (seed: Int) {
+test "needs and crowds keep their order, wherever measuring stops" (seed: Int) {
   var rng = random.new(seed), categories = List<List<Disc>>()
   for _ in 0..4 {
     (radius, blur) = (1.0 + 4.0 * rng.float(), 10.0 * rng.float().powi(3))
@@ -21,10 +21,16 @@ test "needs keep their true order, wherever measuring stops" (seed: Int) {
   tolerance = options.tolerance * options.min_scale
   true_needs =
     categories.map(discs => packing.pack(scaled(discs, options.min_scale), 1e9, tolerance).width())
+  crowds = categories.map(discs => needs.crowd_of(scaled(discs, options.min_scale), tolerance))
   for at, need in true_needs {
-    expect min(need, limit) <= found[at] <= need + 1e-9
+    expect if need <= limit { found[at] == need } else { found[at] >= limit }
     for other, other_need in true_needs {
-      if need > other_need { expect found[at] >= found[other] }
+      if other_need <= limit {
+        if need > other_need { expect found[at] > found[other] }
+      } else if need > limit {
+        if crowds[at] == crowds[other] { expect found[at] == found[other] }
+        if crowds[at] > crowds[other] + 1e-9 { expect found[at] > found[other] }
+      }
     }
   }
 }

@@ -4,7 +4,7 @@
 // Lengths that differ by less than this fraction count as equal. Evenly spaced values give many
 // exact fits and ties, which rounding would otherwise decide. It's a tenth of what the layout's
 // tolerance allows for rounding.
-const closeness = 1e-10
+pub const closeness = 1e-10
 
 // A dot that has yet to be placed.
 pub data Disc { position: F64, radius: F64 }
