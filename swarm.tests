@@ -170,6 +170,33 @@ test "a dot that's wider than its band is counted, by a marker that fits" {
   expect swarm.markers == [Marker { observations: [0], position: 0.0, across: 3.0, radius: 1.0 }]
 }
 
+test "one tied pair doesn't hide the dots that stand alone" {
+  lone = observations_at(List.filled_by(49, i => 20.0 * F64(i + 1)), 5.0)
+  [swarm] = lay_out(tied(2) + lone, 19.0, Options { min_scale: 1.0 }).swarms
+    else panic("there's one category")
+  expect swarm.dots == List.filled_by(49, i => Dot {
+    observation: i + 2,
+    position: lone[i].position,
+    across: 9.5,
+    radius: 5.0,
+  })
+
+  expect swarm.markers
+    == [Marker { observations: [0, 1], position: 0.0, across: 14.25, radius: 4.75 }]
+
+  expect swarm.outline.all(point => 4.5 <= point.across <= 14.5)
+  expect swarm.outline.map(point => point.position).min() == 15.0
+  expect swarm.outline.map(point => point.position).max() == 985.0
+}
+
+test "an outlier is drawn if it fits in its band at the smallest size" {
+  layout = lay_out(tied(3) + tied(1, position: 100.0), 9.0)
+  expect layout.scale == 0.5
+  expect layout.swarms[0].dots
+    == [Dot { observation: 3, position: 100.0, across: 4.5, radius: 2.5 }]
+  expect layout.swarms[0].markers.map(marker => marker.count()) == [3]
+}
+
 test "min_scale has to be a fraction" {
   options = Options { min_scale: each(0.0, -0.5, 1.01, F64.nan()) }
   expect lay_out([], 100.0, options) fails :bad_min_scale
