@@ -85,6 +85,34 @@ pub fn grid_plot(seed: Int) -> Plot {
   Plot { observations, width: F64(20 + rng.below(300)), options }
 }
 
+// Each category has a crowd, and stragglers that are about a marker's diameter apart, many of them
+// exactly. The bands are narrow, so the lane often leaves no room for a dot, and the band may not.
+pub fn outlier_plot(seed: Int) -> Plot {
+  var rng = random.new(seed), observations = List<Observation>()
+  options = Options {
+    min_scale: [0.5, 1.0][rng.below(2)],
+    tolerance: [0.0, 0.0, 0.7][rng.below(3)],
+    marker_radius: [0.0, 1.0, 2.0, 2.0, 10.0][rng.below(5)],
+  }
+
+  category_count = 1 + rng.below(2)
+  for category in 0..category_count {
+    var edge = 0.0
+    for _ in 0..2 + rng.below(12) {
+      radius = F64(rng.below(13))
+      position = edge + radius * options.min_scale
+      count = if rng.chance(0.2) { 2 + rng.below(4) } else { 1 }
+      observations.grow_by(count, Observation { position, radius, category: "{category}" })
+
+      gap = options.marker_radius * [-1.0, 1.0, 1.99, 2.0, 2.0, 5.0][rng.below(6)]
+      edge = position + radius * options.min_scale + gap
+    }
+  }
+
+  rng.shuffle(edit observations)
+  Plot { observations, width: F64(category_count * (6 + rng.below(24))), options }
+}
+
 // Returns the plot moved along the axis, and then with every length multiplied by the unit.
 pub fn Plot.converted(self, origin: F64, unit: F64) -> Plot {
   Plot {

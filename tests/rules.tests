@@ -2,7 +2,7 @@
 // only what a caller can see.
 import random
 import swarm { Dot, Layout, Observation, Options, Point, Swarm }
-import ./plots { Plot, grid_plot, has_overflow, random_plot, uneven_plot }
+import ./plots { Plot, grid_plot, has_overflow, outlier_plot, random_plot, uneven_plot }
 
 fn overlap(a: Dot, b: Dot) -> F64 {
   a.radius + b.radius - (a.position - b.position).hypot(a.across - b.across)
@@ -47,7 +47,9 @@ fn expect_own_bands(plot: Plot, layout: Layout) {
     edge = group.band.high + plot.options.gap
     for dot in group.dots {
       expect dot.across - dot.radius >= group.band.low - rounding
-      expect dot.across + dot.radius <= dot_limit(group) + rounding
+      is_outlier = clear_gap(plot, layout, dot.observation) >= lane_of(plot, group) - rounding
+      limit = if is_outlier { group.band.high } else { dot_limit(group) }
+      expect dot.across + dot.radius <= limit + rounding
     }
   }
 
@@ -60,6 +62,43 @@ fn dot_limit(group: Swarm) -> F64 {
   marker.across - marker.radius
 }
 
+// The diameter that the band's markers have, or would have.
+fn lane_of(plot: Plot, group: Swarm) -> F64 {
+  min(2.0 * plot.options.marker_radius, group.band.width() / 2.0)
+}
+
+// The gap along the axis between an observation's dot and the nearest other one of its category.
+fn clear_gap(plot: Plot, layout: Layout, index: Size) -> F64 {
+  own = plot.observations[index]
+  var gap = F64.infinity()
+  for at, other in plot.observations {
+    if at == index or other.category != own.category { continue }
+
+    // The larger numbers go first, so that they cancel before the smaller ones are lost.
+    (low, high) = (min(own.position, other.position), max(own.position, other.position))
+    var parts = [high, -low, -own.radius * layout.scale, -other.radius * layout.scale]
+    parts.sort_by(part => -part.abs())
+    gap = min(gap, parts.sum())
+  }
+
+  gap
+}
+
+fn expect_outliers_drawn(plot: Plot, layout: Layout) {
+  for group in layout.swarms {
+    for index, observation in plot.observations {
+      radius = observation.radius * layout.scale
+      if observation.category != group.category or 2.0 * radius > group.band.width() { continue }
+      if clear_gap(plot, layout, index) < lane_of(plot, group) * (1.0 - 1e-11) { continue }
+
+      nearest = group.center_line.clamp(group.band.low + radius, group.band.high - radius)
+      expect group.dots.any(
+        dot => dot.observation == index and dot.across.is_near(nearest, plot.width * 1e-9)
+      )
+    }
+  }
+}
+
 fn expect_clear_markers(plot: Plot, layout: Layout) {
   for group in layout.swarms {
     for at, marker in group.markers {
@@ -69,6 +108,11 @@ fn expect_clear_markers(plot: Plot, layout: Layout) {
       expect marker.across - marker.radius >= group.band.low
       if at > 0 {
         expect marker.position - group.markers[at - 1].position >= 2.0 * marker.radius - rounding
+      }
+
+      for dot in group.dots {
+        distance = (dot.position - marker.position).hypot(dot.across - marker.across)
+        expect distance >= dot.radius + marker.radius - rounding
       }
 
       for index in marker.observations {
@@ -100,10 +144,11 @@ fn span_at(polygon: [Point], position: F64) -> (F64, F64) {
 fn expect_outlines(plot: Plot, layout: Layout) {
   for group in layout.swarms {
     expect group.outline.is_empty() == group.dots.is_empty()
+
+    // It enters the lane no farther than an outlier does.
+    limit = max(dot_limit(group), group.dots.map(dot => dot.across + dot.radius).max() else 0.0)
     for point in group.outline {
-      expect group.band.low - plot.width * 1e-9
-        <= point.across
-        <= dot_limit(group) + plot.width * 1e-9
+      expect group.band.low - plot.width * 1e-9 <= point.across <= limit + plot.width * 1e-9
     }
 
     for dot in group.dots {
@@ -178,6 +223,7 @@ fn expect_rules(plot: Plot) {
   expect_no_overlap(plot, layout)
   expect_each_shown_once(plot, layout)
   expect_own_bands(plot, layout)
+  expect_outliers_drawn(plot, layout)
   expect_clear_markers(plot, layout)
   expect_outlines(plot, layout)
   expect_no_better_place(plot, layout, spare: plot.width * 1e-7)
@@ -194,6 +240,21 @@ test "the rules hold for evenly spaced values, where an exact fit is a free plac
 
   // A little less than nothing to spare keeps this test's own rounding from hiding a place.
   expect_no_better_place(plot, plot.layout(), spare: -1e-12)
+}
+
+test "the rules hold for outliers beside a crowd" (seed: Int) {
+  var rng = random.new(seed)
+  plot = outlier_plot(seed)
+  expect_rules(plot)
+  expect_rules(plot.converted(0.3, 0.1))
+  expect_rules(plot.converted(F64(10.0).pow(14.0 + 4.0 * rng.float()), 1.0))
+}
+
+test "many of those plots have a dot that reaches into the lane" {
+  swarms = List.filled_by(100, seed => outlier_plot(seed).layout()).flat_map(each => each.swarms)
+  expect swarms.count(
+    group => group.dots.any(dot => dot.across + dot.radius > dot_limit(group) + 0.01)
+  ) >= 20
 }
 
 test "the random plots include ones that fit, shrink and overflow" {
