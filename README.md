@@ -5,6 +5,7 @@ Lays out swarm plots, in which every observation is a dot of its own. You give e
 2. Each category gets a band as wide as its swarm needs, plus an equal part of the spare width.
 3. If the swarms don't fit, all the dots shrink together, down to `min_scale`.
 4. If they still don't fit, the dots that have no place are withheld, and markers beside the swarm count them. Busier categories still get wider bands.
+5. An outlier is still drawn, unless it's wider than its whole band. That's any dot that is *alone*: along the value axis, it's at least a marker's diameter clear of every other in its category.
 
 From a few thousand observations up, a swarm that's wider than the whole plot may take too long to measure. It then counts as busier than any that's measured, and two such swarms are compared by their *crowds*: the greatest sum of diameters that one line across the value axis passes through. A crowd isn't the width that a swarm needs, so **two swarms with near needs may come out in the other order.** Two rows that barely meet are one crowd, though they need little more width than one of them.
 
@@ -77,7 +78,8 @@ No two dots overlap by more than `layout.tolerance`, which is proved to be your 
 
 ## What's only tested
 - A busier category's finished band is no narrower, up to rounding, whether or not dots are withheld. Of two swarms that are too large to measure, the larger crowd gets a strictly wider one if there's width to share.
-- A dot is at the nearest free place in its band, even one that it fits exactly, and is withheld only if there's none. The lane that holds a band's markers doesn't count as free.
+- A dot is at the nearest free place in its band, even one that it fits exactly, and is withheld only if there's none. The lane that holds a band's markers doesn't count as free, except to a dot that's alone.
+- A dot that's alone, and no wider than its band, is drawn.
 - Dots that shrink are within half a percent of a size that doesn't fit. Now and then a larger size would fit too, and isn't found.
 - Swarms stay in their bands, as near the middle as they can be, and the bands fill the width.
 - An outline contains its dots and stays in its band.

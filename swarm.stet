@@ -7,10 +7,11 @@ pub module
 
 must only panic explicitly
 
-import ./src/bands
+import ./src/bands { rounding_slack }
 import ./src/fitting { Share }
 import ./src/input
 import ./src/markers
+import ./src/outliers
 import ./src/outline
 import ./src/overlap
 import ./src/packing { Disc }
@@ -43,7 +44,8 @@ pub data Layout {
 pub data Swarm {
   category: Text,
   band: Band,
-  // Where a dot goes if nothing is in its way. It's as near the band's middle as the dots allow.
+  // Where a dot goes if nothing is in its way. It's as near the band's middle as the dots and the
+  // markers' lane allow.
   center_line: F64,
   // These are in the order of the observations.
   dots: List<Dot>,
@@ -206,6 +208,10 @@ fn discs_of(observations: [Observation], members: [Size]) -> List<Disc> {
   })
 }
 
+fn disc_at(observation: Observation, scale: F64) -> Disc {
+  Disc { position: observation.position, radius: observation.radius * scale }
+}
+
 fn build_swarm(
   observations: [Observation],
   group: input.Group,
@@ -228,6 +234,17 @@ fn build_swarm(
   lane_low = band.high - 2.0 * share.marker_radius
   center_line = min(max(band.middle(), band.low - packed.low), lane_low - packed.high)
 
+  // The packing keeps every dot out of the lane, but those that are alone may have the whole band.
+  // They're in no other dot's way, so nothing else moves for them.
+  is_alone = if share.marker_radius > 0.0 {
+    discs = group.members.map(index => disc_at(observations[index], scale))
+    outliers.find_alone(discs, 2.0 * share.marker_radius)
+  } else {
+    List.filled(group.members.size, false)
+  }
+
+  widest = max(share.width, band.width()) * rounding_slack
+
   var dots = List<Dot>(), withheld = List<Size>()
   for at, index in group.members {
     invariant every i in 0..observations.size {
@@ -237,17 +254,15 @@ fn build_swarm(
 
     invariant if packed.is_whole() { withheld.is_empty() }
 
-    offset = packed.offsets[at] else {
+    Disc { position, radius } = disc_at(observations[index], scale)
+    if is_alone[at] and 2.0 * radius <= widest {
+      across = center_line.clamp(band.low + radius, band.high - radius)
+      dots.push(Dot { observation: index, position, across, radius })
+    } else if packed.offsets[at] is some(offset) {
+      dots.push(Dot { observation: index, position, across: center_line + offset, radius })
+    } else {
       withheld.push(index)
-      continue
     }
-
-    dots.push(Dot {
-      observation: index,
-      position: observations[index].position,
-      across: center_line + offset,
-      radius: observations[index].radius * scale,
-    })
   }
 
   lane_middle = band.high - share.marker_radius

@@ -12,3 +12,12 @@ pub fn sum(a: F64, b: F64) -> Sum {
   from_b = rounded - a
   Sum { rounded, remainder: (a - (rounded - from_b)) + (b - from_b) }
 }
+
+pub fn Sum.plus(self, other: F64) -> Sum {
+  first = sum(@rounded, other)
+  sum(first.rounded, first.remainder + @remainder)
+}
+
+pub fn Sum.minus(self, other: Sum) -> F64 {
+  (@rounded - other.rounded) + (@remainder - other.remainder)
+}

@@ -10,29 +10,34 @@ import ./packing { Disc, closeness, core_of }
 pub fn crowd_of(discs: [Disc], tolerance: F64) -> F64 {
   claim 0.0 <= result
 
-  var changes = List<(Sum, F64)>()
-  for disc in discs {
-    core = core_of(disc, tolerance)
-    if core.radius <= 0.0 { continue }
+  var by_start = discs.map(disc => core_of(disc, tolerance))
+  by_start.retain(core => core.radius > 0.0)
 
-    // A core that the line only touches doesn't count, whatever the rounding.
-    reach = core.radius * (1.0 - closeness)
-    changes.push((exact.sum(core.position, -reach), 2.0 * core.radius))
-    changes.push((exact.sum(core.position, reach), -2.0 * core.radius))
-  }
-
-  changes.sort_by(((edge, _)) => edge)
+  // The first sort is only for speed, as in the packing.
+  by_start.sort_by(core => core.start())
+  by_start.sort_by(core => edge(core, -1.0))
+  by_end = by_start.sorted_by(core => edge(core, 1.0))
 
   // A plain running total would drift, and then equal crowds could get room for different numbers
   // of dots.
-  var crowd = 0.0, total = 0.0, lost = 0.0
-  for (_, change) in changes {
-    next = exact.sum(total, change)
-    (total, lost) = (next.rounded, lost + next.remainder)
-    if total + lost > crowd { crowd = total + lost }
+  var crowd = 0.0, total = exact.sum(0.0, 0.0), passed = 0
+  for core in by_start {
+    while passed < by_end.size and edge(by_end[passed], 1.0) <= edge(core, -1.0) {
+      total = total.plus(-2.0 * by_end[passed].radius)
+      passed += 1
+    }
+
+    total = total.plus(2.0 * core.radius)
+    if total.rounded > crowd { crowd = total.rounded }
   }
 
   crowd
+}
+
+// The side is -1 for the core's start and 1 for its end. Both are drawn in a little, so that a core
+// which the line only touches doesn't count, whatever the rounding.
+fn edge(core: Disc, side: F64) -> Sum {
+  exact.sum(core.position, side * core.radius * (1.0 - closeness))
 }
 
 // Returns what to ration by, for a swarm that needs more than the limit. That's its crowd, unless

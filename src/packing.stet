@@ -58,8 +58,7 @@ fn sweep(
 
   var packing = Packing { offsets: List.filled(discs.size, none), low: 0.0, high: 0.0 }
   var front = Front {}
-  for index in sweep_order(discs, tolerance) {
-    disc = discs[index]
+  for (index, disc) in sweep_order(discs, tolerance) {
     core = core_of(disc, tolerance)
     front.advance_to(core)
 
@@ -93,14 +92,13 @@ pub fn Disc.end(self) -> F64 { @position + @radius }
 // Discs are placed in order of where they start, and not of their centers, so one that ends before
 // the current one starts can be forgotten, however large the later ones are. The rest of the key
 // keeps the picture from depending on the order of the input.
-fn sweep_order(discs: [Disc], tolerance: F64) -> List<Size> {
-  var keys = List.filled_by(discs.size, index => {
-    disc = discs[index]
-    (core_of(disc, tolerance).start(), -disc.radius, disc.position, Size(index))
-  })
+fn sweep_order(discs: [Disc], tolerance: F64) -> List<(Size, Disc)> {
+  var order = List.filled_by(discs.size, index => (Size(index), discs[index]))
 
-  keys.sort()
-  keys.map(key => key.3)
+  // Sorting by one number is quicker, and leaves the whole key little to do.
+  order.sort_by(((_, disc)) => core_of(disc, tolerance).start())
+  order.sort_by(((_, disc)) => (core_of(disc, tolerance).start(), -disc.radius, disc.position))
+  order
 }
 
 data Placed { core: Disc, offset: F64 }
