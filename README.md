@@ -64,6 +64,7 @@ These hold for every call, or for every layout that's returned. The proofs take 
 - Every dot has exactly its observation's position, and its observation's radius times the layout's one `scale`.
 - That scale is from `min_scale` to 1, and it's `min_scale` if anything is withheld.
 - There's one swarm for each category that's listed or in the data, and no other. Its dots and markers' counts add up to its number of observations. Each observation is drawn once or counted once, in its own category and no other.
+- An observation that's alone, and no wider than its band, is never withheld. Working out the gap between two dots is only tested, and so is this rule for markers of radius 0.
 - The call never fails with a `Problem` if the numbers are in range and the gaps leave some of the width.
 - The call comes to an end, and nothing in it can panic but the overlap check below.
 
@@ -79,7 +80,7 @@ No two dots overlap by more than `layout.tolerance`, which is proved to be your 
 ## What's only tested
 - A busier category's finished band is no narrower, up to rounding, whether or not dots are withheld. Of two swarms that are too large to measure, the larger crowd gets a strictly wider one if there's width to share.
 - A dot is at the nearest free place in its band, even one that it fits exactly, and is withheld only if there's none. The lane that holds a band's markers doesn't count as free, except to a dot that's alone.
-- A dot that's alone, and no wider than its band, is drawn.
+- A dot that's alone is as near to the center line as its band allows, and no other dot enters the lane.
 - Dots that shrink are within half a percent of a size that doesn't fit. Now and then a larger size would fit too, and isn't found.
 - Swarms stay in their bands, as near the middle as they can be, and the bands fill the width.
 - An outline contains its dots and stays in its band.

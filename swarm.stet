@@ -136,6 +136,11 @@ pub fn lay_out(observations: [Observation], width: F64, options: Options = Optio
     }
   }
 
+  // An observation that's alone, and no wider than its band, is drawn.
+  claim if succeeds {
+    every each in result.swarms { each.withholds_no_outlier(observations, result.scale) }
+  }
+
   // Each category has one swarm, which draws or counts each of its observations once, and no other.
   claim if succeeds { has_each_category_once(result.swarms, observations) }
   claim if succeeds {
@@ -220,6 +225,7 @@ fn build_swarm(
   band: Band,
 ) -> Swarm {
   proved require every index in group.members { index < observations.size }
+  proved require input.are_members(group.members, group.category, observations)
   proved require share.packed.offsets.size == group.members.size
 
   claim result.category == group.category and result.total() == group.members.size
@@ -229,6 +235,7 @@ fn build_swarm(
 
   claim are_true_dots(result.dots, observations, scale)
   claim if share.packed.is_whole() { result.markers.is_empty() }
+  claim result.withholds_no_outlier(observations, scale)
 
   packed = share.packed
   lane_low = band.high - 2.0 * share.marker_radius
@@ -243,8 +250,6 @@ fn build_swarm(
     List.filled(group.members.size, false)
   }
 
-  widest = max(share.width, band.width()) * rounding_slack
-
   var dots = List<Dot>(), withheld = List<Size>()
   for at, index in group.members {
     invariant every i in 0..observations.size {
@@ -253,9 +258,15 @@ fn build_swarm(
     }
 
     invariant if packed.is_whole() { withheld.is_empty() }
+    invariant every i in withheld {
+      may_be_withheld(i, observations, scale, band, share.marker_radius)
+    }
 
     Disc { position, radius } = disc_at(observations[index], scale)
-    if is_alone[at] and 2.0 * radius <= widest {
+
+    // Rounding can leave the band a little wider or narrower than its share.
+    fits_band = 2.0 * radius <= band.width() or 2.0 * radius <= share.width * rounding_slack
+    if is_alone[at] and fits_band {
       across = center_line.clamp(band.low + radius, band.high - radius)
       dots.push(Dot { observation: index, position, across, radius })
     } else if packed.offsets[at] is some(offset) {
@@ -342,6 +353,32 @@ spec fn Swarm.accounts_for(self, observations: [Observation]) -> Bool {
   @total() == observations.count(observation => observation.category == @category)
     and every index, observation in observations {
       @times_shown(index) == if observation.category == @category { 1 } else { 0 }
+    }
+}
+
+spec fn Swarm.withholds_no_outlier(self, observations: [Observation], scale: F64) -> Bool {
+  every marker in @markers {
+    every index in marker.observations {
+      may_be_withheld(index, observations, scale, @band, marker.radius)
+    }
+  }
+}
+
+// Its dot is wider than the band, or another of its category is within a marker's diameter. Markers
+// with no size are left out, since there's then no lane, and it's the packing that places the dot.
+spec fn may_be_withheld(
+  index: Int,
+  observations: [Observation],
+  scale: F64,
+  band: Band,
+  marker_radius: F64,
+) -> Bool {
+  own = observations.get(index) else return false
+  not (marker_radius > 0.0 and 2.0 * (own.radius * scale) <= band.width())
+    or any at, other in observations {
+      at != index
+        and other.category == own.category
+        and outliers.clear_gap(disc_at(own, scale), disc_at(other, scale)) < 2.0 * marker_radius
     }
 }
 

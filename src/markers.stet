@@ -13,6 +13,10 @@ pub fn gather(
   proved require every index in withheld { index < observations.size }
 
   claim if withheld.is_empty() { result.is_empty() }
+  claim every marker in result {
+    identical(marker.radius, radius) and every index in marker.observations { withheld.has(index) }
+  }
+
   claim result.sum(marker => marker.count()) == withheld.size
   claim every i in 0..observations.size {
     result.sum(marker => marker.observations.count_of(i)) == withheld.count_of(i)

@@ -10,6 +10,9 @@ pub fn find_alone(discs: [Disc], gap: F64) -> List<Bool> {
 
   claim result.size == discs.size
 
+  // A disc is passed over only if another is too near.
+  claim every at in 0..discs.size { result[at] or has_neighbor(discs, at, gap) }
+
   var order = List.filled_by(discs.size, at => (Size(at), discs[at]))
 
   // The first sort is only for speed, as in the packing.
@@ -20,8 +23,15 @@ pub fn find_alone(discs: [Disc], gap: F64) -> List<Bool> {
   // near a disc, it becomes that one, and so is compared with the next.
   var alone = List.filled(discs.size, true), last = 0
   for next in 1..order.size {
+    invariant last < next
+    invariant every i in 0..discs.size { alone[i] or has_neighbor(discs, i, gap) }
+
     ((at, disc), (other_at, other)) = (order[next], order[last])
     if clear_gap(disc, other) < gap * (1.0 - closeness) {
+      prove gap * (1.0 - closeness) <= gap
+      prove at != other_at and identical(disc, discs[at]) and identical(other, discs[other_at])
+      prove clear_gap(discs[at], discs[other_at]) < gap
+        and clear_gap(discs[other_at], discs[at]) < gap
       alone[at] = false
       alone[other_at] = false
     }
@@ -39,3 +49,8 @@ pub fn clear_gap(a: Disc, b: Disc) -> F64 {
 
 fn start_of(disc: Disc) -> Sum { exact.sum(disc.position, -disc.radius) }
 fn end_of(disc: Disc) -> Sum { exact.sum(disc.position, disc.radius) }
+
+pub spec fn has_neighbor(discs: [Disc], at: Int, gap: F64) -> Bool {
+  0 <= at < discs.size
+    and any other in 0..discs.size { other != at and clear_gap(discs[at], discs[other]) < gap }
+}
