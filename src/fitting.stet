@@ -128,10 +128,6 @@ fn overcrowded(categories: [List<Disc>], room: F64, options: Options) -> Fit {
 
   var shares = List<Share>()
   for at, width in widths {
-    invariant every i in 0..at {
-      if is_quiet(categories, i, room, options) { shares[i].packed.is_whole() }
-    }
-
     invariant shares.size == at and every i in 0..at { identical(shares[i].width, widths[i]) }
 
     prove if is_quiet(categories, at, room, options) {

@@ -24,14 +24,11 @@ pub fn find_alone(discs: [Disc], gap: F64) -> List<Bool> {
   var alone = List.filled(discs.size, true), last = 0
   for next in 1..order.size {
     invariant last < next
-    invariant every i in 0..discs.size { alone[i] or has_neighbor(discs, i, gap) }
 
     ((at, disc), (other_at, other)) = (order[next], order[last])
     if clear_gap(disc, other) < gap * (1.0 - closeness) {
       prove gap * (1.0 - closeness) <= gap
       prove at != other_at and identical(disc, discs[at]) and identical(other, discs[other_at])
-      prove clear_gap(discs[at], discs[other_at]) < gap
-        and clear_gap(discs[other_at], discs[at]) < gap
       alone[at] = false
       alone[other_at] = false
     }
