@@ -62,6 +62,21 @@ fn dot_limit(group: Swarm) -> F64 {
   marker.across - marker.radius
 }
 
+// The lane also stays if all that it would have counted were outliers too wide to go beside it.
+// There's then no marker to show it, but the other dots keep out of it.
+fn crowd_limit(plot: Plot, layout: Layout, group: Swarm) -> F64 {
+  (lane, rounding) = (lane_of(plot, group), plot.width * 1e-9)
+  lane_low = group.band.high - lane
+  has_empty_lane = layout.scale == plot.options.min_scale
+    and group.dots.any(dot => 2.0 * dot.radius > lane_low - group.band.low)
+    and group.dots.all(dot => {
+      dot.across + dot.radius <= lane_low + rounding
+        or clear_gap(plot, layout, dot.observation) >= lane - rounding
+    })
+
+  if has_empty_lane { lane_low } else { dot_limit(group) }
+}
+
 // The diameter that the band's markers have, or would have.
 fn lane_of(plot: Plot, group: Swarm) -> F64 {
   min(2.0 * plot.options.marker_radius, group.band.width() / 2.0)
@@ -165,9 +180,9 @@ fn expect_outlines(plot: Plot, layout: Layout) {
 
 // Returns the places in the band where a dot would be clear of all the others, with this much to
 // spare. If there's any, the nearest to the center line is among these.
-fn free_places(tolerance: F64, group: Swarm, dot: Dot, spare: F64) -> List<F64> {
+fn free_places(tolerance: F64, group: Swarm, limit: F64, dot: Dot, spare: F64) -> List<F64> {
   low = group.band.low + dot.radius + spare
-  high = dot_limit(group) - dot.radius - spare
+  high = limit - dot.radius - spare
   others = group.dots.filter(other => other.observation != dot.observation)
 
   var places: List<F64> = [group.center_line, low, high]
@@ -188,9 +203,10 @@ fn free_places(tolerance: F64, group: Swarm, dot: Dot, spare: F64) -> List<F64> 
 fn expect_no_better_place(plot: Plot, layout: Layout, spare: F64) {
   tolerance = plot.options.tolerance * layout.scale
   for group in layout.swarms {
+    limit = crowd_limit(plot, layout, group)
     for dot in group.dots {
       distance = (dot.across - group.center_line).abs() - plot.width * 1e-9
-      for place in free_places(tolerance, group, dot, spare) {
+      for place in free_places(tolerance, group, limit, dot, spare) {
         expect (place - group.center_line).abs() >= distance
       }
     }
@@ -198,7 +214,7 @@ fn expect_no_better_place(plot: Plot, layout: Layout, spare: F64) {
     for index in group.markers.flat_map(marker => marker.observations) {
       Observation { position, radius, .. } = plot.observations[index]
       dot = Dot { observation: index, position, across: 0.0, radius: radius * layout.scale }
-      expect free_places(tolerance, group, dot, spare) == []
+      expect free_places(tolerance, group, limit, dot, spare) == []
     }
   }
 }
@@ -212,7 +228,8 @@ fn expect_centered(plot: Plot, layout: Layout) {
     }
 
     if group.center_line < group.band.middle() - rounding {
-      expect group.dots.any(dot => dot.across + dot.radius >= dot_limit(group) - rounding)
+      limit = crowd_limit(plot, layout, group)
+      expect group.dots.any(dot => dot.across + dot.radius >= limit - rounding)
     }
   }
 }
@@ -248,6 +265,17 @@ test "the rules hold for outliers beside a crowd" (seed: Int) {
   expect_rules(plot)
   expect_rules(plot.converted(0.3, 0.1))
   expect_rules(plot.converted(F64(10.0).pow(14.0 + 4.0 * rng.float()), 1.0))
+}
+
+test "the lane stays, even if drawing an outlier leaves it with no marker" {
+  circles = [(0.0, 10.0), (32.0, 5.0), (32.0, 4.0)]
+  observations = circles.map(((position, radius)) => Observation { position, radius })
+  plot = Plot { observations, width: 21.0, options: Options { min_scale: 1.0, marker_radius: 1.0 } }
+  expect_rules(plot)
+
+  [group] = plot.layout().swarms else panic("there's one category")
+  expect group.markers.is_empty() and group.center_line == 6.0
+  expect group.dots.map(dot => dot.across) == [10.0, 6.0, 15.0]
 }
 
 test "many of those plots have a dot that reaches into the lane" {
