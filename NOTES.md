@@ -1,7 +1,7 @@
 # Notes
 
 ## Open questions
-None.
+- **Does a swarm stay measured if the smaller tolerance widens it?** The ticket says that swarms which were measured still are. Here the limit on measuring is what stays the same, so one whose shrunken dots used to pile up can now be past it, and go by its crowd. Measuring it anyway would take quadratic time.
 
 ## Rules that must always hold
 1. My dot is drawn at exactly the position that I gave it.

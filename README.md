@@ -57,7 +57,7 @@ demo/main.stet draws a whole plot as SVG, at three widths. Build it with `stet b
 
 `lay_out` fails with a `Problem` if a number is NaN, beyond 1e100 or outside its range, as a negative radius is, or if the gaps take up the whole width.
 
-The time grows with the number of observations times the number of dots that sit side by side. In a width of 1,200, ten thousand observations take under 0.1 s, and a million take 1 to 3 s (test/large.stet). Ties take much longer if `min_scale` is so small that thousands fit in one row: 100,000 observations of five values take over 30 s at a `min_scale` of 0.001.
+The time grows with the number of observations times the number of dots that sit side by side. In a width of 1,200, ten thousand observations take under 0.1 s, and a million take 1 to 4 s (test/large.stet). Ties take much longer if `min_scale` is so small that thousands fit in one row: 100,000 observations of five values take over 30 s at a `min_scale` of 0.001.
 
 ## What's proved
 These hold for every call, or for every layout that's returned. The proofs take Stet's standard library as given, and suppose that memory doesn't run out.
@@ -82,6 +82,6 @@ No two dots overlap by more than `layout.tolerance`, which is proved to be your 
 - A dot is at the nearest free place in its band, even one that it fits exactly, and is withheld only if there's none. The lane that holds a band's markers doesn't count as free, except to a dot that's alone.
 - A dot that's alone is as near to the center line as its band allows, and no other dot enters the lane.
 - Dots that shrink are within half a percent of a size that doesn't fit. Now and then a larger size would fit too, and isn't found.
-- Swarms stay in their bands, as near the middle as they can be, and the bands fill the width.
+- Swarms stay in their bands, as near the middle as they can be beside any lane, and the bands fill the width.
 - An outline contains its dots and stays in its band.
 - A marker covers the positions that it counts, and overlaps no dot or other marker.
