@@ -1,37 +1,41 @@
 # Notes
 
 ## Open questions
-- **Does a swarm stay measured if the smaller tolerance widens it?** The ticket says that swarms which were measured still are. Here the limit on measuring is what stays the same, so one whose shrunken dots used to pile up can now be past it, and go by its crowd. Measuring it anyway would take quadratic time.
+None.
 
 ## Rules that must always hold
 1. My dot is drawn at exactly the position that I gave it.
-2. No two dots overlap by more than my tolerance times the scale, plus a billionth of the width, even in different categories.
+2. No two dots overlap by more than my tolerance times the scale, plus a billionth of the width, whatever their categories, priorities and sizes.
 3. No dot is withheld until the dots have shrunk as far as I allow, and all of them shrink by the same factor. They shrink only if they don't fit, and none is withheld if they all fit at their smallest.
 4. Each of my observations is drawn once or counted once, in its own category.
-5. No dot is farther from its swarm's center line than it has to be, and none is withheld if its band has a place for it beside the markers' lane.
+5. No dot is farther from its swarm's center line than it has to be, and none is withheld if its band has a place for it beside the markers' lane. Only drawn dots of its own priority or higher count as in its way.
 6. A swarm stays in its own band, the bands stay in my width, and a busier category never gets a narrower band. Swarms that are measured are compared by need. One that's too large to measure is busier than any of those, and of two such, the one with the larger crowd is the busier.
 7. An outline has all of its swarm's dots inside it, and a marker covers no dot and no other marker.
-8. An observation that's alone, and no wider than its band, is drawn.
+8. An observation that's alone, and no wider than its band, is drawn, however low its priority.
+9. Only the order of the priorities within a category matters. If they're all equal, the layout is exactly what it is with none.
 
 ## Other rules
 - The caller states the tolerance, which is 0 otherwise. The package adds a billionth of the width for rounding, even in a vast width. So in a width of 1e18, ties of radius 5 are all drawn in one place.
 - Dots shrink to half size unless the caller says otherwise. There's no limit on how small, even if they can't be seen and many ties then take quadratic time.
-- A swarm's need, and not its number of observations, makes it busy, if it can be measured. Its *need* is the width that it spreads over when nothing confines it, so a thousand dots in single file need one dot's width.
+- A swarm's need, and not its number of observations, makes it busy, if it can be measured. Its *need* is the width that it spreads over when it's placed in order of priority and nothing confines it, so a thousand dots in single file need one dot's width.
 - Swarms *fit* in a width if their needs add up to no more. A lopsided swarm may squeeze into less than its need, but that isn't promised.
 - A dot that's too large ever to be drawn still counts toward its category's need. In a width of 100, one of radius 5,000 takes 74 for a band with no dots in it.
-- Dots are placed in order of their low edges on the value axis, larger ones first in a tie, and each takes the nearest place that's still free. So the picture doesn't depend on the order of a category's observations, though which of two identical ones is withheld does: the later one.
+- A priority is from -1e100 to 1e100, and -0 equals 0.
+- A category's dots are placed from the highest priority down. Equal ones go in order of their low edges on the value axis, larger ones first in a tie. Each takes the nearest place that's still free. So the picture doesn't depend on the order of a category's observations, though which of two identical ones is withheld does: the later one.
 - If both sides are as near, a dot goes to the side on which the swarm is narrower, or else to the high side.
 - A place that a dot fits exactly is free. For that, for ties between the sides, for a line that touches a dot and for a gap of just a marker's diameter, lengths that differ by less than one part in ten billion count as equal.
 - The scale is within half a percent of one that didn't fit. The packing is greedy, so a larger scale may happen to fit too, and isn't looked for.
 - In an overcrowded plot, a category that fits in an equal share of the width keeps all of its dots. Each other one gets at least half of an equal share, and the rest goes by what they lack.
-- A swarm that's wider than the whole plot is measured only if that's cheap, which is up to about 20,000 / (the number of observations) times the width. Past that, it's too large to measure.
+- A swarm that's wider than the whole plot is measured only if that's cheap, which is up to about 20,000 / (the number of observations) times the width. Past that, it's too large to measure, even if it's the shrunken tolerance or the priorities that spread it so far. That limit and the crowds take no account of priority.
 - A swarm's *crowd* is the greatest sum of the diameters of its dots that one line across the value axis passes through. The dots are taken at their smallest, less the tolerance at that size, and one that the line only touches doesn't count.
 - Of two swarms that are too large to measure, the one with the larger crowd gets a strictly wider band, unless no width is left after the quiet categories and the floors. Equal crowds get equal bands. Both hold up to rounding, so beside a crowd that's 1e16 times as large, two others may get equal bands.
 - Such a swarm's crowd stands in for its need when the width is shared. If any of their crowds is below the most that's measured, they're all raised by the same amount, so that none is.
-- A band that its swarm can't squeeze into gives up a lane on its high side to markers. Markers shrink so that the lane is at most half of the band, and dots stay out of it along the whole axis, unless they're alone.
+- A band that its swarm can't squeeze into gives up a lane on its high side to markers. Markers shrink so that the lane is at most half of the band, and dots of any priority stay out of it along the whole axis, unless they're alone.
+- A marker lists its observations from the highest priority down, and equal ones by position and then as given. Priority has no say in which marker an observation goes to.
 - An observation is *alone* if, along the value axis, the clear gap between its dot and each other dot of its category, drawn or withheld, is at least the diameter of that band's markers. The dots are taken at the layout's scale. It may reach into the lane, and sits as near to the center line as the band allows.
 - Nothing else moves for a dot that's alone. The bands, the lane, the center line and the other dots are where they'd be if it had to keep out of the lane, even if no marker is then left. The outline follows it into the lane, so may pass under a marker.
 - A dot that's too large for its band is withheld like any other.
+- A plot in which every observation has its own priority should take at most ten times as long as with none, even if a few dots are far larger than the rest.
 - A radius may be 0. An empty category has no dots and no outline, and its band has no width unless there's some to spare.
 - Categories are the same only if their names are the same bytes. One that's listed twice gets one band.
 - The width has to be at least 1e-100, and no number may be beyond 1e100, because lengths are squared.
