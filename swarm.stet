@@ -16,7 +16,14 @@ import ./src/outline
 import ./src/overlap
 import ./src/packing { Disc }
 
-pub data Observation { position: F64, radius: F64, category: Text = "" }
+pub data Observation {
+  position: F64,
+  radius: F64,
+  category: Text = "",
+  // Higher ones are placed first, so they're nearer the center line and the last to be withheld.
+  // Only their order within a category matters.
+  priority: F64 = 0.0,
+}
 
 pub data Options {
   // These get the first bands, in this order, even if they have no observations. Other categories
@@ -77,6 +84,7 @@ pub fn Marker.count(self) -> Size { @observations.size }
 pub type Problem =
   | bad_position(Size)
   | bad_radius(Size)
+  | bad_priority(Size)
   | bad_width
   | bad_gap
   | bad_min_scale
@@ -89,6 +97,7 @@ Problem is Shown {
     match self {
       :bad_position(index) => "the position of observation {index} must be from -1e100 to 1e100"
       :bad_radius(index) => "the radius of observation {index} must be from 0 to 1e100"
+      :bad_priority(index) => "the priority of observation {index} must be from -1e100 to 1e100"
       :bad_width => "the width must be from 1e-100 to 1e100"
       :bad_gap => "the gap must be from 0 to 1e100"
       :bad_min_scale => "min_scale must be above 0 and at most 1"
@@ -150,6 +159,9 @@ pub fn lay_out(observations: [Observation], width: F64, options: Options = Optio
   claim if succeeds {
     every each in result.swarms { each.accounts_for(observations) }
   }
+
+  // A number that's out of range is always refused.
+  claim if succeeds { input.is_valid(observations, width, options) }
 
   // Crowding is never a reason to fail.
   claim if input.is_valid(observations, width, options) { succeeds or fails :gaps_fill_width }

@@ -2,6 +2,10 @@ fn tied(count: Size, category: Str = "", position: F64 = 0.0) -> List<Observatio
   List.filled(count, Observation { position, radius: 5.0, category })
 }
 
+fn ranked(position: F64, priority: F64, category: Str = "") -> Observation {
+  Observation { position, radius: 5.0, category, priority }
+}
+
 fn observations_at(positions: [F64], radius: F64) -> List<Observation> {
   positions.map(position => Observation { position, radius })
 }
@@ -244,6 +248,16 @@ test "a number that can't be a length is refused, and named" {
   expect lay_out([], 100.0, Options { marker_radius: bad }) fails :bad_marker_radius
   expect lay_out([], 100.0, Options { gap: bad }) fails :bad_gap
   expect lay_out([], 100.0, Options { tolerance: bad }) fails :bad_tolerance
+}
+
+test "a priority that's out of range is refused, and named" {
+  bad = each(F64.nan(), F64.infinity(), -F64.infinity(), -2e100, 2e100)
+  expect lay_out(tied(2) + [ranked(0.0, bad)], 100.0) fails :bad_priority(2)
+  expect "{Problem.bad_priority(2)}".starts_with("the priority of observation 2 ")
+}
+
+test "a priority at either end of the range is accepted" {
+  expect lay_out(tied(2) + [ranked(0.0, each(1e100, -1e100))], 100.0).swarms[0].dots.size == 3
 }
 
 test "only a position may be negative, and the width can't be 0" {

@@ -6,6 +6,8 @@ import ../swarm { Observation, Options, Problem }
 const largest_length = 1e100
 const smallest_width = 1e-100
 
+const largest_priority = 1e100
+
 pub fn check(observations: [Observation], width: F64, options: Options) fails Problem {
   claim succeeds == is_valid(observations, width, options)
 
@@ -18,6 +20,7 @@ pub fn check(observations: [Observation], width: F64, options: Options) fails Pr
   for index, observation in observations {
     if not is_length(observation.position.abs()) { fail :bad_position(index) }
     if not is_length(observation.radius) { fail :bad_radius(index) }
+    if not (observation.priority.abs() <= largest_priority) { fail :bad_priority(index) }
   }
 }
 
@@ -27,7 +30,9 @@ pub spec fn is_valid(observations: [Observation], width: F64, options: Options) 
     and 0.0 <= options.gap <= 1e100
     and 0.0 <= options.marker_radius <= 1e100
     and 0.0 <= options.tolerance <= 1e100
-    and every each in observations { each.position.abs() <= 1e100 and 0.0 <= each.radius <= 1e100 }
+    and every each in observations {
+      each.position.abs() <= 1e100 and 0.0 <= each.radius <= 1e100 and each.priority.abs() <= 1e100
+    }
 }
 
 // This is false for NaN.
