@@ -75,7 +75,8 @@ pub data Dot { observation: Size, position: F64, across: F64, radius: F64 }
 pub data Point { position: F64, across: F64 }
 
 // Stands for withheld observations, whose positions are all within its radius of its own. It's a
-// circle beside the swarm, clear of every dot and every other marker.
+// circle beside the swarm, clear of every dot and every other marker. It lists them from the
+// highest priority down, and equal ones by position and then as given.
 pub data Marker { observations: List<Size>, position: F64, across: F64, radius: F64 }
 
 pub fn Marker.count(self) -> Size { @observations.size }

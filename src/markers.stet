@@ -3,7 +3,7 @@
 import ../swarm { Marker, Observation }
 
 // Returns markers that don't overlap, in order of position. Each observation goes to one that
-// covers its position.
+// covers its position, and each lists its own from the highest priority down.
 pub fn gather(
   observations: [Observation],
   withheld: [Size],
@@ -38,6 +38,10 @@ pub fn gather(
       first = position
       markers.push(Marker { observations: [index], position: max(first, earliest), across, radius })
     }
+  }
+
+  for edit marker in markers {
+    marker.observations.sort_by(index => -observations[index].priority)
   }
 
   markers
