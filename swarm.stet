@@ -223,6 +223,7 @@ fn discs_of(observations: [Observation], members: [Size]) -> List<Disc> {
   members.map(index => Disc {
     position: observations[index].position,
     radius: observations[index].radius,
+    priority: observations[index].priority,
   })
 }
 
@@ -275,7 +276,7 @@ fn build_swarm(
       may_be_withheld(i, observations, scale, band, share.marker_radius)
     }
 
-    Disc { position, radius } = disc_at(observations[index], scale)
+    Disc { position, radius, .. } = disc_at(observations[index], scale)
 
     // Rounding can leave the band a little wider or narrower than its share.
     fits_band = 2.0 * radius <= band.width() or 2.0 * radius <= share.width * rounding_slack
@@ -340,6 +341,7 @@ spec fn discs_in(category: Str, observations: [Observation]) -> [Disc] {
   input.indexes_in(category, observations, observations.size).map(index => Disc {
     position: observations[index].position,
     radius: observations[index].radius,
+    priority: observations[index].priority,
   })
 }
 

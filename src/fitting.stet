@@ -238,7 +238,7 @@ fn confined(discs: [Disc], least_need: F64, width: F64, options: Options) -> Sha
 }
 
 fn scaled(discs: [Disc], scale: F64) -> List<Disc> {
-  discs.map(disc => Disc { position: disc.position, radius: disc.radius * scale })
+  discs.map(disc => Disc { ..disc, radius: disc.radius * scale })
 }
 
 // The claims above are written in terms of these definitions, which are never compiled.

@@ -3,7 +3,7 @@
 // of dots.
 
 import ./exact { Sum }
-import ./packing { Disc, closeness, core_of }
+import ./packing { Core, Disc, closeness, core_of }
 
 // Returns the greatest sum of the diameters of the cores that one line across the axis passes
 // through.
@@ -36,7 +36,7 @@ pub fn crowd_of(discs: [Disc], tolerance: F64) -> F64 {
 
 // The side is -1 for the core's start and 1 for its end. Both are drawn in a little, so that a core
 // which the line only touches doesn't count, whatever the rounding.
-fn edge(core: Disc, side: F64) -> Sum {
+fn edge(core: Core, side: F64) -> Sum {
   exact.sum(core.position, side * core.radius * (1.0 - closeness))
 }
 

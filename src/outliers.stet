@@ -16,7 +16,7 @@ pub fn find_alone(discs: [Disc], gap: F64) -> List<Bool> {
   var order = List.filled_by(discs.size, at => (Size(at), discs[at]))
 
   // The first sort is only for speed, as in the packing.
-  order.sort_by(((_, disc)) => disc.start())
+  order.sort_by(((_, disc)) => disc.position - disc.radius)
   order.sort_by(((_, disc)) => start_of(disc))
 
   // Of the discs that start earlier, the one that ends last is the nearest. And if none of them is

@@ -7,7 +7,7 @@
 pub const closeness = 1e-10
 
 // A dot that has yet to be placed.
-pub data Disc { position: F64, radius: F64 }
+pub data Disc { position: F64, radius: F64, priority: F64 = 0.0 }
 
 // The offsets are in the order of the discs, with none for a disc that found no place. The placed
 // discs reach sideways from low to high.
@@ -17,12 +17,12 @@ pub fn Packing.width(self) -> F64 { @high - @low }
 
 pub fn Packing.is_whole(self) -> Bool { @offsets.all(offset => offset is not none) }
 
-// Gives each disc the nearest free offset that keeps the swarm no wider than the room. Two discs
-// may overlap by the tolerance.
+// Gives each disc the nearest free offset that keeps the swarm no wider than the room, from the
+// highest priority down. Two discs may overlap by the tolerance.
 pub fn pack(discs: [Disc], room: F64, tolerance: F64) -> Packing {
   claim result.offsets.size == discs.size
 
-  sweep(discs, room, tolerance, :carry_on)
+  place(discs, room, tolerance, :carry_on)
 }
 
 // Does the same, but returns none as soon as a disc finds no place.
@@ -30,7 +30,7 @@ pub fn pack_all(discs: [Disc], room: F64, tolerance: F64) -> Packing? {
   claim if result is some(packing) { packing.is_whole() and packing.offsets.size == discs.size }
   claim if result is some(packing) { not (packing.width() < 0.0) }
 
-  packing = sweep(discs, room, tolerance, :give_up)
+  packing = place(discs, room, tolerance, :give_up)
   if packing.is_whole() { packing } else { none }
 }
 
@@ -40,13 +40,13 @@ pub fn spread(discs: [Disc], limit: F64, tolerance: F64) -> Packing? {
   claim if result is some(packing) { packing.is_whole() and packing.offsets.size == discs.size }
   claim if result is some(packing) { 0.0 <= packing.width() <= limit }
 
-  packing = sweep(discs, F64.infinity(), tolerance, :give_up, limit)
+  packing = place(discs, F64.infinity(), tolerance, :give_up, limit)
   if packing.is_whole() and packing.width() <= limit { packing } else { none }
 }
 
 type WhenFull = carry_on | give_up
 
-fn sweep(
+fn place(
   discs: [Disc],
   room: F64,
   tolerance: F64,
@@ -57,17 +57,20 @@ fn sweep(
   claim not (result.low > 0.0) and not (result.high < 0.0)
 
   var packing = Packing { offsets: List.filled(discs.size, none), low: 0.0, high: 0.0 }
-  var front = Front {}
-  for (index, disc) in sweep_order(discs, tolerance) {
+  var front = Front {}, blocked = List<Blocked>()
+  is_sweep = discs.all(disc => disc.priority == discs[0].priority)
+  for (index, disc) in placing_order(discs, tolerance) {
     core = core_of(disc, tolerance)
-    front.advance_to(core)
+    if is_sweep { front.advance_to(core) }
+    find_blocked(edit blocked, core, front.placed)
 
     lowest = packing.high - room + disc.radius
     highest = packing.low + room - disc.radius
     ties_go_low = is_shorter(-packing.low, packing.high)
-    nearest = front.nearest_free(lowest, highest, ties_go_low)
+    nearest = nearest_free(blocked, lowest, highest, ties_go_low)
     if nearest is some(offset) and 2.0 * disc.radius <= room {
-      front.add(core, offset)
+      // A core with no area blocks nothing that comes after it in a sweep.
+      if core.radius > 0.0 or not is_sweep { front.add(core, offset) }
       packing.offsets[index] = offset
       packing.low = min(packing.low, offset - disc.radius)
       packing.high = max(packing.high, offset + disc.radius)
@@ -82,26 +85,30 @@ fn sweep(
 
 // The part of a disc that no other core may enter. Its radius is negative if the disc is small
 // enough to hide within the tolerance.
-pub fn core_of(disc: Disc, tolerance: F64) -> Disc {
-  Disc { position: disc.position, radius: disc.radius - tolerance / 2.0 }
+pub data Core { position: F64, radius: F64 }
+
+pub fn core_of(disc: Disc, tolerance: F64) -> Core {
+  Core { position: disc.position, radius: disc.radius - tolerance / 2.0 }
 }
 
-pub fn Disc.start(self) -> F64 { @position - @radius }
-pub fn Disc.end(self) -> F64 { @position + @radius }
+pub fn Core.start(self) -> F64 { @position - @radius }
+pub fn Core.end(self) -> F64 { @position + @radius }
 
-// Discs are placed in order of where they start, and not of their centers, so one that ends before
-// the current one starts can be forgotten, however large the later ones are. The rest of the key
-// keeps the picture from depending on the order of the input.
-fn sweep_order(discs: [Disc], tolerance: F64) -> List<(Size, Disc)> {
+// Discs of equal priority are placed in order of where they start, and not of their centers. So if
+// they're all equal, the packing is one sweep along the axis, and can forget a disc that ends
+// before the current one starts, however large the later ones are. The rest of the key keeps the
+// picture from depending on the order of the input.
+fn placing_order(discs: [Disc], tolerance: F64) -> List<(Size, Disc)> {
   var order = List.filled_by(discs.size, index => (Size(index), discs[index]))
 
   // Sorting by one number is quicker, and leaves the whole key little to do.
   order.sort_by(((_, disc)) => core_of(disc, tolerance).start())
   order.sort_by(((_, disc)) => (core_of(disc, tolerance).start(), -disc.radius, disc.position))
+  order.sort_by(((_, disc)) => -disc.priority)
   order
 }
 
-data Placed { core: Disc, offset: F64 }
+data Placed { core: Core, offset: F64 }
 
 // A disc just touches another at the offsets low and high. Those in between are taken, unless
 // they're within the margin of an end.
@@ -109,22 +116,15 @@ data Blocked { low: F64, high: F64, margin: F64 }
 
 fn Blocked.takes(self, offset: F64) -> Bool { @low + @margin < offset < @high - @margin }
 
-// The placed discs that the sweep hasn't yet passed, and what each denies to the current disc. Both
-// lists are in order of the discs' offsets.
-type Front { placed: List<Placed> = [], blocked: List<Blocked> = [] }
-
-fn Front.advance_to(edit self, core: Disc) {
-  // Rounding can make two edges equal but never swaps them, so an equal edge has to stay.
-  start = core.start()
-  @placed.retain(other => other.core.end() >= start)
-
-  @blocked.clear()
-  for other in @placed {
+// Lists what each placed disc denies to the core. Both lists are in order of the discs' offsets.
+fn find_blocked(edit blocked: List<Blocked>, core: Core, placed: [Placed]) {
+  blocked.clear()
+  for other in placed {
     reach = core.radius + other.core.radius
     along = (core.position - other.core.position).abs()
     if is_shorter(along, reach) {
       across = ((reach - along) * (reach + along)).sqrt()
-      @blocked.push(Blocked {
+      blocked.push(Blocked {
         low: other.offset - across,
         high: other.offset + across,
         margin: closeness * reach,
@@ -135,15 +135,15 @@ fn Front.advance_to(edit self, core: Disc) {
 
 // Returns the free offset from lowest to highest that's nearest to the center line, if there is
 // one.
-fn Front.nearest_free(self, lowest: F64, highest: F64, ties_go_low: Bool) -> F64? {
+fn nearest_free(blocked: [Blocked], lowest: F64, highest: F64, ties_go_low: Bool) -> F64? {
   // One pass each way is enough. The spans are in order of their middles, so stepping over one
   // can't land in an earlier one, unless that contains it and was stepped over already.
   var above = max(0.0, lowest), below = min(0.0, highest)
-  for span in @blocked {
+  for span in blocked {
     if span.takes(above) { above = span.high }
   }
 
-  for span in reverse @blocked {
+  for span in reverse blocked {
     if span.takes(below) { below = span.low }
   }
 
@@ -159,8 +159,15 @@ fn Front.nearest_free(self, lowest: F64, highest: F64, ties_go_low: Bool) -> F64
 
 fn is_shorter(length: F64, other: F64) -> Bool { length < other * (1.0 - closeness) }
 
-fn Front.add(edit self, core: Disc, offset: F64) {
-  // A core with no area blocks nothing that comes after it in the sweep.
-  if core.radius <= 0.0 { return }
+// The placed discs that a sweep hasn't yet passed, in order of their offsets.
+type Front { placed: List<Placed> = [] }
+
+fn Front.advance_to(edit self, core: Core) {
+  // Rounding can make two edges equal but never swaps them, so an equal edge has to stay.
+  start = core.start()
+  @placed.retain(other => other.core.end() >= start)
+}
+
+fn Front.add(edit self, core: Core, offset: F64) {
   @placed.insert(@placed.partition_point(other => other.offset < offset), Placed { core, offset })
 }

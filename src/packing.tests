@@ -57,14 +57,19 @@ fn plain_distance(disc: Disc, earlier: [(Disc, F64)]) -> F64 {
 test "each disc is as near as a plain search can put it" (cells: List<(u8, u8)>) {
   // With no nudge, many holes fit a disc exactly. With one, no two radii are the same.
   nudge = each(0.0, 0.01)
+  levels = each(1, 3, 32)
   discs = List.filled_by(cells.size, index => Disc {
     position: F64(cells[index].0 % 32),
     radius: 0.5 + F64(cells[index].1 % 8) + nudge * F64(index + 2).sqrt(),
+    priority: F64(Int(cells[index].1 / 8) % levels),
   })
 
   packing = pack(discs, 1e6, 0.0)
   var earlier = List<(Disc, F64)>()
-  order = List.filled_by(discs.size, i => i).sorted_by(i => (discs[i].start(), -discs[i].radius))
+  order = List.filled_by(discs.size, i => i).sorted_by(i => {
+    (-discs[i].priority, discs[i].position - discs[i].radius, -discs[i].radius)
+  })
+
   for index in order {
     offset = packing.offsets[index] else panic("there's room for all of them")
     expect offset.abs().is_near(plain_distance(discs[index], earlier), 1e-9)
