@@ -113,6 +113,25 @@ pub fn outlier_plot(seed: Int) -> Plot {
   Plot { observations, width: F64(category_count * (6 + rng.below(24))), options }
 }
 
+// Returns the plot with priorities: for a few observations, at a few levels, one for each, or by
+// size either way round.
+pub fn Plot.ranked(self, seed: Int) -> Plot {
+  var rng = random.new(~seed)
+  kind = rng.below(5)
+  observations = @observations.map(each => Observation {
+    ..each,
+    priority: match kind {
+      0 => if rng.chance(0.05) { 1.0 } else { 0.0 }
+      1 => [-1.0, -0.0, 0.0, 1e100][rng.below(4)]
+      2 => rng.normal()
+      3 => each.radius
+      else => -each.radius
+    },
+  })
+
+  Plot { ..self, observations }
+}
+
 // Returns the plot moved along the axis, and then with every length multiplied by the unit.
 pub fn Plot.converted(self, origin: F64, unit: F64) -> Plot {
   Plot {

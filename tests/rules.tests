@@ -133,6 +133,10 @@ fn expect_clear_markers(plot: Plot, layout: Layout) {
       for index in marker.observations {
         expect plot.observations[index].position.is_near(marker.position, marker.radius + rounding)
       }
+
+      expect marker.observations.is_sorted_by(index => {
+        (-plot.observations[index].priority, plot.observations[index].position, index)
+      })
     }
   }
 }
@@ -178,12 +182,24 @@ fn expect_outlines(plot: Plot, layout: Layout) {
   }
 }
 
-// Returns the places in the band where a dot would be clear of all the others, with this much to
-// spare. If there's any, the nearest to the center line is among these.
-fn free_places(tolerance: F64, group: Swarm, limit: F64, dot: Dot, spare: F64) -> List<F64> {
+// Returns the places in the band where a dot would be clear of all the others of its own priority
+// or higher, with this much to spare. If there's any, the nearest to the center line is among
+// these.
+fn free_places(
+  plot: Plot,
+  tolerance: F64,
+  group: Swarm,
+  limit: F64,
+  dot: Dot,
+  spare: F64,
+) -> List<F64> {
   low = group.band.low + dot.radius + spare
   high = limit - dot.radius - spare
-  others = group.dots.filter(other => other.observation != dot.observation)
+  others = group.dots.filter(other => {
+    other.observation != dot.observation
+      and plot.observations[other.observation].priority
+        >= plot.observations[dot.observation].priority
+  })
 
   var places: List<F64> = [group.center_line, low, high]
   for other in others {
@@ -206,7 +222,7 @@ fn expect_no_better_place(plot: Plot, layout: Layout, spare: F64) {
     limit = crowd_limit(plot, layout, group)
     for dot in group.dots {
       distance = (dot.across - group.center_line).abs() - plot.width * 1e-9
-      for place in free_places(tolerance, group, limit, dot, spare) {
+      for place in free_places(plot, tolerance, group, limit, dot, spare) {
         expect (place - group.center_line).abs() >= distance
       }
     }
@@ -214,7 +230,7 @@ fn expect_no_better_place(plot: Plot, layout: Layout, spare: F64) {
     for index in group.markers.flat_map(marker => marker.observations) {
       Observation { position, radius, .. } = plot.observations[index]
       dot = Dot { observation: index, position, across: 0.0, radius: radius * layout.scale }
-      expect free_places(tolerance, group, limit, dot, spare) == []
+      expect free_places(plot, tolerance, group, limit, dot, spare) == []
     }
   }
 }
@@ -267,6 +283,61 @@ test "the rules hold for outliers beside a crowd" (seed: Int) {
   expect_rules(plot.converted(F64(10.0).pow(14.0 + 4.0 * rng.float()), 1.0))
 }
 
+test "the rules hold with priorities" (seed: Int) {
+  for plot in [random_plot(seed), uneven_plot(seed), outlier_plot(seed)] {
+    expect_rules(plot.ranked(seed))
+  }
+}
+
+test "with priorities too, an exact fit is a free place" (seed: Int) {
+  plot = grid_plot(seed).ranked(seed)
+  expect_rules(plot)
+  expect_no_better_place(plot, plot.layout(), spare: -1e-12)
+}
+
+test "the rules hold with priorities when many dots are within the tolerance" (seed: Int) {
+  var plot = random_plot(seed).ranked(seed)
+  plot.options.tolerance = each(2.0, 6.0)
+  expect_rules(plot)
+}
+
+test "priorities that are equal within each category change nothing" (seed: Int) {
+  var plot = random_plot(seed)
+  before = plot.layout()
+  for edit each in plot.observations { each.priority = F64(each.category.bytes[0]) - 98.0 }
+  expect plot.layout() == before
+}
+
+test "only the order of the priorities within a category matters" (seed: Int) {
+  plot = random_plot(seed).ranked(seed)
+  observations = plot.observations.map(own => {
+    rank = plot.observations.count(other => other.priority < own.priority)
+    Observation { ..own, priority: F64(rank) - 1000.0 * F64(own.category.bytes[0]) }
+  })
+
+  expect Plot { ..plot, observations }.layout() == plot.layout()
+}
+
+test "with width to spare, no dot moves off for those of lower priority" (seed: Int) {
+  var plot = Plot { ..random_plot(seed).ranked(seed), width: 1e5 }, rng = random.new(seed)
+  plot.options.categories = ["a", "b", "c", "d"]
+  cutoff = rng.choice(plot.observations)?.priority else 0.0
+  higher = Plot { ..plot, observations: plot.observations.filter(each => each.priority >= cutoff) }
+
+  expected = higher.layout()
+  for at, group in plot.layout().swarms {
+    dots = group.dots.filter(dot => plot.observations[dot.observation].priority >= cutoff)
+    own = expected.swarms[at]
+    expect dots.size == own.dots.size
+    for index, dot in dots {
+      expect (dot.across - group.center_line).is_near(
+        own.dots[index].across - own.center_line,
+        1e-9,
+      )
+    }
+  }
+}
+
 test "the lane stays, even if drawing an outlier leaves it with no marker" {
   circles = [(0.0, 10.0), (32.0, 5.0), (32.0, 4.0)]
   observations = circles.map(((position, radius)) => Observation { position, radius })
@@ -303,7 +374,9 @@ test "the rules hold at the extremes of size" {
     }
   }
 
-  expect_rules(Plot { observations, width, options: Options { tolerance: each(0.0, 1.0, 1e100) } })
+  plot = Plot { observations, width, options: Options { tolerance: each(0.0, 1.0, 1e100) } }
+  expect_rules(plot)
+  for seed in 0..5 { expect_rules(plot.ranked(seed)) }
 }
 
 // That the packing passes the overlap check isn't proved, and rounding is the likeliest way to
@@ -314,12 +387,13 @@ test "the rules hold in any unit, and however far along the axis" (seed: Int) {
   unit = F64(10.0).pow(-100.0 + 180.0 * rng.float())
   origin = F64(10.0).pow(19.0 * rng.float())
   expect_rules(plot.converted(origin, unit))
+  expect_rules(plot.ranked(seed).converted(origin, unit))
 }
 
 // Each unit rounds in its own way, so this fails if rounding decides where any dot goes.
 test "the picture is the same in any unit" (seed: Int) {
   var rng = random.new(seed)
-  plot = grid_plot(seed)
+  plot = each(grid_plot(seed), grid_plot(seed).ranked(seed))
   unit = F64(10.0).pow(-3.0 + 6.0 * rng.float())
   before = plot.layout()
   after = plot.converted(100.0 * rng.float(), unit).layout()
@@ -352,7 +426,7 @@ test "shrinking only zooms out, so it hides no more of a dot than full size does
 }
 
 test "the order of the observations doesn't change the picture" (seed: Int) {
-  var plot = random_plot(seed), rng = random.new(seed)
+  var plot = each(random_plot(seed), random_plot(seed).ranked(seed)), rng = random.new(seed)
   plot.options.categories = ["a", "b", "c", "d"]
   before = circles(plot.layout())
   rng.shuffle(edit plot.observations)

@@ -106,6 +106,13 @@ test "a busier category never gets a narrower band" (seed: Int) {
   expect_busier_no_narrower(uneven_plot(seed))
 }
 
+test "the scale and the bands follow from the needs in order of priority" (seed: Int) {
+  for plot in [random_plot(seed).ranked(seed), uneven_plot(seed).ranked(seed)] {
+    expect_no_needless_loss(plot)
+    expect_busier_no_narrower(plot)
+  }
+}
+
 // Tries a line just inside each dot's low edge, so that one which ends there doesn't count.
 fn crowd_of(plot: Plot, category: Str) -> F64 {
   Options { min_scale, tolerance, .. } = plot.options
@@ -148,6 +155,11 @@ fn expect_crowds_decide(plot: Plot) {
 
 test "of swarms that are too large to measure, the larger crowd gets the wider band" {
   expect_crowds_decide(uneven_plot(each(0..12)))
+}
+
+test "crowds take no account of priority" {
+  seed = each(0..6)
+  expect_crowds_decide(uneven_plot(seed).ranked(seed))
 }
 
 // In so narrow a width, most swarms are too large to measure.
