@@ -1,6 +1,8 @@
 // Packs one category's dots around a center line. An offset is a sideways distance from that line,
 // and is negative on its low side.
 
+import ./neighborhoods { Neighborhoods }
+
 // Lengths that differ by less than this fraction count as equal. Evenly spaced values give many
 // exact fits and ties, which rounding would otherwise decide. It's a tenth of what the layout's
 // tolerance allows for rounding.
@@ -56,21 +58,26 @@ fn place(
   claim result.offsets.size == discs.size
   claim not (result.low > 0.0) and not (result.high < 0.0)
 
-  var packing = Packing { offsets: List.filled(discs.size, none), low: 0.0, high: 0.0 }
-  var front = Front {}, blocked = List<Blocked>()
   is_sweep = discs.all(disc => disc.priority == discs[0].priority)
-  for (index, disc) in placing_order(discs, tolerance) {
-    core = core_of(disc, tolerance)
-    if is_sweep { front.advance_to(core) }
-    find_blocked(edit blocked, core, front.placed)
+  order = placing_order(discs, tolerance, is_sweep)
+  var obstacles: Obstacles = if is_sweep {
+    :front(Front {})
+  } else {
+    :neighborhoods(
+      Neighborhoods(order.map(((_, disc)) => core_of(disc, tolerance)), min(room, limit))
+    )
+  }
 
-    lowest = packing.high - room + disc.radius
-    highest = packing.low + room - disc.radius
-    ties_go_low = is_shorter(-packing.low, packing.high)
-    nearest = nearest_free(blocked, lowest, highest, ties_go_low)
-    if nearest is some(offset) and 2.0 * disc.radius <= room {
-      // A core with no area blocks nothing that comes after it in a sweep.
-      if core.radius > 0.0 or not is_sweep { front.add(core, offset) }
+  var packing = Packing { offsets: List.filled(discs.size, none), low: 0.0, high: 0.0 }
+  for turn, (index, disc) in order {
+    window = Window {
+      lowest: packing.high - room + disc.radius,
+      highest: packing.low + room - disc.radius,
+      ties_go_low: is_shorter(-packing.low, packing.high),
+    }
+
+    if 2.0 * disc.radius <= room
+        and obstacles.add_nearest(turn, core_of(disc, tolerance), window) is some(offset) {
       packing.offsets[index] = offset
       packing.low = min(packing.low, offset - disc.radius)
       packing.high = max(packing.high, offset + disc.radius)
@@ -98,76 +105,113 @@ pub fn Core.end(self) -> F64 { @position + @radius }
 // they're all equal, the packing is one sweep along the axis, and can forget a disc that ends
 // before the current one starts, however large the later ones are. The rest of the key keeps the
 // picture from depending on the order of the input.
-fn placing_order(discs: [Disc], tolerance: F64) -> List<(Size, Disc)> {
+fn placing_order(discs: [Disc], tolerance: F64, is_sweep: Bool) -> List<(Size, Disc)> {
   var order = List.filled_by(discs.size, index => (Size(index), discs[index]))
 
   // Sorting by one number is quicker, and leaves the whole key little to do.
-  order.sort_by(((_, disc)) => core_of(disc, tolerance).start())
-  order.sort_by(((_, disc)) => (core_of(disc, tolerance).start(), -disc.radius, disc.position))
-  order.sort_by(((_, disc)) => -disc.priority)
+  order.sort_by(((_, disc)) => if is_sweep {
+    core_of(disc, tolerance).start()
+  } else {
+    -disc.priority
+  })
+
+  order.sort_by(
+    ((_, disc)) => (-disc.priority, core_of(disc, tolerance).start(), -disc.radius, disc.position)
+  )
   order
 }
 
-data Placed { core: Core, offset: F64 }
+pub data Placed { core: Core, offset: F64 }
 
 // A disc just touches another at the offsets low and high. Those in between are taken, unless
 // they're within the margin of an end.
-data Blocked { low: F64, high: F64, margin: F64 }
+pub data Blocked { low: F64, high: F64, margin: F64 }
 
-fn Blocked.takes(self, offset: F64) -> Bool { @low + @margin < offset < @high - @margin }
+pub fn Blocked.takes(self, offset: F64) -> Bool { @low + @margin < offset < @high - @margin }
 
-// Lists what each placed disc denies to the core. Both lists are in order of the discs' offsets.
-fn find_blocked(edit blocked: List<Blocked>, core: Core, placed: [Placed]) {
-  blocked.clear()
-  for other in placed {
-    reach = core.radius + other.core.radius
-    along = (core.position - other.core.position).abs()
-    if is_shorter(along, reach) {
-      across = ((reach - along) * (reach + along)).sqrt()
-      blocked.push(Blocked {
-        low: other.offset - across,
-        high: other.offset + across,
-        margin: closeness * reach,
-      })
-    }
-  }
+// They're near enough along the axis that they can't have the same offset.
+pub fn Core.meets(self, other: Core) -> Bool {
+  is_shorter((@position - other.position).abs(), @radius + other.radius)
 }
 
-// Returns the free offset from lowest to highest that's nearest to the center line, if there is
-// one.
-fn nearest_free(blocked: [Blocked], lowest: F64, highest: F64, ties_go_low: Bool) -> F64? {
-  // One pass each way is enough. The spans are in order of their middles, so stepping over one
-  // can't land in an earlier one, unless that contains it and was stepped over already.
-  var above = max(0.0, lowest), below = min(0.0, highest)
-  for span in blocked {
-    if span.takes(above) { above = span.high }
+// The answer means nothing unless the two cores meet.
+pub fn Core.blocked_by(self, other: Placed) -> Blocked {
+  reach = @radius + other.core.radius
+  along = (@position - other.core.position).abs()
+  across = ((reach - along) * (reach + along)).sqrt()
+  Blocked { low: other.offset - across, high: other.offset + across, margin: closeness * reach }
+}
+
+// A disc keeps the swarm within its room at the offsets from lowest to highest.
+pub data Window { lowest: F64, highest: F64, ties_go_low: Bool }
+
+// Chooses between the first free offsets on each side, unless both are outside the window.
+pub fn Window.nearer(self, below: F64, above: F64) -> F64? {
+  if above > @highest {
+    return if below < @lowest { none } else { below }
   }
 
-  for span in reverse blocked {
-    if span.takes(below) { below = span.low }
-  }
-
-  if above > highest {
-    return if below < lowest { none } else { below }
-  }
-
-  if below < lowest { return above }
+  if below < @lowest { return above }
   if is_shorter(-below, above) { return below }
   if is_shorter(above, -below) { return above }
-  if ties_go_low { below } else { above }
+  if @ties_go_low { below } else { above }
 }
 
 fn is_shorter(length: F64, other: F64) -> Bool { length < other * (1.0 - closeness) }
 
-// The placed discs that a sweep hasn't yet passed, in order of their offsets.
-type Front { placed: List<Placed> = [] }
+// The discs that have been placed. A front is quicker, but only serves for a sweep.
+type Obstacles = front(Front) | neighborhoods(Neighborhoods)
+
+// Puts the core at the free offset in the window that's nearest to the center line, if there is
+// one.
+fn Obstacles.add_nearest(edit self, turn: Size, core: Core, window: Window) -> F64? {
+  match edit self {
+    :front(front) => {
+      front.advance_to(core)
+      offset = try front.nearest_free(window)
+      front.add(core, offset)
+      offset
+    }
+    :neighborhoods(neighborhoods) => {
+      offset = try neighborhoods.nearest_free(turn, core, window)
+      neighborhoods.add(Placed { core, offset })
+      offset
+    }
+  }
+}
+
+// The placed discs that the sweep hasn't yet passed, and what each denies to the current disc. Both
+// lists are in order of the discs' offsets.
+type Front { placed: List<Placed> = [], blocked: List<Blocked> = [] }
 
 fn Front.advance_to(edit self, core: Core) {
   // Rounding can make two edges equal but never swaps them, so an equal edge has to stay.
   start = core.start()
   @placed.retain(other => other.core.end() >= start)
+
+  @blocked.clear()
+  for other in @placed {
+    if core.meets(other.core) { @blocked.push(core.blocked_by(other)) }
+  }
+}
+
+fn Front.nearest_free(self, window: Window) -> F64? {
+  // One pass each way is enough. The spans are in order of their middles, so stepping over one
+  // can't land in an earlier one, unless that contains it and was stepped over already.
+  var above = max(0.0, window.lowest), below = min(0.0, window.highest)
+  for span in @blocked {
+    if span.takes(above) { above = span.high }
+  }
+
+  for span in reverse @blocked {
+    if span.takes(below) { below = span.low }
+  }
+
+  window.nearer(below, above)
 }
 
 fn Front.add(edit self, core: Core, offset: F64) {
+  // A core with no area blocks nothing that comes after it in the sweep.
+  if core.radius <= 0.0 { return }
   @placed.insert(@placed.partition_point(other => other.offset < offset), Placed { core, offset })
 }
