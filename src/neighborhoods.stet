@@ -10,7 +10,13 @@ import ./packing { Core, Placed, Window }
 // Fewer members than this aren't worth a list of their own.
 const fewest_members = 48
 
-pub type Neighborhoods { all: List<Neighborhood>, classes: List<SizeClass>, homes: List<Size> }
+// A look ahead is for this many members, which suits the processor's vectors.
+const batch_size = 8
+
+pub type Neighborhoods { all: List<Neighborhood>, classes: List<SizeClass>, homes: List<Home> }
+
+// Says where a core is among a neighborhood's members.
+data Home { neighborhood: Size, slot: Size = 0 }
 
 // Its neighborhoods are those from start up to end, in order of position. The radius is that of
 // their largest member.
@@ -20,6 +26,9 @@ type Neighborhood {
   // The members' positions are from first to last.
   first: F64,
   last: F64,
+  // These are in order of their turns, and the first few have been looked ahead for.
+  members: List<Member> = [],
+  looked_ahead: Size = 0,
   // These are in order of their offsets, and none has a radius above the largest.
   placed: List<Placed> = [],
   largest: F64 = -F64.infinity(),
@@ -27,6 +36,9 @@ type Neighborhood {
   // neighborhood may get thousands.
   arrivals: List<Placed> = [],
 }
+
+// Every offset between below and above is known to be taken.
+data Member { core: Core, below: F64 = 0.0, above: F64 = 0.0 }
 
 // The cores are in the order in which they'll be placed, and a core's turn is its index.
 pub fn Neighborhoods.new(cores: [Core], room: F64) -> Neighborhoods {
@@ -38,7 +50,7 @@ pub fn Neighborhoods.new(cores: [Core], room: F64) -> Neighborhoods {
   order.sort_by_int(((_, core)) => size_class(core, typical, room))
 
   var all = List<Neighborhood>(), classes = List<SizeClass>()
-  var homes = List.filled(cores.size, Size(0))
+  var homes = List.filled(cores.size, Home { neighborhood: 0 })
   for alike in order.chunks_by(((_, core)) => size_class(core, typical, room)) {
     radius = alike.map(((_, core)) => core.radius).max() else continue
     start = all.size
@@ -53,10 +65,15 @@ pub fn Neighborhoods.new(cores: [Core], room: F64) -> Neighborhoods {
         count = 1
       }
 
-      homes[turn] = all.size - 1
+      homes[turn].neighborhood = all.size - 1
     }
 
     classes.push(SizeClass { radius, start, end: all.size })
+  }
+
+  for turn, edit home in homes {
+    home.slot = all[home.neighborhood].members.size
+    all[home.neighborhood].members.push(Member { core: cores[turn] })
   }
 
   Neighborhoods { all, classes, homes }
@@ -88,12 +105,51 @@ pub fn Neighborhoods.add(edit self, placed: Placed) {
 
 // Returns the free offset in the window that's nearest to the center line, if there is one.
 pub fn Neighborhoods.nearest_free(edit self, turn: Size, core: Core, window: Window) -> F64? {
-  edit home = @all[@homes[turn]]
+  Home { neighborhood, slot } = @homes[turn]
+  edit home = @all[neighborhood]
+  if slot >= home.looked_ahead { home.look_ahead(slot) }
+
+  below = min(home.members[slot].below, window.highest)
+  above = max(home.members[slot].above, window.lowest)
+  if window.nearer(below, above) is none { return none }
+
   home.merge_arrivals()
-  window.nearer(
-    home.free_below(core, min(0.0, window.highest)),
-    home.free_above(core, max(0.0, window.lowest)),
-  )
+  window.nearer(home.free_below(core, below), home.free_above(core, above))
+}
+
+// Searches from the center line for the next few members at once, which takes about as long as it
+// does for one. What's taken stays taken, so in its turn each only has to go on from there.
+simd fn Neighborhood.look_ahead(edit self, slot: Size) {
+  require slot < @members.size
+
+  @merge_arrivals()
+  count = min(batch_size, @members.size - slot)
+  var positions = [0.0; batch_size], radii = [0.0; batch_size]
+  for at in 0..count {
+    positions[at] = @members[slot + at].core.position
+    radii[at] = @members[slot + at].core.radius
+  }
+
+  farthest = (radii.max() else 0.0) + @largest
+  var below = [0.0; batch_size], above = [0.0; batch_size]
+  for other in reverse @placed[..@placed.partition_point(each => each.offset < farthest)] {
+    for at in 0..batch_size {
+      below[at] = step_below(Core { position: positions[at], radius: radii[at] }, below[at], other)
+    }
+  }
+
+  for other in @placed[@placed.partition_point(each => each.offset <= -farthest)..] {
+    for at in 0..batch_size {
+      above[at] = step_above(Core { position: positions[at], radius: radii[at] }, above[at], other)
+    }
+  }
+
+  for at in 0..count {
+    @members[slot + at].below = below[at]
+    @members[slot + at].above = above[at]
+  }
+
+  @looked_ahead = slot + count
 }
 
 fn Neighborhood.merge_arrivals(edit self) {
