@@ -35,6 +35,8 @@ type Neighborhood {
   // These were placed since the last search. They're merged in all at once, because a large disc's
   // neighborhood may get thousands.
   arrivals: List<Placed> = [],
+  // The latest member that was searched for in vain.
+  refused: Core? = none,
 }
 
 // Every offset between below and above is known to be taken.
@@ -107,14 +109,30 @@ pub fn Neighborhoods.add(edit self, placed: Placed) {
 pub fn Neighborhoods.nearest_free(edit self, turn: Size, core: Core, window: Window) -> F64? {
   Home { neighborhood, slot } = @homes[turn]
   edit home = @all[neighborhood]
-  if slot >= home.looked_ahead { home.look_ahead(slot) }
 
-  below = min(home.members[slot].below, window.highest)
-  above = max(home.members[slot].above, window.lowest)
+  // Where a core found no place, nor will a later one that contains it. This keeps a crowd of ties
+  // from being searched again for each one that's withheld.
+  if home.refused is some(refused) and contains(core, refused) { return none }
+
+  nearest = home.search(slot, core, window)
+  if nearest is none { home.refused = core }
+  nearest
+}
+
+fn contains(outer: Core, inner: Core) -> Bool {
+  (outer.position - inner.position).abs() <= outer.radius - inner.radius
+}
+
+fn Neighborhood.search(edit self, slot: Size, core: Core, window: Window) -> F64? {
+  require slot < @members.size
+
+  if slot >= @looked_ahead { @look_ahead(slot) }
+  below = min(@members[slot].below, window.highest)
+  above = max(@members[slot].above, window.lowest)
   if window.nearer(below, above) is none { return none }
 
-  home.merge_arrivals()
-  window.nearer(home.free_below(core, below), home.free_above(core, above))
+  @merge_arrivals()
+  window.nearer(@free_below(core, below), @free_above(core, above))
 }
 
 // Searches from the center line for the next few members at once, which takes about as long as it

@@ -102,3 +102,16 @@ test "a disc at the far end of the axis doesn't change the rest, though it ends 
     if offset is some(a) and swept[at] is some(b) { expect a.is_near(b, 1e-9) }
   }
 }
+
+test "a disc that finds no place doesn't stop one that's smaller, or a little farther on" {
+  (position, radius) = each((8.0, 4.1), (9.9, 5.0))
+  discs = [
+    Disc { position: 0.0, radius: 5.0, priority: 3.0 },
+    Disc { position: 8.0, radius: 5.0, priority: 2.0 },
+    Disc { position: 8.0, radius: 5.0, priority: 1.0 },
+    Disc { position, radius },
+  ]
+
+  offsets = packing.pack(discs, 14.0, 0.0).offsets
+  expect offsets.map(offset => offset is not none) == [true, false, false, true]
+}
