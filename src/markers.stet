@@ -40,8 +40,11 @@ pub fn gather(
     }
   }
 
-  for edit marker in markers {
-    marker.observations.sort_by(index => -observations[index].priority)
+  // Most plots have no priorities, and this is the quickest way to see it.
+  if withheld.any(index => observations[index].priority != 0.0) {
+    for edit marker in markers {
+      marker.observations.sort_by(index => -observations[index].priority)
+    }
   }
 
   markers

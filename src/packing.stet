@@ -63,13 +63,11 @@ fn place(
   var obstacles: Obstacles = if is_sweep {
     :front(Front {})
   } else {
-    :neighborhoods(
-      Neighborhoods(order.map(((_, disc)) => core_of(disc, tolerance)), min(room, limit))
-    )
+    :neighborhoods(Neighborhoods(order.map(entry => entry.core(tolerance)), min(room, limit)))
   }
 
   var packing = Packing { offsets: List.filled(discs.size, none), low: 0.0, high: 0.0 }
-  for turn, (index, disc) in order {
+  for turn, disc in order {
     window = Window {
       lowest: packing.high - room + disc.radius,
       highest: packing.low + room - disc.radius,
@@ -77,8 +75,8 @@ fn place(
     }
 
     if 2.0 * disc.radius <= room
-        and obstacles.add_nearest(turn, core_of(disc, tolerance), window) is some(offset) {
-      packing.offsets[index] = offset
+        and obstacles.add_nearest(turn, disc.core(tolerance), window) is some(offset) {
+      packing.offsets[disc.index] = offset
       packing.low = min(packing.low, offset - disc.radius)
       packing.high = max(packing.high, offset + disc.radius)
       if packing.width() > limit { break }
@@ -105,20 +103,34 @@ pub fn Core.end(self) -> F64 { @position + @radius }
 // they're all equal, the packing is one sweep along the axis, and can forget a disc that ends
 // before the current one starts, however large the later ones are. The rest of the key keeps the
 // picture from depending on the order of the input.
-fn placing_order(discs: [Disc], tolerance: F64, is_sweep: Bool) -> List<(Size, Disc)> {
-  var order = List.filled_by(discs.size, index => (Size(index), discs[index]))
-
-  // Sorting by one number is quicker, and leaves the whole key little to do.
-  order.sort_by(((_, disc)) => if is_sweep {
-    core_of(disc, tolerance).start()
-  } else {
-    -disc.priority
+fn placing_order(discs: [Disc], tolerance: F64, is_sweep: Bool) -> List<Entry> {
+  var order = List.filled_by(discs.size, index => Entry {
+    index,
+    position: discs[index].position,
+    radius: discs[index].radius,
   })
 
-  order.sort_by(
-    ((_, disc)) => (-disc.priority, core_of(disc, tolerance).start(), -disc.radius, disc.position)
-  )
+  // Sorting by one number is quicker, and leaves the whole key little to do.
+  if is_sweep {
+    order.sort_by(entry => entry.core(tolerance).start())
+    order.sort_by(entry => entry.sweep_key(tolerance))
+  } else {
+    order.sort_by(entry => -discs[entry.index].priority)
+    order.sort_by(entry => (-discs[entry.index].priority, entry.sweep_key(tolerance)))
+  }
+
   order
+}
+
+// A disc in the placing order. Its priority is left out, since smaller items sort faster.
+data Entry { index: Size, position: F64, radius: F64 }
+
+fn Entry.core(self, tolerance: F64) -> Core {
+  core_of(Disc { position: @position, radius: @radius }, tolerance)
+}
+
+fn Entry.sweep_key(self, tolerance: F64) -> (F64, F64, F64) {
+  (@core(tolerance).start(), -@radius, @position)
 }
 
 pub data Placed { core: Core, offset: F64 }
