@@ -151,6 +151,11 @@ pub fn lay_out(observations: [Observation], width: F64, options: Options = Optio
     every each in result.swarms { each.withholds_no_outlier(observations, result.scale) }
   }
 
+  // A marker lists its observations from the highest priority down.
+  claim if succeeds {
+    every each in result.swarms { each.has_ranked_markers(observations) }
+  }
+
   // Each category has one swarm, which draws or counts each of its observations once, and no other.
   claim if succeeds { has_each_category_once(result.swarms, observations) }
   claim if succeeds {
@@ -250,6 +255,7 @@ fn build_swarm(
   claim are_true_dots(result.dots, observations, scale)
   claim if share.packed.is_whole() { result.markers.is_empty() }
   claim result.withholds_no_outlier(observations, scale)
+  claim result.has_ranked_markers(observations)
 
   packed = share.packed
   lane_low = band.high - 2.0 * share.marker_radius
@@ -395,6 +401,10 @@ spec fn may_be_withheld(
         and other.category == own.category
         and outliers.clear_gap(disc_at(own, scale), disc_at(other, scale)) < 2.0 * marker_radius
     }
+}
+
+spec fn Swarm.has_ranked_markers(self, observations: [Observation]) -> Bool {
+  every marker in @markers { markers.is_ranked(marker.observations, observations) }
 }
 
 spec fn Swarm.total(self) -> Int { @dots.size + @markers.sum(marker => marker.count()) }

@@ -1,11 +1,20 @@
 // Prints an SVG picture of the same delivery times at three widths: one where the dots fit, one
-// where they shrink, and one where some are left over.
+// where they shrink, and one where some are left over. Three deliveries are labeled, and their
+// priority keeps them in view.
 import markup
 import random
 import swarm { Layout, Observation, Options, Swarm }
 
 const colors = ["#2a7ab0", "#d9652b", "#3a9463"]
 const margin = 40.0
+const options = Options { categories: ["Drone", "Bike", "Van"], gap: 16.0 }
+
+// Without a priority, each of these would be withheld from the narrowest plot.
+const featured: List<(Text, Text, F64)> = [
+  ("Cake", "Bike", 22.5),
+  ("Yours", "Bike", 26.0),
+  ("Sofa", "Van", 35.0),
+]
 
 // The package knows nothing of minutes, so positions are turned into pixels before the layout.
 fn y_of(minutes: F64) -> F64 { 500.0 - 7.0 * minutes }
@@ -22,7 +31,14 @@ fn deliveries() -> List<Observation> {
     }
   }
 
-  observations
+  labeled = featured.map(((_, category, minutes)) => Observation {
+    position: y_of(minutes),
+    radius: 4.0,
+    category,
+    priority: 1.0,
+  })
+
+  labeled + observations
 }
 
 fn px(length: F64) -> F64 { length.round_to(2) }
@@ -35,8 +51,18 @@ fn draw_swarm(group: Swarm, color: Str) -> List<Html> {
   ]
 
   for dot in group.dots {
+    fill = if dot.observation < featured.size { "black" } else { color }
     parts.push(
-      "<circle cx='{px(dot.across)}' cy='{px(dot.position)}' r='{px(dot.radius)}' fill='{color}'/>"
+      "<circle cx='{px(dot.across)}' cy='{px(dot.position)}' r='{px(dot.radius)}' fill='{fill}'/>"
+    )
+  }
+
+  // The featured deliveries are the first observations. Their labels go over the other dots.
+  for dot in group.dots {
+    (label, _, _) = featured.get(dot.observation) else break
+    (x, y) = (px(dot.across), px(dot.position - dot.radius - 3.0))
+    parts.push(
+      "<text x='{x}' y='{y}' font-size='10' stroke='white' stroke-width='3' paint-order='stroke'>{label}</text>"
     )
   }
 
@@ -69,7 +95,7 @@ fn main() {
   observations = deliveries()
   var plots = List<Html>(), left = margin
   for width in [640.0, 330.0, 170.0] {
-    layout = swarm.lay_out(observations, width, Options { gap: 16.0 })
+    layout = swarm.lay_out(observations, width, options)
     plots.push(draw_plot(layout, left, width))
     left += width + margin
   }

@@ -17,6 +17,7 @@ pub fn gather(
     identical(marker.radius, radius) and every index in marker.observations { withheld.has(index) }
   }
 
+  claim every marker in result { is_ranked(marker.observations, observations) }
   claim result.sum(marker => marker.count()) == withheld.size
   claim every i in 0..observations.size {
     result.sum(marker => marker.observations.count_of(i)) == withheld.count_of(i)
@@ -27,6 +28,10 @@ pub fn gather(
   for at, index in in_order {
     invariant every i in 0..observations.size {
       markers.sum(marker => marker.observations.count_of(i)) == in_order[..at].count_of(i)
+    }
+
+    invariant every marker in markers {
+      every i in marker.observations { withheld.has(i) }
     }
 
     position = observations[index].position
@@ -42,10 +47,25 @@ pub fn gather(
 
   // Most plots have no priorities, and this is the quickest way to see it.
   if withheld.any(index => observations[index].priority != 0.0) {
-    for edit marker in markers {
-      marker.observations.sort_by(index => -observations[index].priority)
-    }
+    for edit marker in markers { rank(edit marker.observations, observations) }
   }
 
   markers
+}
+
+fn rank(edit indexes: [Size], observations: [Observation]) {
+  proved require every index in indexes { index < observations.size }
+
+  claim is_permutation(indexes, old indexes) and is_ranked(indexes, observations)
+
+  indexes.sort_by(index => -observations[index].priority)
+}
+
+// No observation is listed after one of lower priority.
+pub spec fn is_ranked(indexes: [Size], observations: [Observation]) -> Bool {
+  (every index in indexes { index < observations.size }) and every later in 0..indexes.size {
+    every earlier in 0..later {
+      not (observations[indexes[earlier]].priority < observations[indexes[later]].priority)
+    }
+  }
 }

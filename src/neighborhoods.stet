@@ -14,9 +14,17 @@ const fewest_members = 48
 const batch_size = 8
 
 pub type Neighborhoods { all: List<Neighborhood>, classes: List<SizeClass>, homes: List<Home> }
+  claim every class in @classes { class.start <= class.end <= @all.size }
+  claim every home in @homes { home.is_in(@all) }
+
+pub spec fn Neighborhoods.turn_count(self) -> Int { @homes.size }
 
 // Says where a core is among a neighborhood's members.
 data Home { neighborhood: Size, slot: Size = 0 }
+
+spec fn Home.is_in(self, all: [Neighborhood]) -> Bool {
+  @neighborhood < all.size and @slot < all[@neighborhood].members.size
+}
 
 // Its neighborhoods are those from start up to end, in order of position. The radius is that of
 // their largest member.
@@ -46,6 +54,8 @@ data Member { core: Core, below: F64 = 0.0, above: F64 = 0.0 }
 pub fn Neighborhoods.new(cores: [Core], room: F64) -> Neighborhoods {
   require not cores.is_empty()
 
+  claim result.turn_count() == cores.size
+
   typical = cores.map(core => core.radius).sorted()[cores.size / 2]
   var order = List.filled_by(cores.size, turn => (Size(turn), cores[turn]))
   order.sort_by(((_, core)) => core.position)
@@ -54,10 +64,15 @@ pub fn Neighborhoods.new(cores: [Core], room: F64) -> Neighborhoods {
   var all = List<Neighborhood>(), classes = List<SizeClass>()
   var homes = List.filled(cores.size, Home { neighborhood: 0 })
   for alike in order.chunks_by(((_, core)) => size_class(core, typical, room)) {
+    invariant every class in classes { class.start <= class.end <= all.size }
+    invariant every home in homes { home.neighborhood < max(all.size, 1) }
+
     radius = alike.map(((_, core)) => core.radius).max() else continue
     start = all.size
     var count = 0
     for (turn, core) in alike {
+      invariant start <= all.size and every home in homes { home.neighborhood < max(all.size, 1) }
+
       if edit all[start..].last() is some(open)
           and (count < fewest_members or core.position - open.first <= 2.0 * radius) {
         open.last = core.position
@@ -90,6 +105,8 @@ fn size_class(core: Core, typical: F64, room: F64) -> Int {
 }
 
 pub fn Neighborhoods.add(edit self, placed: Placed) {
+  claim @turn_count() == (old self).turn_count()
+
   position = placed.core.position
   for class in @classes {
     reach = class.radius + placed.core.radius
@@ -107,6 +124,10 @@ pub fn Neighborhoods.add(edit self, placed: Placed) {
 
 // Returns the free offset in the window that's nearest to the center line, if there is one.
 pub fn Neighborhoods.nearest_free(edit self, turn: Size, core: Core, window: Window) -> F64? {
+  proved require turn < @turn_count()
+
+  claim @turn_count() == (old self).turn_count()
+
   Home { neighborhood, slot } = @homes[turn]
   edit home = @all[neighborhood]
 
@@ -126,6 +147,8 @@ fn contains(outer: Core, inner: Core) -> Bool {
 fn Neighborhood.search(edit self, slot: Size, core: Core, window: Window) -> F64? {
   require slot < @members.size
 
+  claim @members.size == old @members.size
+
   if slot >= @looked_ahead { @look_ahead(slot) }
   below = min(@members[slot].below, window.highest)
   above = max(@members[slot].above, window.lowest)
@@ -139,6 +162,8 @@ fn Neighborhood.search(edit self, slot: Size, core: Core, window: Window) -> F64
 // does for one. What's taken stays taken, so in its turn each only has to go on from there.
 simd fn Neighborhood.look_ahead(edit self, slot: Size) {
   require slot < @members.size
+
+  claim @members.size == old @members.size
 
   @merge_arrivals()
   count = min(batch_size, @members.size - slot)

@@ -68,6 +68,8 @@ fn place(
 
   var packing = Packing { offsets: List.filled(discs.size, none), low: 0.0, high: 0.0 }
   for turn, disc in order {
+    invariant obstacles.has_turns(order.size)
+
     window = Window {
       lowest: packing.high - room + disc.radius,
       highest: packing.low + room - disc.radius,
@@ -104,6 +106,8 @@ pub fn Core.end(self) -> F64 { @position + @radius }
 // before the current one starts, however large the later ones are. The rest of the key keeps the
 // picture from depending on the order of the input.
 fn placing_order(discs: [Disc], tolerance: F64, is_sweep: Bool) -> List<Entry> {
+  claim result.size == discs.size and every entry in result { entry.index < discs.size }
+
   var order = List.filled_by(discs.size, index => Entry {
     index,
     position: discs[index].position,
@@ -174,9 +178,20 @@ fn is_shorter(length: F64, other: F64) -> Bool { length < other * (1.0 - closene
 // The discs that have been placed. A front is quicker, but only serves for a sweep.
 type Obstacles = front(Front) | neighborhoods(Neighborhoods)
 
+spec fn Obstacles.has_turns(self, count: Int) -> Bool {
+  match self {
+    :front(_) => true
+    :neighborhoods(neighborhoods) => count <= neighborhoods.turn_count()
+  }
+}
+
 // Puts the core at the free offset in the window that's nearest to the center line, if there is
 // one.
 fn Obstacles.add_nearest(edit self, turn: Size, core: Core, window: Window) -> F64? {
+  proved require @has_turns(turn + 1)
+
+  claim every count: Int { @has_turns(count) == (old self).has_turns(count) }
+
   match edit self {
     :front(front) => {
       front.advance_to(core)
