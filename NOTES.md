@@ -1,7 +1,7 @@
 # Notes
 
 ## Open questions
-None.
+- **Does the limit of ten times as long hold even if the priorities change the work?** A plot that only just fits with none may have to shrink with them, and the search for the scale then packs it about ten times. The ticket keeps that search as it is, so here the search wins, and such a plot can go over the limit. So can one whose smallest dots go first, if far more then sit side by side. README.md gives the times.
 
 ## Rules that must always hold
 1. My dot is drawn at exactly the position that I gave it.

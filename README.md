@@ -1,7 +1,7 @@
 # swarm
 Lays out swarm plots, in which every observation is a dot of its own. You give each observation's position on the value axis, its radius and its category, and the total width. You get back dots, outlines and overflow markers, to draw with whatever you like.
 
-1. Each dot keeps its position, and moves sideways to the nearest free place.
+1. Each dot keeps its position, and moves sideways to the nearest free place. Those of higher priority go first.
 2. Each category gets a band as wide as its swarm needs, plus an equal part of the spare width.
 3. If the swarms don't fit, all the dots shrink together, down to `min_scale`.
 4. If they still don't fit, the dots that have no place are withheld, and markers beside the swarm count them. Busier categories still get wider bands.
@@ -38,7 +38,7 @@ train: 1 dots, from 95 to 100
 ```
 Positions, radii and the width share one unit, so turn your values into pixels first. A `position` is along the value axis, and `across` is sideways, from 0 to the width. Either can be your x. Draw each dot at its own `radius`, which is already scaled, and **draw the markers too,** or a crowded plot will hide data.
 
-demo/main.stet draws a whole plot as SVG, at three widths. Build it with `stet build demo/main.stet -o tmp/demo`, and run `tmp/demo > tmp/demo.svg`.
+demo/main.stet draws a whole plot as SVG, at three widths, with three labeled dots that stay in view. Build it with `stet build demo/main.stet -o tmp/demo`, and run `tmp/demo > tmp/demo.svg`.
 
 | Option | Default | What it sets |
 |-|-|-|
@@ -53,11 +53,35 @@ demo/main.stet draws a whole plot as SVG, at three widths. Build it with `stet b
 | `category`, `band`, `center_line` | Its name, its share of the width, and the line that it spreads out from. |
 | `dots` | Each one's center and radius, and the index of its `observation`, in the order that you gave. |
 | `outline` | A polygon around the dots. |
-| `markers` | Circles beside the swarm, each with a `count()` and the indexes of the `observations` that it stands for. |
+| `markers` | Circles beside the swarm, each with a `count()` and the indexes of the `observations` that it stands for, from the highest priority down. |
 
 `lay_out` fails with a `Problem` if a number is NaN, beyond 1e100 or outside its range, as a negative radius is, or if the gaps take up the whole width.
 
 The time grows with the number of observations times the number of dots that sit side by side. In a width of 1,200, ten thousand observations take under 0.1 s, and a million take 1 to 4 s (test/large.stet). Ties take much longer if `min_scale` is so small that thousands fit in one row: 100,000 observations of five values take over 30 s at a `min_scale` of 0.001.
+
+## Priorities
+An observation may have a `priority`, from -1e100 to 1e100, which is otherwise 0. A category's dots are placed from the highest priority down, so only the order within a category matters. A dot leaves the center line, or is withheld, only for dots of its own priority or higher.
+
+**To keep a few observations in view,** raise theirs above the rest.
+```stet
+for index in chosen { observations[index].priority = 1.0 }
+```
+**To put the largest dots in the middle,** use the radius.
+```stet
+for edit each in observations { each.priority = each.radius }
+```
+**To get a fair sample,** use random numbers. Otherwise, of observations that are tied, the ones that you listed last are withheld. A fixed seed gives the same picture each time. It's fair among dots of one size and position, since small dots and those in sparse places still find room more often.
+```stet
+var rng = random.new(1)  // This needs `import random`.
+for edit each in observations { each.priority = rng.float() }
+```
+**Priorities can change the bands and the scale.** A swarm needs the width that it spreads over in that order, which is often more than with none. So its band can change, the dots of every category can shrink, and more can be withheld.
+
+**Even the highest priority is withheld** if its dot is too wide for the part of its band beside the markers' lane, or if others of the same priority leave it no place there. Priority doesn't open the lane. Only a dot that's alone may use it, and that's drawn however low its priority is, unless it's wider than the whole band.
+
+With a priority for every observation, most large plots take one to four times as long as with none, even if a few dots are far larger than the rest (test/priorities.stet). Two kinds can take over ten times as long, because the priorities change what there is to do:
+- A plot that only just fits with no priorities, and has to shrink with them, is packed about ten times to find its scale. Those that we timed took 4 to 16 times as long.
+- Putting the smallest dots first can draw hundreds of times as many side by side. With 100,000 ties of mixed sizes that took 4 times as long, and 30 times with a tolerance as large as a typical radius.
 
 ## What's proved
 These hold for every call, or for every layout that's returned. The proofs take Stet's standard library as given, and suppose that memory doesn't run out.
@@ -65,7 +89,8 @@ These hold for every call, or for every layout that's returned. The proofs take 
 - That scale is from `min_scale` to 1, and it's `min_scale` if anything is withheld.
 - There's one swarm for each category that's listed or in the data, and no other. Its dots and markers' counts add up to its number of observations. Each observation is drawn once or counted once, in its own category and no other.
 - An observation that's alone, and no wider than its band, is never withheld. Working out the gap between two dots is only tested, and so is this rule for markers of radius 0.
-- The call never fails with a `Problem` if the numbers are in range and the gaps leave some of the width.
+- A marker never lists an observation after one of lower priority.
+- The call fails with a `Problem` if a number, such as a priority, is out of range. It never does if they're in range and the gaps leave some of the width.
 - The call comes to an end, and nothing in it can panic but the overlap check below.
 
 The next four **take the packing's word for how wide a swarm is.** That it packs tightly, and gives up only for want of room, is only tested.
@@ -79,7 +104,9 @@ No two dots overlap by more than `layout.tolerance`, which is proved to be your 
 
 ## What's only tested
 - A busier category's finished band is no narrower, up to rounding, whether or not dots are withheld. Of two swarms that are too large to measure, the larger crowd gets a strictly wider one if there's width to share.
-- A dot is at the nearest free place in its band, even one that it fits exactly, and is withheld only if there's none. The lane that holds a band's markers doesn't count as free, except to a dot that's alone.
+- A dot is at the nearest free place in its band, even one that it fits exactly, and is withheld only if there's none. Dots of lower priority never count as in its way. The lane that holds a band's markers doesn't count as free, except to a dot that's alone.
+- Priorities that are equal within each category change nothing, and otherwise only their order matters. A marker lists equal ones by position and then as given.
+- A `Problem` names the number that's out of range, and its observation.
 - A dot that's alone is as near to the center line as its band allows, and no other dot enters the lane.
 - Dots that shrink are within half a percent of a size that doesn't fit. Now and then a larger size would fit too, and isn't found.
 - Swarms stay in their bands, as near the middle as they can be beside any lane, and the bands fill the width.
