@@ -31,7 +31,7 @@ pub spec fn Fit.covers(self, categories: [List<Disc>]) -> Bool {
 pub data Share { packed: Packing, width: F64, marker_radius: F64 = 0.0 }
 
 pub fn fit(categories: [List<Disc>], room: F64, options: Options) -> Fit {
-  require 0.0 < options.min_scale <= 1.0
+  proved require 0.0 < options.min_scale <= 1.0
 
   claim result.covers(categories)
   claim options.min_scale <= result.scale <= 1.0

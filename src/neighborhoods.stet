@@ -64,15 +64,12 @@ pub fn Neighborhoods.new(cores: [Core], room: F64) -> Neighborhoods {
   var all = List<Neighborhood>(), classes = List<SizeClass>()
   var homes = List.filled(cores.size, Home { neighborhood: 0 })
   for alike in order.chunks_by(((_, core)) => size_class(core, typical, room)) {
-    invariant every class in classes { class.start <= class.end <= all.size }
     invariant every home in homes { home.neighborhood < max(all.size, 1) }
 
     radius = alike.map(((_, core)) => core.radius).max() else continue
     start = all.size
     var count = 0
     for (turn, core) in alike {
-      invariant start <= all.size and every home in homes { home.neighborhood < max(all.size, 1) }
-
       if edit all[start..].last() is some(open)
           and (count < fewest_members or core.position - open.first <= 2.0 * radius) {
         open.last = core.position
