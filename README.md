@@ -60,7 +60,7 @@ demo/main.stet draws a whole plot as SVG, at three widths, with three labeled do
 The time grows with the number of observations times the number of dots that sit side by side. In a width of 1,200, ten thousand observations take under 0.1 s, and a million take 1 to 4 s (test/large.stet). Ties take much longer if `min_scale` is so small that thousands fit in one row: 100,000 observations of five values take over 30 s at a `min_scale` of 0.001.
 
 ## Priorities
-An observation may have a `priority`, from -1e100 to 1e100, which is otherwise 0. A category's dots are placed from the highest priority down, so only the order within a category matters. A dot leaves the center line, or is withheld, only for dots of its own priority or higher.
+An observation may have a `priority`, from -1e100 to 1e100, which is otherwise 0. A category's dots are placed from the highest priority down, so only the order within a category matters. In its band and beside any lane, a dot leaves the center line, or is withheld, only for dots of its own priority or higher.
 
 **To keep a few observations in view,** raise theirs above the rest.
 ```stet
