@@ -244,6 +244,15 @@ test "a swarm's need is its width in order of priority" {
   expect acrosses_of(layout) == [35.0, 27.0, 19.0, 77.0, 85.0, 77.0]
 }
 
+test "priorities work in a category that comes after the listed ones" {
+  observations = [ranked(0.0, 0.0, "a"), ranked(0.0, 1.0, "a"), ranked(0.0, 0.0, "b")]
+  layout = lay_out(observations, 100.0, Options { gap: 5.0, categories: ["z", "b"] })
+  expect layout.swarms.map(swarm => swarm.category) == ["z", "b", "a"]
+  expect bands_of(layout) == [(0.0, 20.0), (25.0, 55.0), (60.0, 100.0)]
+  expect layout.swarms.flat_map(swarm => swarm.dots.map(dot => (dot.observation, dot.across)))
+    == [(2, 40.0), (0, 90.0), (1, 80.0)]
+}
+
 test "a dot that's within the tolerance still keeps a larger one off" {
   small = Observation { position: 0.0, radius: 1.0 }
   large = Observation { position: 0.0, radius: 10.0 }
