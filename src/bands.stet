@@ -8,6 +8,7 @@ pub const rounding_slack = 1.0 + 1e-12
 
 // Gives each category the width that it needs, and an equal part of the room that's left.
 pub fn share_spare(needs: [F64], room: F64) -> List<F64> {
+  claim result.size == needs.size
   claim favors_the_busy(needs, result)
   claim if room.is_finite() and needs.sum() <= room {
     every at, need in needs {
@@ -22,6 +23,7 @@ pub fn share_spare(needs: [F64], room: F64) -> List<F64> {
 // Shares a room that's too small for the needs. A category that fits in an equal share gets what it
 // needs. The others each get a floor, and the rest in proportion to what they still lack.
 pub fn ration(needs: [F64], room: F64) -> List<F64> {
+  claim result.size == needs.size
   claim favors_the_busy(needs, result)
   claim if room.is_finite() {
     every at, need in needs {

@@ -33,6 +33,10 @@ pub data Share { packed: Packing, width: F64, marker_radius: F64 = 0.0 }
 pub fn fit(categories: [List<Disc>], room: F64, options: Options) -> Fit {
   proved require 0.0 < options.min_scale <= 1.0
 
+  // `covers` says this too, but proving a caller's index from that takes a search, which may fail
+  // in a user's `stet add`. The helpers below repeat this claim so that it needs no search either.
+  claim result.shares.size == categories.size
+
   claim result.covers(categories)
   claim options.min_scale <= result.scale <= 1.0
   claim result.scale == options.min_scale
@@ -55,6 +59,7 @@ pub fn fit(categories: [List<Disc>], room: F64, options: Options) -> Fit {
 fn largest(categories: [List<Disc>], room: F64, options: Options) -> Fit? {
   require options.min_scale <= 1.0
 
+  claim if result is some(found) { found.shares.size == categories.size }
   claim if result is some(found) { found.covers(categories) }
   claim if result is some(found) { found.is_whole() and options.min_scale <= found.scale <= 1.0 }
   claim if fits(categories, room, 1.0, options.tolerance) {
@@ -81,6 +86,7 @@ fn largest(categories: [List<Disc>], room: F64, options: Options) -> Fit? {
 }
 
 fn at_scale(categories: [List<Disc>], room: F64, scale: F64, tolerance: F64) -> Fit? {
+  claim if result is some(found) { found.shares.size == categories.size }
   claim if result is some(found) { found.covers(categories) }
   claim if result is some(found) { found.is_whole() and identical(found.scale, scale) }
   claim if fits(categories, room, scale, tolerance) { result is not none }
@@ -117,6 +123,7 @@ fn pack_at(discs: [Disc], room: F64, scale: F64, tolerance: F64) -> Packing? {
 
 // Packs the dots at their smallest, and withholds those that their bands have no place for.
 fn overcrowded(categories: [List<Disc>], room: F64, options: Options) -> Fit {
+  claim result.shares.size == categories.size
   claim result.covers(categories) and identical(result.scale, options.min_scale)
   claim result.spares_the_quiet(categories, room, options)
   claim result.favors_the_busy(categories, room, options)
