@@ -1,7 +1,7 @@
 # Notes
 
 ## Open questions
-- **Does the limit of ten times as long hold even if the priorities change the work?** A plot that only just fits with none may have to shrink with them, and the search for the scale then packs it about ten times. The ticket keeps that search as it is, so here the search wins, and such a plot can go over the limit. So can one whose smallest dots go first, if far more then sit side by side. README.md gives the times.
+None.
 
 ## Rules that must always hold
 1. My dot is drawn at exactly the position that I gave it.
@@ -13,6 +13,7 @@
 7. An outline has all of its swarm's dots inside it, and a marker covers no dot and no other marker.
 8. An observation that's alone, and no wider than its band, is drawn, however low its priority.
 9. Only the order of the priorities within a category matters. If they're all equal, the layout is exactly what it is with none.
+10. I can add the package to a new project, or over an earlier version, by the one command in README.md, and it passes at the first try.
 
 ## Other rules
 - The caller states the tolerance, which is 0 otherwise. The package adds a billionth of the width for rounding, even in a vast width. So in a width of 1e18, ties of radius 5 are all drawn in one place.
@@ -35,7 +36,7 @@
 - An observation is *alone* if, along the value axis, the clear gap between its dot and each other dot of its category, drawn or withheld, is at least the diameter of that band's markers. The dots are taken at the layout's scale. It may reach into the lane, and sits as near to the center line as the band allows.
 - Nothing else moves for a dot that's alone. The bands, the lane, the center line and the other dots are where they'd be if it had to keep out of the lane, even if no marker is then left. The outline follows it into the lane, so may pass under a marker.
 - A dot that's too large for its band is withheld like any other.
-- A plot in which every observation has its own priority should take at most ten times as long as with none, even if a few dots are far larger than the rest.
+- A plot in which every observation has its own priority should take at most ten times as long as with none, even if a few dots are far larger than the rest. It may take longer if its priorities make the dots shrink, or put far more of them side by side.
 - A radius may be 0. An empty category has no dots and no outline, and its band has no width unless there's some to spare.
 - Categories are the same only if their names are the same bytes. One that's listed twice gets one band.
 - The width has to be at least 1e-100, and no number may be beyond 1e100, because lengths are squared.

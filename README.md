@@ -10,7 +10,7 @@ Lays out swarm plots, in which every observation is a dot of its own. You give e
 From a few thousand observations up, a swarm that's wider than the whole plot may take too long to measure. It then counts as busier than any that's measured, and two such swarms are compared by their *crowds*: the greatest sum of diameters that one line across the value axis passes through. A crowd isn't the width that a swarm needs, so **two swarms with near needs may come out in the other order.** Two rows that barely meet are one crowd, though they need little more width than one of them.
 
 ## Using it
-Add this folder to your project with `stet add DIR plots/swarm`.
+Add this folder to your project with `stet add DIR plots/swarm`. That proves part of the package on your machine, which takes a minute or two on four cores.
 
 ```stet
 import plots/swarm { Observation, Options }
@@ -112,3 +112,8 @@ No two dots overlap by more than `layout.tolerance`, which is proved to be your 
 - Swarms stay in their bands, as near the middle as they can be beside any lane, and the bands fill the width.
 - An outline contains its dots and stays in its band.
 - A marker covers the positions that it counts, and overlaps no dot or other marker.
+
+## Checking that it can be added
+After any change to the code or its claims, run `slow/add.sh`. `stet add` proves the package in its own way, so it can fail even though `stet prove` and `stet test` pass here.
+
+The script adds this folder to a new project with an empty cache, runs the first example above and a plot with priorities, and proves all the claims there. Then it adds the folder over the version from before priorities, which it takes from git's history. It ends with "All passed.", or else exits with an error. It takes about five minutes on four cores, so `stet test --scripts` doesn't run it.
