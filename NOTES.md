@@ -1,7 +1,11 @@
 # Notes
 
 ## Open questions
-None.
+**May the least width of a band shrink or withhold dots that fit?** The ticket says that it goes for every plot, but the widest band may need the width that it would give up. Rule 3 says that dots shrink only if they don't fit, and that none is withheld if they all fit at their smallest. The ticket doesn't name that rule, so where they clash the rule is kept, and a band can come out narrower than you asked.
+- In a width of 120, with 11 ties of radius 5 in a and one in b, a least width of 40 leaves b 10 wide, since the dots fit at full size. With 12 in a, they have to shrink anyway, and b gets its 40.
+- With 23 in a, b is 5 wide, since the dots all fit at half size. With 24, some are withheld anyway, and b gets its 40.
+
+If the names matter more, a swarm's need could count as at least the least width when it's decided whether the swarms fit. Every band would then be wide enough, and rule 3 and its proofs would promise less.
 
 ## Rules that must always hold
 1. My dot is drawn at exactly the position that I gave it.
@@ -14,6 +18,8 @@ None.
 8. An observation that's alone, and no wider than its band, is drawn, however low its priority.
 9. Only the order of the priorities within a category matters. If they're all equal, the layout is exactly what it is with none.
 10. I can add the package to a new project, or over an earlier version, by the one command in README.md, and it passes at the first try.
+11. A plot whose bands are all wide enough already is laid out exactly as it is with no least width.
+12. A least width that's in range never makes the call fail.
 
 ## Other rules
 - The caller states the tolerance, which is 0 otherwise. The package adds a billionth of the width for rounding, even in a vast width. So in a width of 1e18, ties of radius 5 are all drawn in one place.
@@ -25,18 +31,21 @@ None.
 - A category's dots are placed from the highest priority down. Equal ones go in order of their low edges on the value axis, larger ones first in a tie. Each takes the nearest place that's still free. So the picture doesn't depend on the order of a category's observations, though which of two identical ones is withheld does: the later one.
 - If both sides are as near, a dot goes to the side on which the swarm is narrower, or else to the high side.
 - A place that a dot fits exactly is free. For that, for ties between the sides, for a line that touches a dot and for a gap of just a marker's diameter, lengths that differ by less than one part in ten billion count as equal.
-- The scale is within half a percent of one that didn't fit. The packing is greedy, so a larger scale may happen to fit too, and isn't looked for.
-- In an overcrowded plot, a category that fits in an equal share of the width keeps all of its dots. Each other one gets at least half of an equal share, and the rest goes by what they lack.
+- The scale is within half a percent of one that didn't fit, in the width or in the bands that a least width leaves. The packing is greedy, so a larger scale may happen to fit too, and isn't looked for.
+- In an overcrowded plot, a category that fits in an equal share of the width keeps all of its dots. Each other one gets at least half of an equal share, and the rest goes by what they lack. A least width is applied after that.
 - A swarm that's wider than the whole plot is measured only if that's cheap, which is up to about 20,000 / (the number of observations) times the width. Past that, it's too large to measure, even if it's the shrunken tolerance or the priorities that spread it so far. That limit and the crowds take no account of priority.
 - A swarm's *crowd* is the greatest sum of the diameters of its dots that one line across the value axis passes through. The dots are taken at their smallest, less the tolerance at that size, and one that the line only touches doesn't count.
-- Of two swarms that are too large to measure, the one with the larger crowd gets a strictly wider band, unless no width is left after the quiet categories and the floors. Equal crowds get equal bands. Both hold up to rounding, so beside a crowd that's 1e16 times as large, two others may get equal bands.
+- Of two swarms that are too large to measure, the one with the larger crowd gets a strictly wider band, unless no width is left after the quiet categories and the floors, or a least width brings them level. Equal crowds get equal bands. Both hold up to rounding, so beside a crowd that's 1e16 times as large, two others may get equal bands.
 - Such a swarm's crowd stands in for its need when the width is shared. If any of their crowds is below the most that's measured, they're all raised by the same amount, so that none is.
+- The *least width* of a band is from 0 to 1e100, and is cut to an equal share of the width less the gaps. The bands are worked out as they are without it. Narrower ones are then widened to exactly that, and the widest give up what it takes, coming down to one level. A band that's short by under a trillionth of the width less the gaps is wide enough.
+- If dots that have shrunk don't fit in those bands, they shrink further and the bands stay. Should that make a narrower band's swarm the busier, rule 6 comes first, and the width is shared afresh at the new scale, still with the least width.
+- Where rule 3 forbids the shrinking or withholding that those bands would take, the dots are at full size if they fit so, and otherwise at their smallest. The width is shared at that scale, and each band gives only what its swarm doesn't need, the widest first. If that's too little, the least width is cut to the most that it allows.
 - A band that its swarm can't squeeze into gives up a lane on its high side to markers. Markers shrink so that the lane is at most half of the band, and dots of any priority stay out of it along the whole axis, unless they're alone.
 - A marker lists its observations from the highest priority down, and equal ones by position and then as given. Priority has no say in which marker an observation goes to.
 - An observation is *alone* if, along the value axis, the clear gap between its dot and each other dot of its category, drawn or withheld, is at least the diameter of that band's markers. The dots are taken at the layout's scale. It may reach into the lane, and sits as near to the center line as the band allows.
 - Nothing else moves for a dot that's alone. The bands, the lane, the center line and the other dots are where they'd be if it had to keep out of the lane, even if no marker is then left. The outline follows it into the lane, so may pass under a marker.
 - A dot that's too large for its band is withheld like any other.
 - A plot in which every observation has its own priority should take at most ten times as long as with none, even if a few dots are far larger than the rest. It may take longer if its priorities make the dots shrink, or put far more of them side by side.
-- A radius may be 0. An empty category has no dots and no outline, and its band has no width unless there's some to spare.
+- A radius may be 0. An empty category has no dots and no outline, and its band has no width unless there's some to spare or a least width.
 - Categories are the same only if their names are the same bytes. One that's listed twice gets one band.
 - The width has to be at least 1e-100, and no number may be beyond 1e100, because lengths are squared.
