@@ -37,6 +37,9 @@ pub data Options {
   tolerance: F64 = 0.0,
   // The size of an overflow marker. It's reduced if markers would take over half of their band.
   marker_radius: F64 = 10.0,
+  // Narrower bands are widened to this, or to an equal share if that's less, and the widest give
+  // way. It stops short of shrinking dots that fit, or withholding any if all fit at min_scale.
+  min_band_width: F64 = 0.0,
 }
 
 pub data Layout {
@@ -91,6 +94,7 @@ pub type Problem =
   | bad_min_scale
   | bad_tolerance
   | bad_marker_radius
+  | bad_min_band_width
   | gaps_fill_width
 
 Problem is Shown {
@@ -104,6 +108,7 @@ Problem is Shown {
       :bad_min_scale => "min_scale must be above 0 and at most 1"
       :bad_tolerance => "the tolerance must be from 0 to 1e100"
       :bad_marker_radius => "marker_radius must be from 0 to 1e100"
+      :bad_min_band_width => "min_band_width must be from 0 to 1e100"
       :gaps_fill_width => "the gaps between the bands take up the whole width"
     }
   }

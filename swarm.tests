@@ -328,6 +328,18 @@ test "a priority at either end of the range is accepted" {
   expect lay_out(tied(2) + [ranked(0.0, each(1e100, -1e100))], 100.0).swarms[0].dots.size == 3
 }
 
+test "a least width that's out of range is refused, and named" {
+  options = Options { min_band_width: each(-1.0, F64.nan(), 1e101, F64.infinity()) }
+  expect lay_out(tied(1), 100.0, options) fails :bad_min_band_width
+  expect "{Problem.bad_min_band_width}" == "min_band_width must be from 0 to 1e100"
+}
+
+test "a least width at either end of the range is accepted, even with no categories" {
+  options = Options { min_band_width: each(0.0, 1e100) }
+  expect bands_of(lay_out(tied(1), 100.0, options)) == [(0.0, 100.0)]
+  expect lay_out([], 100.0, options).swarms.is_empty()
+}
+
 test "only a position may be negative, and the width can't be 0" {
   expect lay_out(tied(1, position: -1.0), 100.0).swarms[0].dots[0].position == -1.0
   expect lay_out([Observation { position: 0.0, radius: -1.0 }], 100.0) fails :bad_radius(0)

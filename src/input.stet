@@ -16,6 +16,7 @@ pub fn check(observations: [Observation], width: F64, options: Options) fails Pr
   if not is_length(options.gap) { fail :bad_gap }
   if not is_length(options.marker_radius) { fail :bad_marker_radius }
   if not is_length(options.tolerance) { fail :bad_tolerance }
+  if not is_length(options.min_band_width) { fail :bad_min_band_width }
 
   for index, observation in observations {
     if not is_length(observation.position.abs()) { fail :bad_position(index) }
@@ -30,6 +31,7 @@ pub spec fn is_valid(observations: [Observation], width: F64, options: Options) 
     and 0.0 <= options.gap <= 1e100
     and 0.0 <= options.marker_radius <= 1e100
     and 0.0 <= options.tolerance <= 1e100
+    and 0.0 <= options.min_band_width <= 1e100
     and every each in observations {
       each.position.abs() <= 1e100 and 0.0 <= each.radius <= 1e100 and each.priority.abs() <= 1e100
     }
