@@ -269,6 +269,26 @@ test "priority doesn't open the lane, or keep an outlier from being drawn" {
   expect swarm.markers.map(marker => (marker.radius, marker.observations)) == [(4.75, [0, 1])]
 }
 
+test "an overcrowded category gives way to a least width, and withholds more" {
+  observations = tied(30, "bus", 120.0) + tied(1, "bus", 300.0) + tied(1, "train", 80.0)
+  layout = lay_out(observations, 100.0, Options { gap: 10.0, min_band_width: 20.0 })
+  [bus, train] = layout.swarms else panic("there are two")
+  expect layout.scale == 0.5 and bands_of(layout) == [(0.0, 70.0), (80.0, 100.0)]
+  expect bus.dots.size == 11
+  expect bus.markers.map(marker => (marker.count(), marker.across, marker.position))
+    == [(20, 60.0, 120.0)]
+  expect train.dots.map(dot => dot.across) == [90.0]
+}
+
+test "a crowded band that's widened has room for more dots" {
+  observations = tied(11, "a") + tied(500, "b")
+  expect lay_out(observations, 100.0).swarms.map(swarm => swarm.dots.size) == [2, 10]
+
+  layout = lay_out(observations, 100.0, Options { min_band_width: 40.0 })
+  expect widths_of(layout) == [40.0, 60.0]
+  expect layout.swarms.map(swarm => swarm.dots.size) == [4, 8]
+}
+
 test "min_scale has to be a fraction" {
   options = Options { min_scale: each(0.0, -0.5, 1.01, F64.nan()) }
   expect lay_out([], 100.0, options) fails :bad_min_scale

@@ -64,6 +64,46 @@ fn rationed(need: F64, floor: F64, rest: F64, lacking: F64) -> F64 {
   if need <= floor { need } else { floor + rest * ((need - floor) / lacking) }
 }
 
+// Widens the narrow bands to the least width, or to an equal share if that's less. The widest give
+// up what it takes, and come down to one level.
+pub fn widen(widths: [F64], least_width: F64, room: F64) -> List<F64> {
+  claim result.size == widths.size
+
+  if are_wide_enough(widths, least_width, room) { return copy widths }
+
+  equal_share = room / F64(widths.size)
+  least = min(least_width, equal_share)
+  level = level_that_fills(widths.map(width => Limits { least, most: max(width, least) }), room)
+
+  // Only rounding could put the level below an equal share, which a quiet category may need.
+  most = max(level, equal_share)
+  widths.map(width => width.clamp(least, most))
+}
+
+// Rounding is forgiven, so that asking for the width that a band already has changes nothing.
+pub fn are_wide_enough(widths: [F64], least_width: F64, room: F64) -> Bool {
+  least = min(least_width, room / F64(widths.size)) - room * (rounding_slack - 1.0)
+  not widths.any(width => width < least)
+}
+
+// How narrow and how wide a band may be.
+data Limits { least: F64, most: F64 }
+
+fn Limits.nearest(self, level: F64) -> F64 { level.clamp(@least, @most) }
+
+// Returns the level at which the bands fill the room, if each is as near to it as its limits allow.
+fn level_that_fills(bands: [Limits], room: F64) -> F64 {
+  // Between one limit and the next, the same bands rise with the level.
+  steps = bands.flat_map(band => [band.least, band.most]).sorted()
+  passed = steps.partition_point(level => bands.sum(band => band.nearest(level)) <= room)
+  if passed == 0 { return 0.0 }
+
+  step = steps[passed - 1]
+  rising = bands.count(band => band.least <= step < band.most)
+  left = room - bands.sum(band => band.nearest(step))
+  if rising == 0 { step } else { step + left / F64(rising) }
+}
+
 // Puts the bands in a row that starts at 0. Rounding can't carry one past the total width.
 pub fn side_by_side(widths: [F64], gap: F64, total_width: F64) -> List<Band> {
   claim result.size == widths.size

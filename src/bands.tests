@@ -28,3 +28,32 @@ test "rations fill the room, waste none of it and favor the busy" (amounts: List
     }
   }
 }
+
+test "the widest bands give way to the narrow ones, and come down to one level" {
+  widths: List<F64> = [20.0, 60.0, 0.0, 80.0, 40.0]
+  expect widen(widths, 10.0, 200.0) == [20.0, 60.0, 10.0, 70.0, 40.0]
+  expect widen(widths, 30.0, 200.0) == [30.0, 50.0, 30.0, 50.0, 40.0]
+  expect widen(widths, each(40.0, 1e100), 200.0) == [40.0; 5]
+}
+
+test "widening is like moving a little at a time from the widest" (amounts: List<u8>, least: u8) {
+  widths = amounts.first_items(8).map(amount => F64(amount))
+  room = widths.sum()
+  target = min(F64(least), room / F64(widths.size))
+
+  var expected = copy widths
+  for at in 0..widths.size {
+    while expected[at] < target - 1e-9 {
+      widest = expected.find_max_by(width => width) else panic("there's a band")
+      step = min(target - expected[at], 0.05)
+      expected[widest] -= step
+      expected[at] += step
+    }
+  }
+
+  found = widen(widths, F64(least), room)
+  expect found.sum().is_near(room, 1e-9)
+  for at, width in found {
+    expect if widths[at] <= target { width == target } else { width.is_near(expected[at], 0.051) }
+  }
+}

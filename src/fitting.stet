@@ -131,7 +131,7 @@ fn overcrowded(categories: [List<Disc>], room: F64, options: Options) -> Fit {
   limit = measuring_limit(categories.sum(discs => F64(discs.size)), room)
   spreads = categories.map(discs => spread_at_smallest(discs, limit, options))
   wanted = needs_of(categories, spreads, limit, options)
-  widths = bands.ration(wanted, room)
+  widths = bands.widen(bands.ration(wanted, room), options.min_band_width, room)
 
   var shares = List<Share>()
   for at, width in widths {
