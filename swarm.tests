@@ -269,6 +269,56 @@ test "priority doesn't open the lane, or keep an outlier from being drawn" {
   expect swarm.markers.map(marker => (marker.radius, marker.observations)) == [(4.75, [0, 1])]
 }
 
+test "a narrow band is widened to the least width" {
+  layout = lay_out(tied(7, "a") + tied(1, "b"), 120.0, Options { min_band_width: 40.0 })
+  expect bands_of(layout) == [(0.0, 80.0), (80.0, 120.0)]
+  expect acrosses_of(layout) == [40.0, 50.0, 30.0, 60.0, 20.0, 70.0, 10.0, 100.0]
+}
+
+test "bands that are wide enough stay as they are" {
+  observations = tied(7, "a") + tied(1, "b")
+  layout = lay_out(observations, 120.0, Options { min_band_width: 30.0 })
+  expect bands_of(layout) == [(0.0, 90.0), (90.0, 120.0)] and layout == lay_out(observations, 120.0)
+}
+
+test "an empty category's band is widened, and only the widest gives way" {
+  observations = tied(6, "a") + tied(3, "b")
+  options = Options { categories: ["a", "b", "c"], gap: 5.0 }
+  expect widths_of(lay_out(observations, 220.0, options)) == [100.0, 70.0, 40.0]
+  expect bands_of(lay_out(observations, 220.0, Options { ..options, min_band_width: 50.0 }))
+    == [(0.0, 90.0), (95.0, 165.0), (170.0, 220.0)]
+}
+
+test "the two widest bands give equally once they're level, down to an equal share" {
+  observations = tied(6, "a") + tied(5, "b") + tied(1, "c")
+  expect widths_of(lay_out(observations, 300.0)) == [120.0, 110.0, 70.0]
+  expect bands_of(lay_out(observations, 300.0, Options { min_band_width: 90.0 }))
+    == [(0.0, 105.0), (105.0, 210.0), (210.0, 300.0)]
+  expect widths_of(lay_out(observations, 300.0, Options { min_band_width: 500.0 })) == [100.0; 3]
+}
+
+test "a lopsided swarm squeezes into less than its need for a least width" {
+  lopsided = tied(2) + [Observation { position: 50.0, radius: 10.0 }]
+  layout = lay_out(lopsided + tied(1, "other"), 40.0, Options { min_band_width: 20.0 })
+  expect layout.scale == 1.0 and widths_of(layout) == [20.0, 20.0]
+  expect acrosses_of(layout).map(across => across.round_to(9)) == [5.0, 15.0, 10.0, 30.0]
+}
+
+test "dots that fit at full size neither shrink nor go for a least width" {
+  options = Options { min_band_width: 40.0, min_scale: each(0.5, 1.0) }
+  count = each(9, 10, 11)
+  layout = lay_out(tied(count, "a") + tied(1, "b"), 120.0, options)
+  expect layout.scale == 1.0 and layout.swarms.map(swarm => swarm.dots.size) == [count, 1]
+  expect widths_of(layout) == [10.0 * F64(count), 120.0 - 10.0 * F64(count)]
+}
+
+test "the next widest band gives what the widest needs for its dots" {
+  observations = tied(10, "a") + tied(5, "b") + tied(1, "c")
+  expect widths_of(lay_out(observations, 190.0)) == [110.0, 60.0, 20.0]
+  expect widths_of(lay_out(observations, 190.0, Options { min_band_width: 35.0 }))
+    == [100.0, 55.0, 35.0]
+}
+
 test "an overcrowded category gives way to a least width, and withholds more" {
   observations = tied(30, "bus", 120.0) + tied(1, "bus", 300.0) + tied(1, "train", 80.0)
   layout = lay_out(observations, 100.0, Options { gap: 10.0, min_band_width: 20.0 })

@@ -80,6 +80,23 @@ pub fn widen(widths: [F64], least_width: F64, room: F64) -> List<F64> {
   widths.map(width => width.clamp(least, most))
 }
 
+// Does the same, but takes from no band what its swarm needs. If that leaves too little, the narrow
+// bands are widened as far as it goes.
+pub fn widen_from_spare(widths: [F64], needs: [F64], least_width: F64, room: F64) -> List<F64> {
+  require needs.size == widths.size
+
+  claim result.size == widths.size
+
+  affordable = level_that_fills(needs.map(need => Limits { least: need, most: room }), room)
+  limits = List.filled_by(widths.size, at => {
+    least = max(needs[at], min(least_width, affordable))
+    Limits { least, most: max(widths[at], least) }
+  })
+
+  level = level_that_fills(limits, room)
+  limits.map(band => band.nearest(level))
+}
+
 // Rounding is forgiven, so that asking for the width that a band already has changes nothing.
 pub fn are_wide_enough(widths: [F64], least_width: F64, room: F64) -> Bool {
   least = min(least_width, room / F64(widths.size)) - room * (rounding_slack - 1.0)

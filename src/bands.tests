@@ -57,3 +57,10 @@ test "widening is like moving a little at a time from the widest" (amounts: List
     expect if widths[at] <= target { width == target } else { width.is_near(expected[at], 0.051) }
   }
 }
+
+test "a band gives only its spare, and the narrow ones share what there is" {
+  (widths, needs) = ([110.0, 50.0, 20.0, 10.0], [100.0, 40.0, 10.0, 0.0])
+  expect widen_from_spare(widths, needs, 15.0, 190.0) == [105.0, 50.0, 20.0, 15.0]
+  expect widen_from_spare(widths, needs, 22.0, 190.0) == [100.0, 46.0, 22.0, 22.0]
+  expect widen_from_spare(widths, needs, each(25.0, 1e100), 190.0) == [100.0, 40.0, 25.0, 25.0]
+}

@@ -17,6 +17,9 @@ const measuring_budget = 20_000.0
 // There's a share for each category.
 pub data Fit { scale: F64, shares: List<Share> }
 
+fn Fit.widths(self) -> List<F64> { @shares.map(share => share.width) }
+fn Fit.needs(self) -> List<F64> { @shares.map(share => share.packed.width()) }
+
 spec fn Fit.is_whole(self) -> Bool {
   every share in @shares { share.packed.is_whole() }
 }
@@ -51,7 +54,9 @@ pub fn fit(categories: [List<Disc>], room: F64, options: Options) -> Fit {
   claim result.spares_the_quiet(categories, room, options)
   claim result.is_whole() or result.favors_the_busy(categories, room, options)
 
-  largest(categories, room, options) else overcrowded(categories, room, options)
+  found = largest(categories, room, options) else return overcrowded(categories, room, options)
+  if bands.are_wide_enough(found.widths(), options.min_band_width, room) { return found }
+  widened(categories, found, room, options)
 }
 
 // Returns the largest scale that it finds at which every dot has a place, or none if they don't fit
@@ -114,6 +119,44 @@ fn at_scale(categories: [List<Disc>], room: F64, scale: F64, tolerance: F64) -> 
   widths = bands.share_spare(packings.map(packed => packed.width()), room)
   shares = List.filled_by(packings.size, i => Share { packed: packings[i], width: widths[i] })
   Fit { scale, shares }
+}
+
+// Widens the narrow bands of a fit in which every dot has a place, and withholds none to do so.
+fn widened(categories: [List<Disc>], found: Fit, room: F64, options: Options) -> Fit {
+  require found.shares.size == categories.size
+
+  claim result.shares.size == categories.size
+
+  asked = bands.widen(found.widths(), options.min_band_width, room)
+  if in_bands(categories, found, asked, options.tolerance) is some(moved) { return moved }
+
+  // The widest bands can't give that much without a loss of dots.
+  widths = bands.widen_from_spare(found.widths(), found.needs(), options.min_band_width, room)
+  shares = List.filled_by(widths.size, at => Share { ..found.shares[at], width: widths[at] })
+  Fit { scale: found.scale, shares }
+}
+
+// Moves the swarms to bands of these widths, or returns none if one can't even squeeze in.
+fn in_bands(categories: [List<Disc>], found: Fit, widths: [F64], tolerance: F64) -> Fit? {
+  require found.shares.size == categories.size, widths.size == categories.size
+
+  claim if result is some(moved) { moved.shares.size == categories.size }
+
+  var shares = List<Share>()
+  for at, width in widths {
+    invariant shares.size == at
+
+    if found.shares[at].packed.width() <= width * rounding_slack {
+      shares.push(Share { packed: found.shares[at].packed, width })
+    } else {
+      shares.push(Share {
+        packed: try pack_at(categories[at], width, found.scale, tolerance),
+        width,
+      })
+    }
+  }
+
+  Fit { scale: found.scale, shares }
 }
 
 // The tolerance is for dots at full size, and shrinks with them.
