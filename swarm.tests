@@ -319,6 +319,38 @@ test "the next widest band gives what the widest needs for its dots" {
     == [100.0, 55.0, 35.0]
 }
 
+test "dots that have shrunk shrink further, to fit the bands that a least width leaves" {
+  observations = tied(20, "a") + tied(10, "b") + tied(1, "c")
+  before = lay_out(observations, 248.0)
+  layout = lay_out(observations, 248.0, Options { min_band_width: 40.0 })
+  [a, b, c] = widths_of(layout) else panic("there are three")
+  expect b.is_near(widths_of(before)[1], 1e-9) and c.is_near(40.0, 1e-9)
+  expect 0.995 * a <= 200.0 * layout.scale <= a
+  expect layout.swarms.map(swarm => swarm.dots.size) == [20, 10, 1]
+}
+
+test "dots that all fit at their smallest aren't withheld for a least width" {
+  count = each(16, 17, 23)
+  layout = lay_out(tied(count, "a") + tied(1, "b"), 120.0, Options { min_band_width: 40.0 })
+  expect layout.scale == 0.5 and layout.swarms.map(swarm => swarm.dots.size) == [count, 1]
+  expect widths_of(layout) == [5.0 * F64(count), 120.0 - 5.0 * F64(count)]
+}
+
+test "a plot that shrinks or overflows anyway gets its least width" {
+  layout = lay_out(tied(each(12, 24), "a") + tied(1, "b"), 120.0, Options { min_band_width: 40.0 })
+  expect widths_of(layout).map(width => width.round_to(9)) == [80.0, 40.0]
+}
+
+test "a swarm that becomes the busier as the dots shrink further gets the wider band" {
+  // The large dot of b is clear of its row once the scale is below 0.675.
+  rows = tied(6, "b") + [Observation { position: 13.5, radius: 15.0, category: "b" }]
+  observations = tied(20, "a") + rows + tied(7, "c") + tied(1, "d")
+  before = widths_of(lay_out(observations, 300.0))
+  layout = lay_out(observations, 300.0, Options { min_band_width: 50.0 })
+  [_, b, c, d] = widths_of(layout) else panic("there are four")
+  expect before[1] > before[2] and c > b and d.is_near(50.0, 1e-9)
+}
+
 test "an overcrowded category gives way to a least width, and withholds more" {
   observations = tied(30, "bus", 120.0) + tied(1, "bus", 300.0) + tied(1, "train", 80.0)
   layout = lay_out(observations, 100.0, Options { gap: 10.0, min_band_width: 20.0 })

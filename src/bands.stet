@@ -1,6 +1,7 @@
 // Shares the width among the categories. The room is the width less the gaps.
 
 import ../swarm { Band }
+import ./packing { is_shorter }
 
 // A swarm that fits exactly, such as three dots of radius 0.1 in a width of 0.6, may seem too wide
 // after rounding. This factor forgives that, and stays far inside the layout's tolerance.
@@ -101,6 +102,32 @@ pub fn widen_from_spare(widths: [F64], needs: [F64], least_width: F64, room: F64
 pub fn are_wide_enough(widths: [F64], least_width: F64, room: F64) -> Bool {
   least = min(least_width, room / F64(widths.size)) - room * (rounding_slack - 1.0)
   not widths.any(width => width < least)
+}
+
+// Each band has the width that its swarm needs.
+pub fn hold(widths: [F64], needs: [F64]) -> Bool {
+  require needs.size == widths.size
+
+  for at, need in needs {
+    if need > widths[at] * rounding_slack { return false }
+  }
+
+  true
+}
+
+// No busier swarm has a narrower band, by more than rounding.
+pub fn are_in_order(widths: [F64], needs: [F64]) -> Bool {
+  require needs.size == widths.size
+
+  // Sorting by the sum puts both in order if they agree, even where one of them all but ties.
+  var pairs = List.filled_by(widths.size, at => (widths[at], needs[at]))
+  pairs.sort_by(((width, need)) => width + need)
+  for at in 1..pairs.size {
+    ((width, need), (next_width, next_need)) = (pairs[at - 1], pairs[at])
+    if is_shorter(next_width, width) or is_shorter(next_need, need) { return false }
+  }
+
+  true
 }
 
 // How narrow and how wide a band may be.

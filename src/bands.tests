@@ -64,3 +64,14 @@ test "a band gives only its spare, and the narrow ones share what there is" {
   expect widen_from_spare(widths, needs, 22.0, 190.0) == [100.0, 46.0, 22.0, 22.0]
   expect widen_from_spare(widths, needs, each(25.0, 1e100), 190.0) == [100.0, 40.0, 25.0, 25.0]
 }
+
+test "bands are in order unless a busier swarm has a narrower one" (drawn: List<(u8, u8)>) {
+  pairs = drawn.first_items(4).map(((width, need)) => (F64(width % 4), F64(need % 4)))
+  is_reversed = pairs.any(a => pairs.any(b => a.0 < b.0 and a.1 > b.1))
+  expect are_in_order(pairs.map(pair => pair.0), pairs.map(pair => pair.1)) != is_reversed
+}
+
+test "rounding doesn't put bands out of order" {
+  expect are_in_order([80.0, 80.0 + 1e-13], [64.0, 60.0])
+  expect are_in_order([70.0, 80.0], [60.0 + 1e-13, 60.0])
+}

@@ -60,7 +60,7 @@ pub fn fit(categories: [List<Disc>], room: F64, options: Options) -> Fit {
 }
 
 // Returns the largest scale that it finds at which every dot has a place, or none if they don't fit
-// even at min_scale. A smaller scale nearly always needs less room, so it searches by halves.
+// even at min_scale.
 fn largest(categories: [List<Disc>], room: F64, options: Options) -> Fit? {
   require options.min_scale <= 1.0
 
@@ -75,15 +75,31 @@ fn largest(categories: [List<Disc>], room: F64, options: Options) -> Fit? {
 
   if at_scale(categories, room, 1.0, options.tolerance) is some(full_size) { return full_size }
 
-  var best = try at_scale(categories, room, options.min_scale, options.tolerance), too_large = 1.0
-  for _ in 0..most_rounds {
-    invariant best.is_whole() and options.min_scale <= best.scale <= too_large <= 1.0
+  smallest = try at_scale(categories, room, options.min_scale, options.tolerance)
+  grown(categories, smallest, 1.0, room, options.tolerance, _ => true)
+}
 
+// Returns the largest fit that it finds which will do, or else the smallest. A smaller scale nearly
+// always needs less room, so it searches by halves.
+fn grown(
+  categories: [List<Disc>],
+  take smallest: Fit,
+  top_scale: F64,
+  room: F64,
+  tolerance: F64,
+  will_do: fn(Fit) -> Bool,
+) -> Fit {
+  proved require smallest.shares.size == categories.size
+
+  claim result.shares.size == categories.size
+
+  var best = smallest, too_large = top_scale
+  for _ in 0..most_rounds {
     scale = best.scale.sqrt() * too_large.sqrt()
     if too_large <= best.scale * scale_precision or not (best.scale < scale < too_large) { break }
-    match at_scale(categories, room, scale, options.tolerance) {
-      some(larger) => best = larger
-      none => too_large = scale
+    match at_scale(categories, room, scale, tolerance) {
+      some(larger) if will_do(larger) => best = larger
+      else => too_large = scale
     }
   }
 
@@ -130,10 +146,42 @@ fn widened(categories: [List<Disc>], found: Fit, room: F64, options: Options) ->
   asked = bands.widen(found.widths(), options.min_band_width, room)
   if in_bands(categories, found, asked, options.tolerance) is some(moved) { return moved }
 
-  // The widest bands can't give that much without a loss of dots.
-  widths = bands.widen_from_spare(found.widths(), found.needs(), options.min_band_width, room)
-  shares = List.filled_by(widths.size, at => Share { ..found.shares[at], width: widths[at] })
-  Fit { scale: found.scale, shares }
+  resized = shrunk_for(asked, categories, found.scale, room, options) else found
+  if bands.are_in_order(asked, resized.needs())
+      and in_bands(categories, resized, asked, options.tolerance) is some(moved) {
+    return moved
+  }
+
+  // Those bands would cost dots, or give a busier swarm less.
+  widths = bands.widen_from_spare(resized.widths(), resized.needs(), options.min_band_width, room)
+  shares = List.filled_by(widths.size, at => Share { ..resized.shares[at], width: widths[at] })
+  Fit { scale: resized.scale, shares }
+}
+
+// Shrinks the dots further, until no swarm needs more than its width or they reach min_scale.
+// Returns none for dots that fit at full size, which never shrink.
+fn shrunk_for(
+  widths: [F64],
+  categories: [List<Disc>],
+  scale: F64,
+  room: F64,
+  options: Options,
+) -> Fit? {
+  require widths.size == categories.size
+
+  claim if result is some(found) { found.shares.size == categories.size }
+
+  if scale == 1.0 { return none }
+
+  smallest = try at_scale(categories, room, options.min_scale, options.tolerance)
+  grown(
+    categories,
+    smallest,
+    scale,
+    room,
+    options.tolerance,
+    found => bands.hold(widths, found.needs()),
+  )
 }
 
 // Moves the swarms to bands of these widths, or returns none if one can't even squeeze in.

@@ -173,7 +173,7 @@ pub fn Window.nearer(self, below: F64, above: F64) -> F64? {
   if @ties_go_low { below } else { above }
 }
 
-fn is_shorter(length: F64, other: F64) -> Bool { length < other * (1.0 - closeness) }
+pub fn is_shorter(length: F64, other: F64) -> Bool { length < other * (1.0 - closeness) }
 
 // The discs that have been placed. A front is quicker, but only serves for a sweep.
 type Obstacles = front(Front) | neighborhoods(Neighborhoods)
