@@ -132,6 +132,14 @@ pub fn Plot.ranked(self, seed: Int) -> Plot {
   Plot { ..self, observations }
 }
 
+// Returns the plot with a least width for its bands, which is now and then over an equal share.
+pub fn Plot.labeled(self, seed: Int) -> Plot {
+  var rng = random.new(seed ^ 1), plot = self
+  count = Set.of(@observations.map(each => each.category) + @options.categories).size
+  plot.options.min_band_width = 1.2 * rng.float().sqrt() * @width / F64(max(count, 1))
+  plot
+}
+
 // Returns the plot moved along the axis, and then with every length multiplied by the unit.
 pub fn Plot.converted(self, origin: F64, unit: F64) -> Plot {
   Plot {
@@ -146,6 +154,7 @@ pub fn Plot.converted(self, origin: F64, unit: F64) -> Plot {
       gap: @options.gap * unit,
       tolerance: @options.tolerance * unit,
       marker_radius: @options.marker_radius * unit,
+      min_band_width: @options.min_band_width * unit,
     },
   }
 }

@@ -301,6 +301,27 @@ test "the rules hold with priorities when many dots are within the tolerance" (s
   expect_rules(plot)
 }
 
+test "the rules hold with a least width" (seed: Int) {
+  for plot in [random_plot(seed), uneven_plot(seed), outlier_plot(seed), grid_plot(seed)] {
+    expect_rules(plot.labeled(seed))
+  }
+}
+
+test "the rules hold with a least width and priorities, in any unit" (seed: Int) {
+  var rng = random.new(seed)
+  unit = F64(10.0).pow(-100.0 + 180.0 * rng.float())
+  for plot in [random_plot(seed), uneven_plot(seed)] {
+    expect_rules(plot.ranked(seed).labeled(seed).converted(0.3, unit))
+  }
+}
+
+test "the rules hold with a least width at the extremes of size" {
+  var plot = uneven_plot(each(0..4)).converted(0.0, each(1e-100, 1.0, 1e97))
+  plot.options.categories = ["empty"]
+  plot.options.min_band_width = each(5e-324, 1e-100, 1.0, 1e100)
+  expect_rules(plot)
+}
+
 test "priorities that are equal within each category change nothing" (seed: Int) {
   var plot = random_plot(seed)
   before = plot.layout()
@@ -393,7 +414,7 @@ test "the rules hold in any unit, and however far along the axis" (seed: Int) {
 // Each unit rounds in its own way, so this fails if rounding decides where any dot goes.
 test "the picture is the same in any unit" (seed: Int) {
   var rng = random.new(seed)
-  plot = each(grid_plot(seed), grid_plot(seed).ranked(seed))
+  plot = each(grid_plot(seed), grid_plot(seed).ranked(seed), grid_plot(seed).labeled(seed))
   unit = F64(10.0).pow(-3.0 + 6.0 * rng.float())
   before = plot.layout()
   after = plot.converted(100.0 * rng.float(), unit).layout()

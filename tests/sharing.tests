@@ -113,6 +113,92 @@ test "the scale and the bands follow from the needs in order of priority" (seed:
   }
 }
 
+test "a least width costs no dots that fit, and gives a busier category no less" (seed: Int) {
+  for plot in [random_plot(seed), uneven_plot(seed), uneven_plot(seed).ranked(seed)] {
+    expect_no_needless_loss(plot.labeled(seed))
+    expect_busier_no_narrower(plot.labeled(seed))
+  }
+}
+
+fn widths_of(layout: Layout) -> List<F64> { layout.swarms.map(group => group.band.width()) }
+
+test "a least width that every band has already changes nothing" (seed: Int) {
+  for plot in [random_plot(seed), uneven_plot(seed)] {
+    before = plot.layout()
+    narrowest = widths_of(before).min() else 0.0
+    for min_band_width in [narrowest, narrowest / 2.0] {
+      expect Plot { ..plot, options: Options { ..plot.options, min_band_width } }.layout() == before
+    }
+  }
+}
+
+// Widens the narrow bands, and then has the widest give way, with the next joining in once they're
+// level.
+fn widened(widths: [F64], least: F64) -> List<F64> {
+  owed = widths.sum(width => max(least - width, 0.0))
+  widest_first = widths.sorted().reversed()
+  var level = 0.0
+  for count in 1..=widths.size {
+    level = (widest_first[..count].sum() - owed) / F64(count)
+    if widest_first.get(count) is some(next) and level >= next { break }
+  }
+
+  widths.map(width => if width < least { least } else { min(width, level) })
+}
+
+// Says why the bands aren't just those that were asked for, if they aren't.
+type Outcome = wide_enough | as_asked | shrunk_further | dots_kept | busier_first
+
+fn expect_least_width(plot: Plot) -> Outcome {
+  before = Plot { ..plot, options: Options { ..plot.options, min_band_width: 0.0 } }.layout()
+  layout = plot.layout()
+  (room, rounding) = (room_of(plot, layout), plot.width * 1e-9)
+  least = min(plot.options.min_band_width, room / F64(layout.swarms.size))
+  if widths_of(before).all(width => width >= least) {
+    expect layout == before
+    return :wide_enough
+  }
+
+  (asked, widths) = (widened(widths_of(before), least), widths_of(layout))
+  needs = needs_of(plot, layout, layout.scale)
+  bands = List.filled_by(widths.size, at => at)
+  if layout.scale != before.scale {
+    expect layout.scale < before.scale < 1.0
+    needs_before = needs_of(plot, layout, before.scale)
+    expect bands.any(at => needs_before[at] > asked[at])
+  }
+
+  if bands.all(at => widths[at].is_near(asked[at], rounding)) {
+    return if layout.scale == before.scale { :as_asked } else { :shrunk_further }
+  }
+
+  // A band is left too narrow only if no wider one has anything to spare.
+  expect not has_overflow(before) and not has_overflow(layout)
+  narrowest = widths.min() else panic("there's a band")
+  if narrowest < least - rounding {
+    expect bands.all(at => widths[at] <= max(needs[at], narrowest) + rounding)
+  }
+
+  if bands.any(at => needs[at] > asked[at]) {
+    expect layout.scale == if before.scale == 1.0 { 1.0 } else { plot.options.min_scale }
+    return :dots_kept
+  }
+
+  expect bands.any(i => bands.any(j => needs[i] > needs[j] and asked[i] < asked[j]))
+  :busier_first
+}
+
+test "narrow bands are widened and the widest give way, unless a rule forbids it" (seed: Int) {
+  for plot in [random_plot(seed), uneven_plot(seed), uneven_plot(seed).ranked(seed)] {
+    _ = expect_least_width(plot.labeled(seed))
+  }
+}
+
+test "those plots include every way that a least width can turn out" {
+  outcomes = List.filled_by(400, seed => expect_least_width(random_plot(seed).labeled(seed)))
+  for outcome in Outcome.all { expect outcomes.has(outcome) }
+}
+
 // Tries a line just inside each dot's low edge, so that one which ends there doesn't count.
 fn crowd_of(plot: Plot, category: Str) -> F64 {
   Options { min_scale, tolerance, .. } = plot.options
