@@ -90,13 +90,16 @@ test "dots that shrink are within half a percent of a size that doesn't fit" {
   expect shrunk_count >= 30
 }
 
-fn expect_busier_no_narrower(plot: Plot) {
+// A swarm is the busier if it needs more by over this fraction.
+fn expect_busier_no_narrower(plot: Plot, margin: F64 = 0.0) {
   layout = plot.layout()
   needs = needs_of(plot, layout, layout.scale)
   rounding = plot.width * 1e-9
   for at, group in layout.swarms {
     for other_at, other in layout.swarms {
-      if needs[at] > needs[other_at] { expect group.band.width() >= other.band.width() - rounding }
+      if needs[at] > needs[other_at] * (1.0 + margin) {
+        expect group.band.width() >= other.band.width() - rounding
+      }
     }
   }
 }
@@ -116,7 +119,7 @@ test "the scale and the bands follow from the needs in order of priority" (seed:
 test "a least width costs no dots that fit, and gives a busier category no less" (seed: Int) {
   for plot in [random_plot(seed), uneven_plot(seed), uneven_plot(seed).ranked(seed)] {
     expect_no_needless_loss(plot.labeled(seed))
-    expect_busier_no_narrower(plot.labeled(seed))
+    expect_busier_no_narrower(plot.labeled(seed), margin: 1e-10)
   }
 }
 
@@ -192,6 +195,12 @@ test "narrow bands are widened and the widest give way, unless a rule forbids it
   for plot in [random_plot(seed), uneven_plot(seed), uneven_plot(seed).ranked(seed)] {
     _ = expect_least_width(plot.labeled(seed))
   }
+}
+
+test "swarms whose needs become equal, but for rounding, keep the bands that were asked for" {
+  plot = each(uneven_plot(2403).labeled(2403), random_plot(9797).labeled(9797))
+  expect expect_least_width(plot) == :shrunk_further
+  expect_busier_no_narrower(plot, margin: 1e-10)
 }
 
 test "those plots include every way that a least width can turn out" {
