@@ -69,6 +69,21 @@ fn rationed(need: F64, floor: F64, rest: F64, lacking: F64) -> F64 {
 // up what it takes, and come down to one level.
 pub fn widen(widths: [F64], least_width: F64, room: F64) -> List<F64> {
   claim result.size == widths.size
+  claim every width in result { not is_too_narrow(width, least_width, room, widths.size) }
+
+  // The bands keep their order of width.
+  claim every i in 0..widths.size {
+    every j in 0..widths.size {
+      if not (widths[j] < widths[i]) { not (result[j] < result[i]) }
+    }
+  }
+
+  // No band gives up any of an equal share.
+  claim every at, width in widths {
+    if not min(width, room / F64(widths.size)).is_nan() {
+      min(width, room / F64(widths.size)) <= result[at]
+    }
+  }
 
   if are_wide_enough(widths, least_width, room) { return copy widths }
 
@@ -87,10 +102,13 @@ pub fn widen_from_spare(widths: [F64], needs: [F64], least_width: F64, room: F64
   require needs.size == widths.size
 
   claim result.size == widths.size
+  claim if 0.0 <= least_width {
+    every at, need in needs { not (result[at] < need) }
+  }
 
   affordable = level_that_fills(needs.map(need => Limits { least: need, most: room }), room)
   limits = List.filled_by(widths.size, at => {
-    least = max(needs[at], min(least_width, affordable))
+    least = max(needs[at], least_width.clamp(0.0, affordable))
     Limits { least, most: max(widths[at], least) }
   })
 
@@ -169,6 +187,11 @@ spec fn favors_the_busy(needs: [F64], widths: [F64]) -> Bool {
       if needs[i] <= needs[j] { not (widths[j] < widths[i]) }
     }
   }
+}
+
+// The band is below both the least width and an equal share, by more than rounding.
+pub spec fn is_too_narrow(width: F64, least_width: F64, room: F64, count: Int) -> Bool {
+  0.0 < room and width < min(least_width, room / F64(count)) - room * (rounding_slack - 1.0)
 }
 
 proof fn some_lack(needs: [F64], floor: F64) {

@@ -53,6 +53,7 @@ pub fn fit(categories: [List<Disc>], room: F64, options: Options) -> Fit {
   claim if fits(categories, room, options.min_scale, options.tolerance) { result.is_whole() }
   claim result.spares_the_quiet(categories, room, options)
   claim result.is_whole() or result.favors_the_busy(categories, room, options)
+  claim result.is_whole() or result.has_wide_bands(room, options)
 
   found = largest(categories, room, options) else return overcrowded(categories, room, options)
   if bands.are_wide_enough(found.widths(), options.min_band_width, room) { return found }
@@ -90,11 +91,16 @@ fn grown(
   will_do: fn(Fit) -> Bool,
 ) -> Fit {
   proved require smallest.shares.size == categories.size
+  proved require smallest.covers(categories) and smallest.is_whole() and smallest.scale <= top_scale
 
   claim result.shares.size == categories.size
+  claim result.covers(categories) and result.is_whole()
+  claim smallest.scale <= result.scale <= top_scale
 
   var best = smallest, too_large = top_scale
   for _ in 0..most_rounds {
+    invariant best.is_whole() and (old smallest).scale <= best.scale <= too_large <= top_scale
+
     scale = best.scale.sqrt() * too_large.sqrt()
     if too_large <= best.scale * scale_precision or not (best.scale < scale < too_large) { break }
     match at_scale(categories, room, scale, tolerance) {
@@ -139,9 +145,13 @@ fn at_scale(categories: [List<Disc>], room: F64, scale: F64, tolerance: F64) -> 
 
 // Widens the narrow bands of a fit in which every dot has a place, and withholds none to do so.
 fn widened(categories: [List<Disc>], found: Fit, room: F64, options: Options) -> Fit {
-  require found.shares.size == categories.size
+  proved require found.shares.size == categories.size
+  proved require found.covers(categories) and found.is_whole() and options.min_scale <= found.scale
 
   claim result.shares.size == categories.size
+  claim result.covers(categories) and result.is_whole()
+  claim options.min_scale <= result.scale <= found.scale
+  claim if found.scale == 1.0 { result.scale == 1.0 }
 
   asked = bands.widen(found.widths(), options.min_band_width, room)
   if in_bands(categories, found, asked, options.tolerance) is some(moved) { return moved }
@@ -167,9 +177,11 @@ fn shrunk_for(
   room: F64,
   options: Options,
 ) -> Fit? {
-  require widths.size == categories.size
+  proved require widths.size == categories.size and options.min_scale <= scale
 
   claim if result is some(found) { found.shares.size == categories.size }
+  claim if result is some(found) { found.covers(categories) and found.is_whole() }
+  claim if result is some(found) { options.min_scale <= found.scale <= scale and scale != 1.0 }
 
   if scale == 1.0 { return none }
 
@@ -186,13 +198,17 @@ fn shrunk_for(
 
 // Moves the swarms to bands of these widths, or returns none if one can't even squeeze in.
 fn in_bands(categories: [List<Disc>], found: Fit, widths: [F64], tolerance: F64) -> Fit? {
-  require found.shares.size == categories.size, widths.size == categories.size
+  proved require found.shares.size == categories.size and widths.size == categories.size
+  proved require found.covers(categories) and found.is_whole()
 
   claim if result is some(moved) { moved.shares.size == categories.size }
+  claim if result is some(moved) { moved.covers(categories) }
+  claim if result is some(moved) { moved.is_whole() and identical(moved.scale, found.scale) }
 
   var shares = List<Share>()
   for at, width in widths {
     invariant shares.size == at
+    invariant every i in 0..at { shares[i].packed.offsets.size == categories[i].size }
 
     if found.shares[at].packed.width() <= width * rounding_slack {
       shares.push(Share { packed: found.shares[at].packed, width })
@@ -218,6 +234,7 @@ fn overcrowded(categories: [List<Disc>], room: F64, options: Options) -> Fit {
   claim result.covers(categories) and identical(result.scale, options.min_scale)
   claim result.spares_the_quiet(categories, room, options)
   claim result.favors_the_busy(categories, room, options)
+  claim result.has_wide_bands(room, options)
 
   limit = measuring_limit(categories.sum(discs => F64(discs.size)), room)
   spreads = categories.map(discs => spread_at_smallest(discs, limit, options))
@@ -360,6 +377,12 @@ spec fn packed_width(discs: [Disc], room: F64, scale: F64, tolerance: F64) -> F6
 spec fn Fit.spares_the_quiet(self, categories: [List<Disc>], room: F64, options: Options) -> Bool {
   every at, share in @shares {
     if is_quiet(categories, at, room, options) { share.packed.is_whole() }
+  }
+}
+
+spec fn Fit.has_wide_bands(self, room: F64, options: Options) -> Bool {
+  every share in @shares {
+    not bands.is_too_narrow(share.width, options.min_band_width, room, @shares.size)
   }
 }
 
