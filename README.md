@@ -2,7 +2,7 @@
 Lays out swarm plots, in which every observation is a dot of its own. You give each observation's position on the value axis, its radius and its category, and the total width. You get back dots, outlines and overflow markers, to draw with whatever you like.
 
 1. Each dot keeps its position, and moves sideways to the nearest free place. Those of higher priority go first.
-2. Each category gets a band as wide as its swarm needs, plus an equal part of the spare width.
+2. Each category gets a band as wide as its swarm needs, plus an equal part of the spare width. You can ask for a least width, to leave room for labels.
 3. If the swarms don't fit, all the dots shrink together, down to `min_scale`.
 4. If they still don't fit, the dots that have no place are withheld, and markers beside the swarm count them. Busier categories still get wider bands.
 5. An outlier is still drawn, unless it's wider than its whole band. That's any dot that is *alone*: along the value axis, it's at least a marker's diameter clear of every other in its category.
@@ -43,7 +43,8 @@ demo/main.stet draws a whole plot as SVG, at three widths, with three labeled do
 | Option | Default | What it sets |
 |-|-|-|
 | `categories` | none | The first bands, in order, even if they're empty. Others follow in order of first appearance. |
-| `gap` | 0 | The space between bands. Leave enough for your labels, since a band can be as narrow as its swarm. |
+| `gap` | 0 | The space between bands. |
+| `min_band_width` | 0 | The least width of a band. Use it to leave [room for labels](#room-for-labels), since a band can otherwise be as narrow as its swarm. |
 | `min_scale` | 0.5 | How far dots may shrink. At 1, they never do. |
 | `tolerance` | 0 | How deeply two dots may overlap at full size. Keep it well below their smallest radius. It shrinks with them, so `layout.tolerance` is this times the scale, plus a billionth of the width, for rounding. |
 | `marker_radius` | 10 | The size of a marker. |
@@ -58,6 +59,15 @@ demo/main.stet draws a whole plot as SVG, at three widths, with three labeled do
 `lay_out` fails with a `Problem` if a number is NaN, beyond 1e100 or outside its range, as a negative radius is, or if the gaps take up the whole width.
 
 The time grows with the number of observations times the number of dots that sit side by side. In a width of 1,200, ten thousand observations take under 0.1 s, and a million take 1 to 4 s (test/large.stet). Ties take much longer if `min_scale` is so small that thousands fit in one row: 100,000 observations of five values take over 30 s at a `min_scale` of 0.001.
+
+## Room for labels
+To write each category's name under its band, set `min_band_width` to the width of the longest name. It may be from 0 to 1e100. With `min_band_width: 20.0` in the example above, train's band is from 80 to 100, and bus has 11 dots, from 0 to 70.
+
+Any narrower band is widened to exactly that, even if its category is empty. The widest band gives up what this takes, and the next widest joins in once they're level. If you ask for more than an equal share of the width less the gaps, you get an equal share. A plot whose bands are all wide enough doesn't change.
+
+The widest swarms may not fit in what's left. Dots that had to shrink anyway then shrink further, which can double the time, and a plot that's overcrowded anyway withholds more.
+
+**A band can still be narrower than you asked,** because dots that fit at full size never shrink, and none is withheld if they all fit at `min_scale`. Each band then gives only what its swarm doesn't need, and the narrow ones are widened as far as that goes. So in a width of 120, beside 11 ties of radius 5, a band is 10 wide whatever you ask. Check `band.width()` if a name mustn't overflow.
 
 ## Priorities
 An observation may have a `priority`, from -1e100 to 1e100, which is otherwise 0. A category's dots are placed from the highest priority down, so only the order within a category matters. In its band and beside any lane, a dot leaves the center line, or is withheld, only for dots of its own priority or higher.
@@ -90,10 +100,11 @@ These hold for every call, or for every layout that's returned. The proofs take 
 - There's one swarm for each category that's listed or in the data, and no other. Its dots and markers' counts add up to its number of observations. Each observation is drawn once or counted once, in its own category and no other.
 - An observation that's alone, and no wider than its band, is never withheld. Working out the gap between two dots is only tested, and so is this rule for markers of radius 0.
 - A marker never lists an observation after one of lower priority.
-- The call fails with a `Problem` if a number, such as a priority, is out of range. It never does if they're in range and the gaps leave some of the width.
+- If any dot is withheld, each category is allotted at least `min_band_width`, or an equal share if that's less, up to rounding. Setting the bands side by side at those widths is only tested.
+- The call fails with a `Problem` if a number, such as a priority or a least width, is out of range. It never does if they're in range and the gaps leave some of the width.
 - The call comes to an end, and nothing in it can panic but the overlap check below.
 
-The next four **take the packing's word for how wide a swarm is.** That it packs tightly, and gives up only for want of room, is only tested.
+The next four hold whatever the least width, and **take the packing's word for how wide a swarm is.** That it packs tightly, and gives up only for want of room, is only tested.
 - If the swarms fit in the width at full size, no dot shrinks or is withheld.
 - If they fit at `min_scale`, no dot is withheld.
 - A category that fits in an equal share at `min_scale` keeps all of its dots.
@@ -103,12 +114,13 @@ The next four **take the packing's word for how wide a swarm is.** That it packs
 No two dots overlap by more than `layout.tolerance`, which is proved to be your tolerance times the scale plus a billionth of the width. The call would panic if two did. It's proved that a layout passes only if every pair of centers is far enough apart, by a distance formula that's written separately from the check's and worked out in floats. That the packing always passes, and that the check raises no false alarm, are only tested. So a valid call isn't proved to return.
 
 ## What's only tested
-- A busier category's finished band is no narrower, up to rounding, whether or not dots are withheld. Of two swarms that are too large to measure, the larger crowd gets a strictly wider one if there's width to share.
+- A busier category's finished band is no narrower, up to rounding, whether or not dots are withheld. Of two swarms that are too large to measure, the larger crowd gets a strictly wider one if there's width to share and a least width doesn't bring them level.
+- Narrow bands are widened to exactly `min_band_width`, and the widest give way, unless that would cost dots that fit or leave a busier category a narrower band. One is left narrower only if no wider band has width to spare. A plot whose bands are all wide enough doesn't change.
 - A dot is at the nearest free place in its band, even one that it fits exactly, and is withheld only if there's none. Dots of lower priority never count as in its way. The lane that holds a band's markers doesn't count as free, except to a dot that's alone.
 - Priorities that are equal within each category change nothing, and otherwise only their order matters. A marker lists equal ones by position and then as given.
 - A `Problem` names the number that's out of range, and its observation.
 - A dot that's alone is as near to the center line as its band allows, and no other dot enters the lane.
-- Dots that shrink are within half a percent of a size that doesn't fit. Now and then a larger size would fit too, and isn't found.
+- Dots that shrink are within half a percent of a size that doesn't fit, in the width or in the bands that a least width leaves. Now and then a larger size would fit too, and isn't found.
 - Swarms stay in their bands, as near the middle as they can be beside any lane, and the bands fill the width.
 - An outline contains its dots and stays in its band.
 - A marker covers the positions that it counts, and overlaps no dot or other marker.
