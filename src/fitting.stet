@@ -17,8 +17,17 @@ const measuring_budget = 20_000.0
 // There's a share for each category.
 pub data Fit { scale: F64, shares: List<Share> }
 
-fn Fit.widths(self) -> List<F64> { @shares.map(share => share.width) }
-fn Fit.needs(self) -> List<F64> { @shares.map(share => share.packed.width()) }
+fn Fit.widths(self) -> List<F64> {
+  claim result.size == @shares.size
+
+  @shares.map(share => share.width)
+}
+
+fn Fit.needs(self) -> List<F64> {
+  claim result.size == @shares.size
+
+  @shares.map(share => share.packed.width())
+}
 
 spec fn Fit.is_whole(self) -> Bool {
   every share in @shares { share.packed.is_whole() }
@@ -90,7 +99,7 @@ fn grown(
   tolerance: F64,
   will_do: fn(Fit) -> Bool,
 ) -> Fit {
-  proved require smallest.shares.size == categories.size
+  require smallest.shares.size == categories.size
   proved require smallest.covers(categories) and smallest.is_whole() and smallest.scale <= top_scale
 
   claim result.shares.size == categories.size
@@ -145,7 +154,7 @@ fn at_scale(categories: [List<Disc>], room: F64, scale: F64, tolerance: F64) -> 
 
 // Widens the narrow bands of a fit in which every dot has a place, and withholds none to do so.
 fn widened(categories: [List<Disc>], found: Fit, room: F64, options: Options) -> Fit {
-  proved require found.shares.size == categories.size
+  require found.shares.size == categories.size
   proved require found.covers(categories) and found.is_whole() and options.min_scale <= found.scale
 
   claim result.shares.size == categories.size
@@ -177,7 +186,8 @@ fn shrunk_for(
   room: F64,
   options: Options,
 ) -> Fit? {
-  proved require widths.size == categories.size and options.min_scale <= scale
+  require widths.size == categories.size
+  proved require options.min_scale <= scale
 
   claim if result is some(found) { found.shares.size == categories.size }
   claim if result is some(found) { found.covers(categories) and found.is_whole() }
@@ -198,7 +208,7 @@ fn shrunk_for(
 
 // Moves the swarms to bands of these widths, or returns none if one can't even squeeze in.
 fn in_bands(categories: [List<Disc>], found: Fit, widths: [F64], tolerance: F64) -> Fit? {
-  proved require found.shares.size == categories.size and widths.size == categories.size
+  require found.shares.size == categories.size and widths.size == categories.size
   proved require found.covers(categories) and found.is_whole()
 
   claim if result is some(moved) { moved.shares.size == categories.size }
