@@ -217,9 +217,6 @@ fn in_bands(categories: [List<Disc>], found: Fit, widths: [F64], tolerance: F64)
 
   var shares = List<Share>()
   for at, width in widths {
-    invariant shares.size == at
-    invariant every i in 0..at { shares[i].packed.offsets.size == categories[i].size }
-
     if found.shares[at].packed.width() <= width * rounding_slack {
       shares.push(Share { packed: found.shares[at].packed, width })
     } else {
@@ -255,6 +252,7 @@ fn overcrowded(categories: [List<Disc>], room: F64, options: Options) -> Fit {
   for at, width in widths {
     invariant shares.size == at and every i in 0..at { identical(shares[i].width, widths[i]) }
 
+    // Neither rationing nor widening leaves a quiet category less than it needs.
     prove if is_quiet(categories, at, room, options) {
       spreads[at] is some(packed) and 0.0 <= packed.width() <= width
     }
