@@ -58,14 +58,14 @@ demo/main.stet draws a whole plot as SVG, at three widths, with three labeled do
 
 `lay_out` fails with a `Problem` if a number is NaN, beyond 1e100 or outside its range, as a negative radius is, or if the gaps take up the whole width.
 
-The time grows with the number of observations times the number of dots that sit side by side. In a width of 1,200, ten thousand observations take under 0.1 s, and a million take 1 to 4 s (test/large.stet). Ties take much longer if `min_scale` is so small that thousands fit in one row: 100,000 observations of five values take over 30 s at a `min_scale` of 0.001.
+The time grows with the number of observations times the number of dots that sit side by side. In a width of 1,200, ten thousand observations take under 0.1 s, and a million take 1 to 4 s, at a radius of 4 (test/large.stet). Smaller dots take longer, since more are drawn: a million of radius 0.5 can take 50 s. Ties take much longer if `min_scale` is so small that thousands fit in one row: 100,000 observations of five values take over 30 s at a `min_scale` of 0.001.
 
 ## Room for labels
 To write each category's name under its band, set `min_band_width` to the width of the longest name. It may be from 0 to 1e100. With `min_band_width: 20.0` in the example above, train's band is from 80 to 100, and bus has 11 dots, from 0 to 70.
 
 Any narrower band is widened to exactly that, even if its category is empty. The widest band gives up what this takes, and the next widest joins in once they're level. If you ask for more than an equal share of the width less the gaps, you get an equal share. A plot whose bands are all wide enough doesn't change.
 
-The widest swarms may not fit in what's left. Dots that had to shrink anyway then shrink further, which can double the time, and a plot that's overcrowded anyway withholds more.
+The widest swarms may not fit in what's left. Dots that had to shrink anyway then shrink further, which can double the time, and a plot that's overcrowded anyway withholds more. **That can hide dots that were all drawn before,** if a swarm had only just squeezed into a band that's narrower than it needs.
 
 **A band can still be narrower than you asked,** because dots that fit at full size never shrink, and none is withheld if they all fit at `min_scale`. Each band then gives only what its swarm doesn't need, and the narrow ones are widened as far as that goes. So in a width of 120, beside 11 ties of radius 5, a band is 10 wide whatever you ask. Check `band.width()` if a name mustn't overflow.
 
@@ -98,17 +98,21 @@ These hold for every call, or for every layout that's returned. The proofs take 
 - Every dot has exactly its observation's position, and its observation's radius times the layout's one `scale`.
 - That scale is from `min_scale` to 1, and it's `min_scale` if anything is withheld.
 - There's one swarm for each category that's listed or in the data, and no other. Its dots and markers' counts add up to its number of observations. Each observation is drawn once or counted once, in its own category and no other.
-- An observation that's alone, and no wider than its band, is never withheld. Working out the gap between two dots is only tested, and so is this rule for markers of radius 0.
+- An observation that's alone, and no wider than its band, is never withheld. Working out the markers' size and the gap between two dots is only tested, and so is this rule for markers of radius 0.
 - A marker never lists an observation after one of lower priority.
-- If any dot is withheld, each category is allotted at least `min_band_width`, or an equal share if that's less, up to rounding. Setting the bands side by side at those widths is only tested.
 - The call fails with a `Problem` if a number, such as a priority or a least width, is out of range. It never does if they're in range and the gaps leave some of the width.
 - The call comes to an end, and nothing in it can panic but the overlap check below.
 
-The next four hold whatever the least width, and **take the packing's word for how wide a swarm is.** That it packs tightly, and gives up only for want of room, is only tested.
-- If the swarms fit in the width at full size, no dot shrinks or is withheld.
+The next three hold whatever the least width. Swarms *fit* if the widths that they need add up to no more than the width less the gaps, and an *equal share* is that divided by the number of categories. A swarm can sometimes squeeze into less than it needs, so a plot may have all of its dots drawn and still not fit.
+- If the swarms fit at full size, no dot shrinks or is withheld.
 - If they fit at `min_scale`, no dot is withheld.
-- A category that fits in an equal share at `min_scale` keeps all of its dots.
-- If any dot is withheld, a busier category is allotted no less of the width. Counting a crowd, and setting the bands side by side at those widths, are only tested.
+- A category that needs no more than an equal share at `min_scale` keeps all of its dots.
+
+The last two are proved **only for a plot that withholds dots,** and only of the step that works out the bands' widths. That the bands you get back have those widths, and fill your width, is only tested.
+- No band is narrower than `min_band_width`, or than an equal share if that's less, up to rounding.
+- A busier category's band is no narrower than a quieter one's. That it's wider is only tested.
+
+**How much width a swarm needs is taken on trust** in these proofs. It's only tested that dots are packed tightly, that the packing gives up only for want of room, and that a crowd is counted correctly.
 
 ## What's checked on every call
 No two dots overlap by more than `layout.tolerance`, which is proved to be your tolerance times the scale plus a billionth of the width. The call would panic if two did. It's proved that a layout passes only if every pair of centers is far enough apart, by a distance formula that's written separately from the check's and worked out in floats. That the packing always passes, and that the check raises no false alarm, are only tested. So a valid call isn't proved to return.
