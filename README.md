@@ -103,7 +103,7 @@ These hold for every call, or for every layout that's returned. The proofs take 
 - The call fails with a `Problem` if a number, such as a priority or a least width, is out of range. It never does if they're in range and the gaps leave some of the width.
 - The call comes to an end, and nothing in it can panic but the overlap check below.
 
-The next three hold whatever the least width. Swarms *fit* if the widths that they need add up to no more than the width less the gaps, and an *equal share* is that divided by the number of categories. A swarm can sometimes squeeze into less than it needs, so a plot may have all of its dots drawn and still not fit.
+The next three hold whatever the least width. The *room* is your width less the gaps, and an *equal share* is the room divided by the number of categories. Swarms *fit* if the widths that they need add up to no more than the room. A swarm can sometimes squeeze into less than it needs, so a plot may have all of its dots drawn and still not fit.
 - If the swarms fit at full size, no dot shrinks or is withheld.
 - If they fit at `min_scale`, no dot is withheld.
 - A category that needs no more than an equal share at `min_scale` keeps all of its dots.
