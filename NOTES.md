@@ -1,11 +1,7 @@
 # Notes
 
 ## Open questions
-**May the least width of a band shrink or withhold dots that fit?** The ticket says that it goes for every plot, but the widest band may need the width that it would give up. Rule 3 says that dots shrink only if they don't fit, and that none is withheld if they all fit at their smallest. The ticket doesn't name that rule, so where they clash the rule is kept, and a band can come out narrower than you asked.
-- In a width of 120, with 11 ties of radius 5 in a and one in b, a least width of 40 leaves b 10 wide, since the dots fit at full size. With 12 in a, they have to shrink anyway, and b gets its 40.
-- With 23 in a, b is 5 wide, since the dots all fit at half size. With 24, some are withheld anyway, and b gets its 40.
-
-If the names matter more, a swarm's need could count as at least the least width when it's decided whether the swarms fit. Every band would then be wide enough, and rule 3 and its proofs would promise less.
+None.
 
 ## Rules that must always hold
 1. My dot is drawn at exactly the position that I gave it.
@@ -20,6 +16,7 @@ If the names matter more, a swarm's need could count as at least the least width
 10. I can add the package to a new project, or over an earlier version, by the one command in README.md, and it passes at the first try.
 11. A plot whose bands are all wide enough already is laid out exactly as it is with no least width.
 12. A least width that's in range never makes the call fail.
+13. A least width never shrinks or withholds dots that fit. Rule 3 comes first, so a band may be narrower than I asked.
 
 ## Other rules
 - The caller states the tolerance, which is 0 otherwise. The package adds a billionth of the width for rounding, even in a vast width. So in a width of 1e18, ties of radius 5 are all drawn in one place.
