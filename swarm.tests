@@ -178,6 +178,59 @@ test "a dot that's wider than its band is counted, by a marker that fits" {
   expect swarm.markers == [Marker { observations: [0], position: 0.0, across: 3.0, radius: 1.0 }]
 }
 
+test "each of eleven narrow bands shows a dot, beside a smaller marker" {
+  layout = lay_out(List.filled_by(11, i => tied(2, "{i}")).flat_map(pair => pair), 100.0)
+  expect layout.scale == 0.5 and layout.swarms.size == 11
+  for at, swarm in layout.swarms {
+    expect swarm.band.width().is_near(100.0 / 11.0, 1e-9)
+    expect swarm.dots.map(dot => dot.observation) == [2 * at]
+    expect swarm.dots[0].across.is_near(swarm.band.low + 2.5, 1e-9)
+
+    [marker] = swarm.markers else panic("there's one marker")
+    expect marker.observations == [2 * at + 1] and marker.radius.is_near(45.0 / 22.0, 1e-9)
+    expect marker.across.is_near(swarm.band.low + 5.0 + 45.0 / 22.0, 1e-9)
+  }
+}
+
+test "markers shrink to exactly half of their size" {
+  layout = lay_out(observations_at([0.0; 3], 15.0), 20.0)
+  expect layout.scale == 0.5
+  expect layout.swarms[0].dots == [Dot { observation: 0, position: 0.0, across: 7.5, radius: 7.5 }]
+  expect layout.swarms[0].markers
+    == [Marker { observations: [1, 2], position: 0.0, across: 17.5, radius: 2.5 }]
+}
+
+test "markers keep their size if half of it wouldn't do, or a dot fits already" {
+  marker = Marker { observations: [0, 1, 2], position: 0.0, across: 15.0, radius: 5.0 }
+  [too_wide] = lay_out(observations_at([0.0; 3], 16.0), 20.0).swarms else panic("there's one")
+  expect too_wide.dots.is_empty() and too_wide.markers == [marker]
+
+  [fitting] = lay_out(observations_at([0.0; 3], 10.0), 20.0).swarms else panic("there's one")
+  expect fitting.dots == [Dot { observation: 0, position: 0.0, across: 5.0, radius: 5.0 }]
+  expect fitting.markers == [Marker { ..marker, observations: [1, 2] }]
+}
+
+test "markers shrink only for the smallest dot of their category" {
+  (large, options) = (observations_at([0.0; 3], 42.0), Options { min_scale: 1.0 })
+  [alike] = lay_out(large, 100.0, options).swarms else panic("there's one category")
+  expect alike.dots == [Dot { observation: 0, position: 0.0, across: 42.0, radius: 42.0 }]
+  expect alike.markers
+    == [Marker { observations: [1, 2], position: 0.0, across: 92.0, radius: 8.0 }]
+
+  [mixed] = lay_out(large + tied(1), 100.0, options).swarms else panic("there's one category")
+  expect mixed.dots == [Dot { observation: 3, position: 0.0, across: 50.0, radius: 5.0 }]
+  expect mixed.markers
+    == [Marker { observations: [0, 1, 2], position: 0.0, across: 90.0, radius: 10.0 }]
+}
+
+test "a dot is alone if it's clear by the diameter of the smaller markers" {
+  observations = observations_at([0.0; 2], 42.0) + observations_at([105.0], 45.0)
+  [swarm] =
+    lay_out(observations, 100.0, Options { min_scale: 1.0 }).swarms else panic("there's one")
+  expect swarm.dots.map(dot => (dot.observation, dot.across)) == [(0, 42.0), (2, 45.0)]
+  expect swarm.markers == [Marker { observations: [1], position: 0.0, across: 92.0, radius: 8.0 }]
+}
+
 test "one tied pair doesn't hide the dots that stand alone" {
   lone = observations_at(List.filled_by(49, i => 20.0 * F64(i + 1)), 5.0)
   [swarm] = lay_out(tied(2) + lone, 19.0, Options { min_scale: 1.0 }).swarms
