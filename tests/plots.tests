@@ -113,6 +113,32 @@ pub fn outlier_plot(seed: Int) -> Plot {
   Plot { observations, width: F64(category_count * (6 + rng.below(24))), options }
 }
 
+// Many crowded categories have bands that are about as wide as a dot, as in a chart of weeks. The
+// lengths are whole numbers, so a dot often fits exactly beside markers of full or half size.
+pub fn narrow_plot(seed: Int) -> Plot {
+  var rng = random.new(seed), observations = List<Observation>()
+  category_count = 1 + rng.below(8)
+  for category in 0..category_count {
+    (least, variation) = (4 + rng.below(6), [1, 1, 4][rng.below(3)])
+    for _ in 0..2 + rng.below(8) {
+      observations.push(Observation {
+        position: F64([0, 0, 1, 7][rng.below(4)] * rng.below(8)),
+        radius: F64(least + rng.below(variation)),
+        category: "{category}",
+      })
+    }
+  }
+
+  options = Options {
+    min_scale: [0.5, 1.0][rng.below(2)],
+    tolerance: [0.0, 0.0, 0.7][rng.below(3)],
+    marker_radius: [0.0, 1.0, 2.0, 10.0, 10.0][rng.below(5)],
+  }
+
+  width = F64(category_count * (8 + rng.below(20))) * options.min_scale
+  Plot { observations, width, options }
+}
+
 // Returns the plot with priorities: for a few observations, at a few levels, one for each, or by
 // size either way round.
 pub fn Plot.ranked(self, seed: Int) -> Plot {

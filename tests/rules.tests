@@ -2,7 +2,9 @@
 // only what a caller can see.
 import random
 import swarm { Dot, Layout, Observation, Options, Point, Swarm }
-import ./plots { Plot, grid_plot, has_overflow, outlier_plot, random_plot, uneven_plot }
+import ./plots {
+  Plot, grid_plot, has_overflow, narrow_plot, outlier_plot, random_plot, uneven_plot,
+}
 
 fn overlap(a: Dot, b: Dot) -> F64 {
   a.radius + b.radius - (a.position - b.position).hypot(a.across - b.across)
@@ -47,7 +49,8 @@ fn expect_own_bands(plot: Plot, layout: Layout) {
     edge = group.band.high + plot.options.gap
     for dot in group.dots {
       expect dot.across - dot.radius >= group.band.low - rounding
-      is_outlier = clear_gap(plot, layout, dot.observation) >= lane_of(plot, group) - rounding
+      is_outlier =
+        clear_gap(plot, layout, dot.observation) >= lane_of(plot, layout, group) - rounding
       limit = if is_outlier { group.band.high } else { dot_limit(group) }
       expect dot.across + dot.radius <= limit + rounding
     }
@@ -65,7 +68,7 @@ fn dot_limit(group: Swarm) -> F64 {
 // The lane also stays if all that it would have counted were outliers too wide to go beside it.
 // There's then no marker to show it, but the other dots keep out of it.
 fn crowd_limit(plot: Plot, layout: Layout, group: Swarm) -> F64 {
-  (lane, rounding) = (lane_of(plot, group), plot.width * 1e-9)
+  (lane, rounding) = (lane_of(plot, layout, group), plot.width * 1e-9)
   lane_low = group.band.high - lane
   has_empty_lane = layout.scale == plot.options.min_scale
     and group.dots.any(dot => 2.0 * dot.radius > lane_low - group.band.low)
@@ -78,8 +81,29 @@ fn crowd_limit(plot: Plot, layout: Layout, group: Swarm) -> F64 {
 }
 
 // The diameter that the band's markers have, or would have.
-fn lane_of(plot: Plot, group: Swarm) -> F64 {
+fn lane_of(plot: Plot, layout: Layout, group: Swarm) -> F64 {
+  (full, left) = (full_lane_of(plot, group), width_left(plot, layout, group))
+  if left < full and fits_half_lane(plot, layout, group) { max(left, full / 2.0) } else { full }
+}
+
+fn full_lane_of(plot: Plot, group: Swarm) -> F64 {
   min(2.0 * plot.options.marker_radius, group.band.width() / 2.0)
+}
+
+// How much of the band is left beside its category's smallest dot.
+fn width_left(plot: Plot, layout: Layout, group: Swarm) -> F64 {
+  own = plot.observations.filter(each => each.category == group.category)
+  group.band.width() - 2.0 * (own.map(each => each.radius).min() else F64.infinity()) * layout.scale
+}
+
+fn fits_half_lane(plot: Plot, layout: Layout, group: Swarm) -> Bool {
+  width_left(plot, layout, group) >= full_lane_of(plot, group) / 2.0 - group.band.width() * 1e-13
+}
+
+fn expect_no_needlessly_bare_band(plot: Plot, layout: Layout) {
+  for group in layout.swarms {
+    if fits_half_lane(plot, layout, group) { expect not group.dots.is_empty() }
+  }
 }
 
 // The gap along the axis between an observation's dot and the nearest other one of its category.
@@ -104,7 +128,7 @@ fn expect_outliers_drawn(plot: Plot, layout: Layout) {
     for index, observation in plot.observations {
       radius = observation.radius * layout.scale
       if observation.category != group.category or 2.0 * radius > group.band.width() { continue }
-      if clear_gap(plot, layout, index) < lane_of(plot, group) * (1.0 - 1e-11) { continue }
+      if clear_gap(plot, layout, index) < lane_of(plot, layout, group) * (1.0 - 1e-11) { continue }
 
       nearest = group.center_line.clamp(group.band.low + radius, group.band.high - radius)
       expect group.dots.any(
@@ -119,6 +143,7 @@ fn expect_clear_markers(plot: Plot, layout: Layout) {
     for at, marker in group.markers {
       rounding = plot.width * 1e-9 + marker.position.abs() * 1e-15
       expect marker.count() > 0
+      expect (2.0 * marker.radius).is_near(lane_of(plot, layout, group), plot.width * 1e-9)
       expect (marker.across + marker.radius).is_near(group.band.high, plot.width * 1e-9)
       expect marker.across - marker.radius >= group.band.low
       if at > 0 {
@@ -255,6 +280,7 @@ fn expect_rules(plot: Plot) {
   expect_true_dots(plot, layout)
   expect_no_overlap(plot, layout)
   expect_each_shown_once(plot, layout)
+  expect_no_needlessly_bare_band(plot, layout)
   expect_own_bands(plot, layout)
   expect_outliers_drawn(plot, layout)
   expect_clear_markers(plot, layout)
@@ -281,6 +307,31 @@ test "the rules hold for outliers beside a crowd" (seed: Int) {
   expect_rules(plot)
   expect_rules(plot.converted(0.3, 0.1))
   expect_rules(plot.converted(F64(10.0).pow(14.0 + 4.0 * rng.float()), 1.0))
+}
+
+test "the rules hold for bands that are about as wide as a dot, in any unit" (seed: Int) {
+  var rng = random.new(seed)
+  unit = F64(10.0).pow(-100.0 + 180.0 * rng.float())
+  for plot in [narrow_plot(seed), narrow_plot(seed).ranked(seed), narrow_plot(seed).labeled(seed)] {
+    expect_rules(plot)
+    expect_rules(plot.converted(0.3, unit))
+  }
+}
+
+test "those plots have markers of full size, of half size and in between" {
+  var fractions = List<F64>()
+  for seed in 0..200 {
+    plot = narrow_plot(seed)
+    for group in plot.layout().swarms {
+      if group.markers.first() is some(marker) and marker.radius > 0.0 {
+        fractions.push((2.0 * marker.radius / full_lane_of(plot, group)).round_to(9))
+      }
+    }
+  }
+
+  expect fractions.count(fraction => fraction == 1.0) >= 100
+  expect fractions.count(fraction => fraction == 0.5) >= 5
+  expect fractions.count(fraction => 0.5 < fraction < 1.0) >= 50
 }
 
 test "the rules hold with priorities" (seed: Int) {
