@@ -17,6 +17,7 @@ None.
 11. A plot whose bands are all wide enough already is laid out exactly as it is with no least width.
 12. A least width that's in range never makes the call fail.
 13. A least width never shrinks or withholds dots that fit. Rule 3 comes first, so a band may be narrower than I asked.
+14. A category whose smallest dot fits beside markers of half their full size has at least one dot drawn.
 
 ## Other rules
 - The caller states the tolerance, which is 0 otherwise. The package adds a billionth of the width for rounding, even in a vast width. So in a width of 1e18, ties of radius 5 are all drawn in one place.
@@ -37,7 +38,8 @@ None.
 - The *least width* of a band is from 0 to 1e100, and is cut to an equal share of the width less the gaps. The bands are worked out as they are without it. Narrower ones are then widened to exactly that, and the widest give up what it takes, coming down to one level. A band that's short by under a trillionth of the width less the gaps is wide enough.
 - If dots that have shrunk don't fit in those bands, they shrink further and the bands stay. Should that make a narrower band's swarm the busier, rule 6 comes first, and the width is shared afresh at the new scale, still with the least width.
 - Where rule 3 forbids the shrinking or withholding that those bands would take, the dots are at full size if they fit so, and otherwise at their smallest. The width is shared at that scale, and each band gives only what its swarm doesn't need, the widest first. If that's too little, the least width is cut to the most that it allows.
-- A band that its swarm can't squeeze into gives up a lane on its high side to markers. Markers shrink so that the lane is at most half of the band, and dots of any priority stay out of it along the whole axis, unless they're alone.
+- A band that its swarm can't squeeze into gives up a lane on its high side to markers. Dots of any priority stay out of it along the whole axis, unless they're alone.
+- A marker's *full size* is `marker_radius`, or a quarter of its band's width if that's less. If that leaves no room for the category's smallest dot, at the layout's scale, the band's markers shrink until that dot fits exactly. If they'd have to go below half of their full size, they stay at full size. The smallest dot counts even if it's alone or has radius 0, and whatever its priority.
 - A marker lists its observations from the highest priority down, and equal ones by position and then as given. Priority has no say in which marker an observation goes to.
 - An observation is *alone* if, along the value axis, the clear gap between its dot and each other dot of its category, drawn or withheld, is at least the diameter of that band's markers. The dots are taken at the layout's scale. It may reach into the lane, and sits as near to the center line as the band allows.
 - Nothing else moves for a dot that's alone. The bands, the lane, the center line and the other dots are where they'd be if it had to keep out of the lane, even if no marker is then left. The outline follows it into the lane, so may pass under a marker.

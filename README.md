@@ -47,7 +47,7 @@ demo/main.stet draws a whole plot as SVG, at three widths, with three labeled do
 | `min_band_width` | 0 | The least width of a band. Use it to leave [room for labels](#room-for-labels), since a band can otherwise be as narrow as its swarm. |
 | `min_scale` | 0.5 | How far dots may shrink. At 1, they never do. |
 | `tolerance` | 0 | How deeply two dots may overlap at full size. Keep it well below their smallest radius. It shrinks with them, so `layout.tolerance` is this times the scale, plus a billionth of the width, for rounding. |
-| `marker_radius` | 10 | The size of a marker. |
+| `marker_radius` | 10 | The size of a marker. It's smaller in a [narrow band](#narrow-bands). |
 
 | A swarm's field | What it holds |
 |-|-|
@@ -59,6 +59,11 @@ demo/main.stet draws a whole plot as SVG, at three widths, with three labeled do
 `lay_out` fails with a `Problem` if a number is NaN, beyond 1e100 or outside its range, as a negative radius is, or if the gaps take up the whole width.
 
 The time grows with the number of observations times the number of dots that sit side by side. In a width of 1,200, ten thousand observations take under 0.1 s, and a million take 1 to 4 s, at a radius of 4 (test/large.stet). Smaller dots take longer, since more are drawn: a million of radius 0.5 can take 50 s. Ties take much longer if `min_scale` is so small that thousands fit in one row: 100,000 observations of five values take over 30 s at a `min_scale` of 0.001.
+
+## Narrow bands
+Markers stand in a lane at the high side of their band. At full size, their radius is `marker_radius`, or a quarter of the band's width if that's less. If that would leave no room beside the lane for the category's smallest dot, at the layout's scale, that band's markers shrink until the dot fits exactly.
+
+**They shrink to half of their full size at most,** so that you can still see them. If that isn't enough, they stay at full size, and the band shows only the dots that are alone. So in a band of 20, ties that are up to 15 across get one dot, and larger ones get none. Draw each marker at its own `radius`.
 
 ## Room for labels
 To write each category's name under its band, set `min_band_width` to the width of the longest name. It may be from 0 to 1e100. With `min_band_width: 20.0` in the example above, train's band is from 80 to 100, and bus has 11 dots, from 0 to 70.
@@ -123,6 +128,7 @@ No two dots overlap by more than `layout.tolerance`, which is proved to be your 
 - A dot is at the nearest free place in its band, even one that it fits exactly, and is withheld only if there's none. Dots of lower priority never count as in its way. The lane that holds a band's markers doesn't count as free, except to a dot that's alone.
 - Priorities that are equal within each category change nothing, and otherwise only their order matters. A marker lists equal ones by position and then as given.
 - A `Problem` names the number that's out of range, and its observation.
+- Markers have the size that's given [above](#narrow-bands), and a category whose smallest dot fits beside markers of half size has at least one dot.
 - A dot that's alone is as near to the center line as its band allows, and no other dot enters the lane.
 - Dots that shrink are within half a percent of a size that doesn't fit, in the width or in the bands that a least width leaves. Now and then a larger size would fit too, and isn't found.
 - Swarms stay in their bands, as near the middle as they can be beside any lane, and the bands fill the width.

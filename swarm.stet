@@ -35,7 +35,8 @@ pub data Options {
   min_scale: F64 = 0.5,
   // How deeply two dots may overlap at full size. It shrinks with them. At 0, they just touch.
   tolerance: F64 = 0.0,
-  // The size of an overflow marker. It's reduced if markers would take over half of their band.
+  // The size of an overflow marker. It's reduced if markers would take over half of their band, and
+  // then by up to half again if that makes room for the category's smallest dot.
   marker_radius: F64 = 10.0,
   // Narrower bands are widened to this, or to an equal share if that's less, and the widest give
   // way. It stops short of shrinking dots that fit, or withholding any if all fit at min_scale.

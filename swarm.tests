@@ -232,30 +232,48 @@ test "a dot is alone if it's clear by the diameter of the smaller markers" {
 }
 
 test "one tied pair doesn't hide the dots that stand alone" {
+  // The markers shrink for a dot in the first width, but not in the second.
+  (width, across, radius, withheld) = each((19.0, 5.0, 4.5, 1), (13.0, 6.5, 3.25, 2))
   lone = observations_at(List.filled_by(49, i => 20.0 * F64(i + 1)), 5.0)
-  [swarm] = lay_out(tied(2) + lone, 19.0, Options { min_scale: 1.0 }).swarms
+  observations = tied(2) + lone
+  [swarm] = lay_out(observations, width, Options { min_scale: 1.0 }).swarms
     else panic("there's one category")
-  expect swarm.dots == List.filled_by(49, i => Dot {
-    observation: i + 2,
-    position: lone[i].position,
-    across: 9.5,
+
+  indexes = List.filled_by(observations.size, i => Size(i))
+  drawn = indexes[..2 - withheld] + indexes[2..]
+  expect swarm.dots == drawn.map(i => Dot {
+    observation: i,
+    position: observations[i].position,
+    across,
     radius: 5.0,
   })
 
-  expect swarm.markers
-    == [Marker { observations: [0, 1], position: 0.0, across: 14.25, radius: 4.75 }]
+  expect swarm.markers == [
+    Marker {
+      observations: indexes[2 - withheld..2],
+      position: 0.0,
+      across: width - radius,
+      radius,
+    },
+  ]
 
-  expect swarm.outline.all(point => 4.5 <= point.across <= 14.5)
-  expect swarm.outline.map(point => point.position).min() == 15.0
+  expect swarm.outline.all(point => across - 5.0 <= point.across <= across + 5.0)
+  expect swarm.outline.map(point => point.position).min() == swarm.dots[0].position - 5.0
   expect swarm.outline.map(point => point.position).max() == 985.0
 }
 
 test "an outlier is drawn if it fits in its band at the smallest size" {
-  layout = lay_out(tied(3) + tied(1, position: 100.0), 9.0)
+  observations = tied(3) + tied(1, position: 100.0)
+  layout = lay_out(observations, 6.0)
   expect layout.scale == 0.5
   expect layout.swarms[0].dots
-    == [Dot { observation: 3, position: 100.0, across: 4.5, radius: 2.5 }]
+    == [Dot { observation: 3, position: 100.0, across: 3.0, radius: 2.5 }]
   expect layout.swarms[0].markers.map(marker => marker.count()) == [3]
+
+  // Here the markers shrink, and one of the ties is drawn too.
+  [wider] = lay_out(observations, 9.0).swarms else panic("there's one category")
+  expect wider.dots.map(dot => (dot.observation, dot.across)) == [(0, 2.5), (3, 2.5)]
+  expect wider.markers.map(marker => (marker.radius, marker.count())) == [(2.0, 2)]
 }
 
 test "the higher priority takes the center line" {
@@ -317,9 +335,14 @@ test "a dot that's within the tolerance still keeps a larger one off" {
 
 test "priority doesn't open the lane, or keep an outlier from being drawn" {
   observations = [ranked(0.0, 9.0), ranked(0.0, 9.0), ranked(100.0, -1.0)]
-  [swarm] = lay_out(observations, 19.0, Options { min_scale: 1.0 }).swarms else panic("there's one")
-  expect swarm.dots == [Dot { observation: 2, position: 100.0, across: 9.5, radius: 5.0 }]
-  expect swarm.markers.map(marker => (marker.radius, marker.observations)) == [(4.75, [0, 1])]
+  [swarm] = lay_out(observations, 13.0, Options { min_scale: 1.0 }).swarms else panic("there's one")
+  expect swarm.dots == [Dot { observation: 2, position: 100.0, across: 6.5, radius: 5.0 }]
+  expect swarm.markers.map(marker => (marker.radius, marker.observations)) == [(3.25, [0, 1])]
+
+  // Nor does it open a narrower one.
+  [wider] = lay_out(observations, 19.0, Options { min_scale: 1.0 }).swarms else panic("there's one")
+  expect wider.dots.map(dot => (dot.observation, dot.across)) == [(0, 5.0), (2, 5.0)]
+  expect wider.markers.map(marker => (marker.radius, marker.observations)) == [(4.5, [1])]
 }
 
 test "a narrow band is widened to the least width" {

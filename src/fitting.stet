@@ -351,13 +351,28 @@ fn confined(discs: [Disc], least_need: F64, width: F64, options: Options) -> Sha
     return Share { packed, width }
   }
 
-  marker_radius = min(options.marker_radius, width / 4.0)
-  room = width - 2.0 * marker_radius
+  marker_radius = marker_radius_for(discs, width, options)
   Share {
-    packed: packing.pack(discs, room * rounding_slack, least_tolerance(options)),
+    packed: packing.pack(discs, room_beside(marker_radius, width), least_tolerance(options)),
     width,
     marker_radius,
   }
+}
+
+// The lane takes at most half of the band. If that leaves no room for any disc, the markers shrink
+// until the smallest fits, unless that would take them below half of their size.
+fn marker_radius_for(discs: [Disc], width: F64, options: Options) -> F64 {
+  full = min(options.marker_radius, width / 4.0)
+  smallest = discs.min_by(disc => disc.radius)?.radius else return full
+  if room_beside(full, width) < 2.0 * smallest <= room_beside(full / 2.0, width) {
+    max(width / 2.0 - smallest, full / 2.0)
+  } else {
+    full
+  }
+}
+
+fn room_beside(marker_radius: F64, width: F64) -> F64 {
+  (width - 2.0 * marker_radius) * rounding_slack
 }
 
 fn scaled(discs: [Disc], scale: F64) -> List<Disc> {

@@ -113,8 +113,8 @@ pub fn outlier_plot(seed: Int) -> Plot {
   Plot { observations, width: F64(category_count * (6 + rng.below(24))), options }
 }
 
-// Many crowded categories have bands that are about as wide as a dot, as in a chart of weeks. The
-// lengths are whole numbers, so a dot often fits exactly beside markers of full or half size.
+// Many crowded categories have bands that are about as wide as a dot, as in a chart of weeks. Half
+// of the plots have equal bands, where a dot may fit exactly beside markers of full or half size.
 pub fn narrow_plot(seed: Int) -> Plot {
   var rng = random.new(seed), observations = List<Observation>()
   category_count = 1 + rng.below(8)
@@ -130,6 +130,7 @@ pub fn narrow_plot(seed: Int) -> Plot {
   }
 
   options = Options {
+    min_band_width: [0.0, 100.0][rng.below(2)],
     min_scale: [0.5, 1.0][rng.below(2)],
     tolerance: [0.0, 0.0, 0.7][rng.below(3)],
     marker_radius: [0.0, 1.0, 2.0, 10.0, 10.0][rng.below(5)],
