@@ -4,7 +4,11 @@ Lays out swarm plots, in which every observation is a dot of its own. You give e
 1. Each dot keeps its position, and moves sideways to the nearest free place. Those of higher priority go first.
 2. Each category gets a band as wide as its swarm needs, plus an equal part of the spare width. You can ask for a least width, to leave room for labels.
 3. If the swarms don't fit, all the dots shrink together, down to `min_scale`.
-4. If they still don't fit, the dots that have no place are withheld, and markers beside the swarm count them. Busier categories still get wider bands.
+4. If they still don't fit, the dots that have no place are withheld, and markers beside the swarm count them. Busier categories still get wider bands. **The dots that are left can mislead,** in two ways:
+   - With no priorities, lower positions crowd out nearby higher ones. In a width of 200, with a radius of 5, 40 observations at position 0 get all 36 dots, and 1,000 at position 2 get none. Evenly spread whole numbers can look like a few clusters.
+   - Small dots crowd out large ones. In a width of 600, with 100,000 observations spread evenly from 0 to 800 and radii of 2 and 6 in turn, half are large, but only 14% of the dots are.
+
+   [Random priorities](#priorities) mend the first, and only part of the second: about 30% of those dots are then large.
 5. An outlier is still drawn, unless it's wider than its whole band. That's any dot that is *alone*: along the value axis, it's at least a marker's diameter clear of every other in its category.
 
 From a few thousand observations up, a swarm that's wider than the whole plot may take too long to measure. It then counts as busier than any that's measured, and two such swarms are compared by their *crowds*: the greatest sum of diameters that one line across the value axis passes through. A crowd isn't the width that a swarm needs, so **two swarms with near needs may come out in the other order.** Two rows that barely meet are one crowd, though they need little more width than one of them.
@@ -85,7 +89,7 @@ for index in chosen { observations[index].priority = 1.0 }
 ```stet
 for edit each in observations { each.priority = each.radius }
 ```
-**To get a fair sample,** use random numbers. Otherwise, of observations that are tied, the ones that you listed last are withheld. A fixed seed gives the same picture each time. It's fair among dots of one size and position, since small dots and those in sparse places still find room more often.
+**To get a fair sample,** use random numbers. Otherwise lower positions are drawn first, and of observations that are tied, the ones that you listed last are withheld. A fixed seed gives the same picture each time. It's fair among dots of one size and position, since small dots and those in sparse places still find room more often.
 ```stet
 var rng = random.new(1)  // This needs `import random`.
 for edit each in observations { each.priority = rng.float() }

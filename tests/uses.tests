@@ -1,4 +1,4 @@
-// Tries the three uses of priority that README.md shows.
+// Tries the three uses of priority that README.md shows, and the limits that it warns of.
 import random
 import swarm { Observation }
 
@@ -40,4 +40,52 @@ test "random priorities draw about as many from each of two like groups" {
   for edit each in observations { each.priority = rng.float() }
   dots = swarm.lay_out(observations, 300.0).swarms[0].dots
   expect (F64(dots.count(dot => dot.observation < 600)) / F64(dots.size)).is_near(0.5, 0.05)
+}
+
+fn with_random_priorities(observations: [Observation], seed: Int) -> List<Observation> {
+  var rng = random.new(seed)
+  observations.map(each => Observation { ..each, priority: rng.float() })
+}
+
+fn rows_of(counts: [Size]) -> List<Observation> {
+  var observations = List<Observation>()
+  for at, count in counts {
+    observations.grow_by(count, Observation { position: F64(at), radius: 5.0 })
+  }
+
+  observations
+}
+
+test "lower positions crowd out a commoner value, unless priorities are random" {
+  observations = rows_of([40, 0, 1000])
+  [plain] = swarm.lay_out(observations, 200.0).swarms else panic("there's one category")
+  expect plain.dots.map(dot => dot.position) == [0.0; 36]
+  expect plain.markers.map(marker => marker.count()) == [1004]
+
+  dots = swarm.lay_out(with_random_priorities(observations, each(1..=5)), 200.0).swarms[0].dots
+  expect dots.count(dot => dot.position == 2.0) >= 30
+}
+
+test "even whole numbers look like four clusters, unless priorities are random" {
+  observations = rows_of([100; 20])
+  plain = swarm.lay_out(observations, 200.0).swarms[0].dots
+  expect plain.map(dot => dot.position) == List.filled_by(4 * 36, i => 5.0 * F64(i / 36))
+
+  dots = swarm.lay_out(with_random_priorities(observations, each(1..=5)), 200.0).swarms[0].dots
+  expect Set.of(dots.map(dot => dot.position.bits())).size >= 18
+}
+
+fn percent_large(observations: [Observation]) -> F64 {
+  dots = swarm.lay_out(observations, 600.0).swarms[0].dots
+  100.0 * F64(dots.count(dot => dot.radius == 3.0)) / F64(dots.size)
+}
+
+test "small dots crowd out large ones, and random priorities mend only part of that" {
+  observations = List.filled_by(100_000, i => Observation {
+    position: 0.008 * F64(i),
+    radius: [2.0, 6.0][i % 2],
+  })
+
+  expect percent_large(observations).round() == 14.0
+  expect percent_large(with_random_priorities(observations, 1)).is_near(30.0, 1.0)
 }
