@@ -1,17 +1,18 @@
-// Finds free places for discs that come in any order along the axis, as priorities make them.
+// Lists the placed discs that are in the way of those still to come.
 //
-// The discs are divided into neighborhoods, whose members are alike in size and position. Each
-// neighborhood lists every placed disc that could reach a member. So a search reads one list, and a
-// large disc costs the small ones nothing unless it's near them. How they're divided only affects
-// the speed.
+// The discs are divided into neighborhoods, whose members are alike in size and position, and are
+// all from one queue. Each neighborhood lists every placed disc that could reach a member. So a
+// search reads one list, and a large disc costs the small ones nothing unless it's near them. How a
+// queue is divided only affects the speed.
 
 import ./packing { Core, Placed, Window }
+import ./queues { Pending, batch_size, exponent_of }
 
-// Fewer members than this aren't worth a list of their own.
-const fewest_members = 48
+// A core is tiny in its size class if it's at least this many halvings below the largest.
+const tiny_halvings = 4
 
-// A look ahead is for this many members, which suits the processor's vectors.
-const batch_size = 8
+// Fewer tiny cores than this in a queue can't make its list long enough to matter.
+const fewest_tiny = 512
 
 pub type Neighborhoods { all: List<Neighborhood>, classes: List<SizeClass>, homes: List<Home> }
   claim every class in @classes { class.start <= class.end <= @all.size }
@@ -34,52 +35,59 @@ type Neighborhood {
   // The members' positions are from first to last.
   first: F64,
   last: F64,
-  // These are in order of their turns, and the first few have been looked ahead for.
-  members: List<Member> = [],
-  looked_ahead: Size = 0,
+  // These are in order of their turns.
+  members: List<Core> = [],
+  ahead: Ahead? = none,
   // These are in order of their offsets, and none has a radius above the largest.
   placed: List<Placed> = [],
   largest: F64 = -F64.infinity(),
-  // These were placed since the last search. They're merged in all at once, because a large disc's
-  // neighborhood may get thousands.
-  arrivals: List<Placed> = [],
-  // The latest member that was searched for in vain.
-  refused: Core? = none,
+  // These were placed since the last search, and are in order of their turns. They're merged in all
+  // at once, because a large disc's neighborhood may get thousands.
+  arrivals: List<Arrival> = [],
 }
 
-// Every offset between below and above is known to be taken.
-data Member { core: Core, below: F64 = 0.0, above: F64 = 0.0 }
+data Arrival { turn: Size, placed: Placed }
 
-// The cores are in the order in which they'll be placed, and a core's turn is its index.
-pub fn Neighborhoods.new(cores: [Core], room: F64) -> Neighborhoods {
+// For a few members from the first slot on, every offset between below and above was taken when
+// this batch began.
+data Ahead {
+  batch_turn: Size,
+  first_slot: Size,
+  below: [F64; batch_size],
+  above: [F64; batch_size],
+}
+
+// The cores are in order of position.
+pub fn Neighborhoods.new(take cores: List<Pending>) -> Neighborhoods {
   require not cores.is_empty()
+  proved require every each in cores { each.turn < cores.size }
 
-  claim result.turn_count() == cores.size
+  claim result.turn_count() == (old cores).size
 
-  typical = cores.map(core => core.radius).sorted()[cores.size / 2]
-  var order = List.filled_by(cores.size, turn => (Size(turn), cores[turn]))
-  order.sort_by(((_, core)) => core.position)
-  order.sort_by_int(((_, core)) => size_class(core, typical, room))
-
+  var by_turn = List.filled(cores.size, Core { position: 0.0, radius: 0.0 })
   var all = List<Neighborhood>(), classes = List<SizeClass>()
   var homes = List.filled(cores.size, Home { neighborhood: 0 })
-  for alike in order.chunks_by(((_, core)) => size_class(core, typical, room)) {
+  for alike in in_finer_classes(cores).chunks_by(each => each.class) {
     invariant every home in homes { home.neighborhood < max(all.size, 1) }
 
-    radius = alike.map(((_, core)) => core.radius).max() else continue
+    radius = alike.map(each => each.core.radius).max() else continue
     start = all.size
-    var count = 0
-    for (turn, core) in alike {
-      if edit all[start..].last() is some(open)
-          and (count < fewest_members or core.position - open.first <= 2.0 * radius) {
-        open.last = core.position
-        count += 1
-      } else {
-        all.push(Neighborhood { first: core.position, last: core.position })
-        count = 1
-      }
+    for queue in alike.chunks_by(each => each.queue) {
+      var count = 0
+      for Pending { turn, core, .. } in queue {
+        if count > 0
+            and edit all.last() is some(open)
+            and not queues.is_full(count, core.position - open.first, radius) {
+          open.last = core.position
+          count += 1
+        } else {
+          all.push(Neighborhood { first: core.position, last: core.position })
+          count = 1
+        }
 
-      homes[turn].neighborhood = all.size - 1
+        homes[turn].neighborhood = all.size - 1
+        by_turn[turn] = core
+      }
     }
 
     classes.push(SizeClass { radius, start, end: all.size })
@@ -87,21 +95,39 @@ pub fn Neighborhoods.new(cores: [Core], room: F64) -> Neighborhoods {
 
   for turn, edit home in homes {
     home.slot = all[home.neighborhood].members.size
-    all[home.neighborhood].members.push(Member { core: cores[turn] })
+    all[home.neighborhood].members.push(by_turn[turn])
   }
 
   Neighborhoods { all, classes, homes }
 }
 
-// There's a class for each power of two. Each class adds to the cost of placing a disc, so all that
-// are smaller than typical share one, and so do all that are far too large for the room. Cores with
-// no area have their own, since they never block each other however many there are.
-fn size_class(core: Core, typical: F64, room: F64) -> Int {
-  if core.radius <= 0.0 { return -1 }
-  Int(min(max(core.radius, typical), room).bits() >> 52)
+// Returns the cores in order of class, and then of position. Where a queue has many tiny ones, they
+// get classes of their own, or each would have to pass all the others that its largest can reach.
+fn in_finer_classes(take cores: List<Pending>) -> List<Pending> {
+  cores.sort_by_int(each => each.class)
+  var finer = List<Pending>(), first_class = 0
+  for alike in cores.chunks_by(each => each.class) {
+    top = exponent_of(alike.map(each => each.core.radius).max() else continue)
+    for queue in alike.chunks_by(each => each.queue) {
+      is_mixed = queue.count(each => tininess(each.core, top) > 0) >= fewest_tiny
+      for each in queue {
+        class = first_class + if is_mixed { tininess(each.core, top) } else { 0 }
+        finer.push(Pending { ..each, class })
+      }
+    }
+
+    first_class += 1024
+  }
+
+  finer.sort_by_int(each => each.class)
+  finer
 }
 
-pub fn Neighborhoods.add(edit self, placed: Placed) {
+fn tininess(core: Core, top_exponent: Int) -> Int {
+  if core.radius <= 0.0 { 0 } else { (top_exponent - exponent_of(core.radius)) / tiny_halvings }
+}
+
+pub fn Neighborhoods.add(edit self, turn: Size, placed: Placed) {
   claim @turn_count() == (old self).turn_count()
 
   position = placed.core.position
@@ -114,60 +140,59 @@ pub fn Neighborhoods.add(edit self, placed: Placed) {
     nearest = alike.partition_point(each => position - each.last >= reach)
     for edit each in alike[nearest..] {
       if each.first - position >= reach { break }
-      each.arrivals.push(placed)
+      each.arrivals.push(Arrival { turn, placed })
     }
   }
 }
 
 // Returns the free offset in the window that's nearest to the center line, if there is one.
-pub fn Neighborhoods.nearest_free(edit self, turn: Size, core: Core, window: Window) -> F64? {
+pub fn Neighborhoods.nearest_free(
+  edit self,
+  turn: Size,
+  batch_turn: Size,
+  core: Core,
+  window: Window,
+) -> F64? {
   proved require turn < @turn_count()
 
   claim @turn_count() == (old self).turn_count()
 
   Home { neighborhood, slot } = @homes[turn]
   edit home = @all[neighborhood]
-
-  // Where a core found no place, nor will a later one that contains it. This keeps a crowd of ties
-  // from being searched again for each one that's withheld.
-  if home.refused is some(refused) and contains(core, refused) { return none }
-
-  nearest = home.search(slot, core, window)
-  if nearest is none { home.refused = core }
-  nearest
-}
-
-fn contains(outer: Core, inner: Core) -> Bool {
-  (outer.position - inner.position).abs() <= outer.radius - inner.radius
-}
-
-fn Neighborhood.search(edit self, slot: Size, core: Core, window: Window) -> F64? {
-  require slot < @members.size
-
-  claim @members.size == old @members.size
-
-  if slot >= @looked_ahead { @look_ahead(slot) }
-  below = min(@members[slot].below, window.highest)
-  above = max(@members[slot].above, window.lowest)
+  (taken_below, taken_above) = home.taken_before(batch_turn, slot)
+  (below, above) = (min(taken_below, window.highest), max(taken_above, window.lowest))
   if window.nearer(below, above) is none { return none }
 
-  @merge_arrivals()
-  window.nearer(@free_below(core, below), @free_above(core, above))
+  home.merge_arrivals(turn)
+  window.nearer(home.free_below(core, below), home.free_above(core, above))
 }
 
-// Searches from the center line for the next few members at once, which takes about as long as it
-// does for one. What's taken stays taken, so in its turn each only has to go on from there.
-simd fn Neighborhood.look_ahead(edit self, slot: Size) {
+// Returns the first offsets below and above the center line that were free for the member when its
+// batch began. What's taken stays taken, so its search only has to go on from there.
+fn Neighborhood.taken_before(edit self, batch_turn: Size, slot: Size) -> (F64, F64) {
   require slot < @members.size
 
   claim @members.size == old @members.size
 
-  @merge_arrivals()
-  count = min(batch_size, @members.size - slot)
+  if @ahead is some(ahead)
+      and ahead.batch_turn == batch_turn
+      and 0 <= slot - ahead.first_slot < batch_size {
+    return (ahead.below[slot - ahead.first_slot], ahead.above[slot - ahead.first_slot])
+  }
+
+  @merge_arrivals(batch_turn)
+  (below, above) = @look_ahead(@members[slot..])
+  @ahead = Ahead { batch_turn, first_slot: slot, below, above }
+  (below[0], above[0])
+}
+
+// Searches from the center line for the first few cores at once, which takes about as long as it
+// does for one.
+simd fn Neighborhood.look_ahead(self, cores: [Core]) -> ([F64; batch_size], [F64; batch_size]) {
   var positions = [0.0; batch_size], radii = [0.0; batch_size]
-  for at in 0..count {
-    positions[at] = @members[slot + at].core.position
-    radii[at] = @members[slot + at].core.radius
+  for at in 0..min(batch_size, cores.size) {
+    positions[at] = cores[at].position
+    radii[at] = cores[at].radius
   }
 
   farthest = (radii.max() else 0.0) + @largest
@@ -184,29 +209,28 @@ simd fn Neighborhood.look_ahead(edit self, slot: Size) {
     }
   }
 
-  for at in 0..count {
-    @members[slot + at].below = below[at]
-    @members[slot + at].above = above[at]
-  }
-
-  @looked_ahead = slot + count
+  (below, above)
 }
 
-fn Neighborhood.merge_arrivals(edit self) {
-  @arrivals.sort_by(each => each.offset)
+// Merges in those that were placed before the turn.
+fn Neighborhood.merge_arrivals(edit self, turn: Size) {
+  count = @arrivals.partition_point(each => each.turn < turn)
+  edit due = @arrivals[..count]
+  due.sort_by(each => each.placed.offset)
+
   var unmoved = @placed.size
-  @placed.extend(@arrivals)
-  for at, arrival in reverse @arrivals {
-    while unmoved > 0 and @placed[unmoved - 1].offset > arrival.offset {
+  for each in due { @placed.push(each.placed) }
+  for at, Arrival { placed, .. } in reverse due {
+    while unmoved > 0 and @placed[unmoved - 1].offset > placed.offset {
       @placed[unmoved + at] = @placed[unmoved - 1]
       unmoved -= 1
     }
 
-    @placed[unmoved + at] = arrival
-    @largest = max(@largest, arrival.core.radius)
+    @placed[unmoved + at] = placed
+    @largest = max(@largest, placed.core.radius)
   }
 
-  @arrivals.clear()
+  @arrivals.remove_range(0, count)
 }
 
 // Returns the first free offset from the start up. One pass is enough, as it is for a sweep's

@@ -1,7 +1,7 @@
 // Packs one category's dots around a center line. An offset is a sideways distance from that line,
 // and is negative on its low side.
 
-import ./neighborhoods { Neighborhoods }
+import ./surroundings { Surroundings }
 
 // Lengths that differ by less than this fraction count as equal. Evenly spaced values give many
 // exact fits and ties, which rounding would otherwise decide. It's a tenth of what the layout's
@@ -63,7 +63,7 @@ fn place(
   var obstacles: Obstacles = if is_sweep {
     :front(Front {})
   } else {
-    :neighborhoods(Neighborhoods(order.map(entry => entry.core(tolerance)), min(room, limit)))
+    :surroundings(Surroundings(order.map(entry => entry.core(tolerance)), min(room, limit)))
   }
 
   var packing = Packing { offsets: List.filled(discs.size, none), low: 0.0, high: 0.0 }
@@ -176,12 +176,12 @@ pub fn Window.nearer(self, below: F64, above: F64) -> F64? {
 pub fn is_shorter(length: F64, other: F64) -> Bool { length < other * (1.0 - closeness) }
 
 // The discs that have been placed. A front is quicker, but only serves for a sweep.
-type Obstacles = front(Front) | neighborhoods(Neighborhoods)
+type Obstacles = front(Front) | surroundings(Surroundings)
 
 spec fn Obstacles.has_turns(self, count: Int) -> Bool {
   match self {
     :front(_) => true
-    :neighborhoods(neighborhoods) => count <= neighborhoods.turn_count()
+    :surroundings(surroundings) => count <= surroundings.turn_count()
   }
 }
 
@@ -199,11 +199,7 @@ fn Obstacles.add_nearest(edit self, turn: Size, core: Core, window: Window) -> F
       front.add(core, offset)
       offset
     }
-    :neighborhoods(neighborhoods) => {
-      offset = try neighborhoods.nearest_free(turn, core, window)
-      neighborhoods.add(Placed { core, offset })
-      offset
-    }
+    :surroundings(surroundings) => surroundings.add_nearest(turn, core, window)
   }
 }
 
