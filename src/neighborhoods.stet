@@ -5,7 +5,8 @@
 // search reads one list, and a large disc costs the small ones nothing unless it's near them. How a
 // queue is divided only affects the speed.
 
-import ./packing { Core, Placed, Window }
+import ./column { Arrival, Column }
+import ./packing { Core, Placed, Window, closeness }
 import ./queues { Pending, batch_size, exponent_of }
 
 // A core is tiny in its size class if it's at least this many halvings below the largest.
@@ -14,7 +15,16 @@ const tiny_halvings = 4
 // Fewer tiny cores than this in a queue can't make its list long enough to matter.
 const fewest_tiny = 512
 
-pub type Neighborhoods { all: List<Neighborhood>, classes: List<SizeClass>, homes: List<Home> }
+// Blockers are only worth finding in a list that has this many times as many discs as a row of
+// members would.
+const long_list = 32.0
+
+pub type Neighborhoods {
+  all: List<Neighborhood>,
+  classes: List<SizeClass>,
+  homes: List<Home>,
+  room: F64,
+}
   claim every class in @classes { class.start <= class.end <= @all.size }
   claim every home in @homes { home.is_in(@all) }
 
@@ -38,15 +48,13 @@ type Neighborhood {
   // These are in order of their turns.
   members: List<Core> = [],
   ahead: Ahead? = none,
-  // These are in order of their offsets, and none has a radius above the largest.
-  placed: List<Placed> = [],
-  largest: F64 = -F64.infinity(),
-  // These were placed since the last search, and are in order of their turns. They're merged in all
-  // at once, because a large disc's neighborhood may get thousands.
+  placed: Column = Column(),
+  // These are yet to be merged into the placed ones, and are in order of their turns.
   arrivals: List<Arrival> = [],
+  // Just enough of the placed ones to shut out the members that were searched for in vain. A large
+  // disc among many small ones is usually refused for these, and needn't pass the rest.
+  blockers: Column = Column(),
 }
-
-data Arrival { turn: Size, placed: Placed }
 
 // For a few members from the first slot on, every offset between below and above was taken when
 // this batch began.
@@ -58,7 +66,7 @@ data Ahead {
 }
 
 // The cores are in order of position.
-pub fn Neighborhoods.new(take cores: List<Pending>) -> Neighborhoods {
+pub fn Neighborhoods.new(take cores: List<Pending>, room: F64) -> Neighborhoods {
   require not cores.is_empty()
   proved require every each in cores { each.turn < cores.size }
 
@@ -98,7 +106,7 @@ pub fn Neighborhoods.new(take cores: List<Pending>) -> Neighborhoods {
     all[home.neighborhood].members.push(by_turn[turn])
   }
 
-  Neighborhoods { all, classes, homes }
+  Neighborhoods { all, classes, homes, room }
 }
 
 // Returns the cores in order of class, and then of position. Where a queue has many tiny ones, they
@@ -159,12 +167,37 @@ pub fn Neighborhoods.nearest_free(
 
   Home { neighborhood, slot } = @homes[turn]
   edit home = @all[neighborhood]
-  (taken_below, taken_above) = home.taken_before(batch_turn, slot)
+
+  // With this taken off, a place that's only just too tight is left for the full search to decide.
+  slimmer = Core { ..core, radius: core.radius - 10.0 * closeness * @room }
+  if home.blockers.shuts_out(slimmer, window) { return none }
+
+  nearest = home.search(turn, batch_turn, slot, window)
+  if nearest is none and F64(home.placed.size()) * 2.0 * core.radius > long_list * @room {
+    home.blockers.plug_holes(home.placed, slimmer, window)
+  }
+
+  nearest
+}
+
+fn Neighborhood.search(
+  edit self,
+  turn: Size,
+  batch_turn: Size,
+  slot: Size,
+  window: Window,
+) -> F64? {
+  require slot < @members.size
+
+  claim @members.size == old @members.size
+
+  (taken_below, taken_above) = @taken_before(batch_turn, slot)
   (below, above) = (min(taken_below, window.highest), max(taken_above, window.lowest))
   if window.nearer(below, above) is none { return none }
 
-  home.merge_arrivals(turn)
-  window.nearer(home.free_below(core, below), home.free_above(core, above))
+  @merge_arrivals(turn)
+  core = @members[slot]
+  window.nearer(@placed.free_below(core, below), @placed.free_above(core, above))
 }
 
 // Returns the first offsets below and above the center line that were free for the member when its
@@ -181,94 +214,14 @@ fn Neighborhood.taken_before(edit self, batch_turn: Size, slot: Size) -> (F64, F
   }
 
   @merge_arrivals(batch_turn)
-  (below, above) = @look_ahead(@members[slot..])
+  (below, above) = @placed.look_ahead(@members[slot..])
   @ahead = Ahead { batch_turn, first_slot: slot, below, above }
   (below[0], above[0])
-}
-
-// Searches from the center line for the first few cores at once, which takes about as long as it
-// does for one.
-simd fn Neighborhood.look_ahead(self, cores: [Core]) -> ([F64; batch_size], [F64; batch_size]) {
-  var positions = [0.0; batch_size], radii = [0.0; batch_size]
-  for at in 0..min(batch_size, cores.size) {
-    positions[at] = cores[at].position
-    radii[at] = cores[at].radius
-  }
-
-  farthest = (radii.max() else 0.0) + @largest
-  var below = [0.0; batch_size], above = [0.0; batch_size]
-  for other in reverse @placed[..@placed.partition_point(each => each.offset < farthest)] {
-    for at in 0..batch_size {
-      below[at] = step_below(Core { position: positions[at], radius: radii[at] }, below[at], other)
-    }
-  }
-
-  for other in @placed[@placed.partition_point(each => each.offset <= -farthest)..] {
-    for at in 0..batch_size {
-      above[at] = step_above(Core { position: positions[at], radius: radii[at] }, above[at], other)
-    }
-  }
-
-  (below, above)
 }
 
 // Merges in those that were placed before the turn.
 fn Neighborhood.merge_arrivals(edit self, turn: Size) {
   count = @arrivals.partition_point(each => each.turn < turn)
-  edit due = @arrivals[..count]
-  due.sort_by(each => each.placed.offset)
-
-  var unmoved = @placed.size
-  for each in due { @placed.push(each.placed) }
-  for at, Arrival { placed, .. } in reverse due {
-    while unmoved > 0 and @placed[unmoved - 1].offset > placed.offset {
-      @placed[unmoved + at] = @placed[unmoved - 1]
-      unmoved -= 1
-    }
-
-    @placed[unmoved + at] = placed
-    @largest = max(@largest, placed.core.radius)
-  }
-
+  @placed.merge(edit @arrivals[..count])
   @arrivals.remove_range(0, count)
-}
-
-// Returns the first free offset from the start up. One pass is enough, as it is for a sweep's
-// front.
-fn Neighborhood.free_above(self, core: Core, start: F64) -> F64 {
-  farthest = core.radius + @largest
-  var above = start
-  for other in @placed[@placed.partition_point(each => start - each.offset >= farthest)..] {
-    if other.offset - above >= farthest { break }
-    if is_level(core, above, other) { above = step_above(core, above, other) }
-  }
-
-  above
-}
-
-fn Neighborhood.free_below(self, core: Core, start: F64) -> F64 {
-  farthest = core.radius + @largest
-  var below = start
-  for other in reverse @placed[..@placed.partition_point(each => each.offset - start < farthest)] {
-    if below - other.offset >= farthest { break }
-    if is_level(core, below, other) { below = step_below(core, below, other) }
-  }
-
-  below
-}
-
-// This is a quick way to pass over most of a list whose largest disc is far larger than the rest.
-fn is_level(core: Core, offset: F64, other: Placed) -> Bool {
-  (offset - other.offset).abs() < core.radius + other.core.radius
-}
-
-// Moves the offset to just above the other disc, if that's in the way.
-inline fn step_above(core: Core, offset: F64, other: Placed) -> F64 {
-  span = core.blocked_by(other)
-  if core.meets(other.core) & span.takes(offset) { span.high } else { offset }
-}
-
-inline fn step_below(core: Core, offset: F64, other: Placed) -> F64 {
-  span = core.blocked_by(other)
-  if core.meets(other.core) & span.takes(offset) { span.low } else { offset }
 }

@@ -115,3 +115,19 @@ test "a disc that finds no place doesn't stop one that's smaller, or a little fa
   offsets = packing.pack(discs, 14.0, 0.0).offsets
   expect offsets.map(offset => offset is not none) == [true, false, false, true]
 }
+
+// There are enough tiny ones to get lists of their own, and to have blockers found among them.
+test "large discs among a great many tiny ones go where a plain search puts them" {
+  var rng = random.new(each(1, 2))
+  tiny_lead = each(-1.0, 0.0, 1.0)
+  discs = List.filled_by(1100, i => {
+    is_tiny = i < 540
+    Disc {
+      position: 30.0 * rng.float(),
+      radius: if is_tiny { 0.05 + 0.2 * rng.float() } else { 8.0 + 7.0 * rng.float() },
+      priority: rng.float() + if is_tiny { tiny_lead } else { 0.0 },
+    }
+  })
+
+  expect_plain_packing(discs, 90.0, 0.0)
+}

@@ -17,7 +17,10 @@ pub fn Surroundings.new(cores: [Core], room: F64) -> Surroundings {
 
   var by_position = List.filled_by(cores.size, turn => Pending { turn, core: cores[turn] })
   by_position.sort_by(each => each.core.position)
-  Surroundings { queues: Queues(edit by_position, room), neighborhoods: Neighborhoods(by_position) }
+  Surroundings {
+    queues: Queues(edit by_position, room),
+    neighborhoods: Neighborhoods(by_position, room),
+  }
 }
 
 // Puts the core at the free offset in the window that's nearest to the center line, if there is
