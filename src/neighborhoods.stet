@@ -22,11 +22,13 @@ const long_list = 32.0
 pub type Neighborhoods {
   all: List<Neighborhood>,
   classes: List<SizeClass>,
-  homes: List<Home>,
+  homes: List<Home?>,
   room: F64,
 }
   claim every class in @classes { class.start <= class.end <= @all.size }
-  claim every home in @homes { home.is_in(@all) }
+  claim every entry in @homes {
+    if entry is some(home) { home.is_in(@all) }
+  }
 
 pub spec fn Neighborhoods.turn_count(self) -> Int { @homes.size }
 
@@ -65,19 +67,15 @@ data Ahead {
   above: [F64; batch_size],
 }
 
-// The cores are in order of position.
-pub fn Neighborhoods.new(take cores: List<Pending>, room: F64) -> Neighborhoods {
-  require not cores.is_empty()
-  proved require every each in cores { each.turn < cores.size }
+// The cores are in order of their turns, and the members are some of them, in order of position.
+pub fn Neighborhoods.new(cores: [Core], take members: List<Pending>, room: F64) -> Neighborhoods {
+  proved require every each in members { each.turn < cores.size }
 
-  claim result.turn_count() == (old cores).size
+  claim result.turn_count() == cores.size
 
-  var by_turn = List.filled(cores.size, Core { position: 0.0, radius: 0.0 })
   var all = List<Neighborhood>(), classes = List<SizeClass>()
-  var homes = List.filled(cores.size, Home { neighborhood: 0 })
-  for alike in in_finer_classes(cores).chunks_by(each => each.class) {
-    invariant every home in homes { home.neighborhood < max(all.size, 1) }
-
+  var homes: List<Home?> = List.filled(cores.size, none)
+  for alike in in_finer_classes(members).chunks_by(each => each.class) {
     radius = alike.map(each => each.core.radius).max() else continue
     start = all.size
     for queue in alike.chunks_by(each => each.queue) {
@@ -93,17 +91,17 @@ pub fn Neighborhoods.new(take cores: List<Pending>, room: F64) -> Neighborhoods 
           count = 1
         }
 
-        homes[turn].neighborhood = all.size - 1
-        by_turn[turn] = core
+        homes[turn] = Home { neighborhood: all.size - 1 }
       }
     }
 
     classes.push(SizeClass { radius, start, end: all.size })
   }
 
-  for turn, edit home in homes {
+  for turn, edit entry in homes {
+    edit home = entry else continue
     home.slot = all[home.neighborhood].members.size
-    all[home.neighborhood].members.push(by_turn[turn])
+    all[home.neighborhood].members.push(cores[turn])
   }
 
   Neighborhoods { all, classes, homes, room }
@@ -153,6 +151,8 @@ pub fn Neighborhoods.add(edit self, turn: Size, placed: Placed) {
   }
 }
 
+pub fn Neighborhoods.has_member(self, turn: Size) -> Bool { @homes.get(turn) is some(some(_)) }
+
 // Returns the free offset in the window that's nearest to the center line, if there is one.
 pub fn Neighborhoods.nearest_free(
   edit self,
@@ -161,11 +161,11 @@ pub fn Neighborhoods.nearest_free(
   core: Core,
   window: Window,
 ) -> F64? {
-  proved require turn < @turn_count()
+  proved require @has_member(turn)
 
   claim @turn_count() == (old self).turn_count()
 
-  Home { neighborhood, slot } = @homes[turn]
+  Home { neighborhood, slot } = @homes[turn] else panic("it's a member")
   edit home = @all[neighborhood]
 
   // With this taken off, a place that's only just too tight is left for the full search to decide.

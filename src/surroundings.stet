@@ -3,9 +3,10 @@
 import ./neighborhoods { Neighborhoods }
 import ./packing { Core, Placed, Window }
 import ./queues { Pending, Queues }
+import ./row { Row }
 
-pub type Surroundings { queues: Queues, neighborhoods: Neighborhoods }
-  claim @neighborhoods.turn_count() == @queues.turn_count()
+pub type Surroundings { queues: Queues, row: Row, neighborhoods: Neighborhoods }
+  claim @neighborhoods.turn_count() == @queues.turn_count() == @row.turn_count()
 
 pub spec fn Surroundings.turn_count(self) -> Int { @queues.turn_count() }
 
@@ -17,9 +18,17 @@ pub fn Surroundings.new(cores: [Core], room: F64) -> Surroundings {
 
   var by_position = List.filled_by(cores.size, turn => Pending { turn, core: cores[turn] })
   by_position.sort_by(each => each.core.position)
+  all_queues = Queues(edit by_position, room)
+  whole_row = Row(by_position)
+  var crowded = List<Pending>()
+  for index, each in by_position {
+    if not whole_row.is_sparse(index) { crowded.push(each) }
+  }
+
   Surroundings {
-    queues: Queues(edit by_position, room),
-    neighborhoods: Neighborhoods(by_position, room),
+    queues: all_queues,
+    row: whole_row,
+    neighborhoods: Neighborhoods(cores, crowded, room),
   }
 }
 
@@ -30,12 +39,15 @@ pub fn Surroundings.add_nearest(edit self, turn: Size, core: Core, window: Windo
 
   claim @turn_count() == (old self).turn_count()
 
-  offset = try @queues.search(
-    turn,
-    core,
-    batch_turn => @neighborhoods.nearest_free(turn, batch_turn, core, window),
-  )
+  offset = try @queues.search(turn, core, batch_turn => {
+    if @neighborhoods.has_member(turn) {
+      @neighborhoods.nearest_free(turn, batch_turn, core, window)
+    } else {
+      @row.nearest_free(turn, batch_turn, core, window)
+    }
+  })
 
+  @row.add(turn, offset)
   @neighborhoods.add(turn, Placed { core, offset })
   offset
 }

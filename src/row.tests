@@ -1,0 +1,35 @@
+import random
+
+fn row_of(cores: [Core]) -> Row {
+  Row(List.filled_by(cores.size, turn => Pending { turn, core: cores[turn] }))
+}
+
+test "a sparse disc visits every disc that it meets, however far off that is" (seed: Int) {
+  var rng = random.new(seed)
+  (origin, variation) = ([0.0, 1e17][rng.below(2)], [0.0, 1.0, 3.0][rng.below(3)])
+  cores = List
+    .filled_by(rng.below(200), _ => Core {
+      position: origin + F64(rng.below(500)),
+      radius: (variation * rng.normal()).exp() - 0.3,
+    })
+    .sorted_by(core => core.position)
+
+  var row = row_of(cores)
+  for turn in 0..cores.size { row.add(turn, 0.0) }
+  for index, core in cores {
+    if not row.is_sparse(index) { continue }
+
+    var visited = List<Int>()
+    _ = visit_near(row.spots, index, other => visited.push(other.turn))
+    for at, other in cores {
+      if at != index and core.meets(other) { expect visited.count(turn => turn == at) == 1 }
+    }
+  }
+}
+
+test "specks in single file are sparse, even under one disc that covers them all" {
+  specks = List.filled_by(1000, i => Core { position: F64(i + 1), radius: 0.1 })
+  row = row_of([Core { position: 0.0, radius: 2000.0 }][..] + specks)
+  expect not row.is_sparse(0)
+  for index in 1..=1000 { expect row.is_sparse(index) }
+}
