@@ -9,8 +9,11 @@ import ./column { Arrival, Column }
 import ./packing { Core, Placed, Window, closeness }
 import ./queues { Pending, batch_size, exponent_of }
 
-// A core is tiny in its size class if it's at least this many halvings below the largest.
+// A core is tiny in its size class if it's at least this many halvings below it.
 const tiny_halvings = 4
+
+// This class is above that of any length.
+const too_large = 4096
 
 // Fewer tiny cores than this in a queue can't make its list long enough to matter.
 const fewest_tiny = 512
@@ -67,15 +70,20 @@ data Ahead {
   above: [F64; batch_size],
 }
 
-// The cores are in order of their turns, and the members are some of them, in order of position.
-pub fn Neighborhoods.new(cores: [Core], take members: List<Pending>, room: F64) -> Neighborhoods {
-  proved require every each in members { each.turn < cores.size }
+// The cores are in order of their turns, and those that are pending are the same in order of position.
+// Sparse ones are left out.
+pub fn Neighborhoods.new(cores: [Core], take pending: List<Pending>, room: F64) -> Neighborhoods {
+  proved require every each in pending { each.turn < cores.size }
 
   claim result.turn_count() == cores.size
 
+  pending.retain(each => not each.is_sparse)
+  refine_classes(edit pending, room)
+  pending.sort_by_int(each => each.class)
+
   var all = List<Neighborhood>(), classes = List<SizeClass>()
   var homes: List<Home?> = List.filled(cores.size, none)
-  for alike in in_finer_classes(members).chunks_by(each => each.class) {
+  for alike in pending.chunks_by(each => each.class) {
     radius = alike.map(each => each.core.radius).max() else continue
     start = all.size
     for queue in alike.chunks_by(each => each.queue) {
@@ -107,30 +115,27 @@ pub fn Neighborhoods.new(cores: [Core], take members: List<Pending>, room: F64) 
   Neighborhoods { all, classes, homes, room }
 }
 
-// Returns the cores in order of class, and then of position. Where a queue has many tiny ones, they
-// get classes of their own, or each would have to pass all the others that its largest can reach.
-fn in_finer_classes(take cores: List<Pending>) -> List<Pending> {
-  cores.sort_by_int(each => each.class)
-  var finer = List<Pending>(), first_class = 0
-  for alike in cores.chunks_by(each => each.class) {
-    top = exponent_of(alike.map(each => each.core.radius).max() else continue)
-    for queue in alike.chunks_by(each => each.queue) {
-      is_mixed = queue.count(each => tininess(each.core, top) > 0) >= fewest_tiny
-      for each in queue {
-        class = first_class + if is_mixed { tininess(each.core, top) } else { 0 }
-        finer.push(Pending { ..each, class })
-      }
-    }
-
-    first_class += 1024
+// Where a queue has many tiny cores, they get classes of their own, or each would have to pass all
+// the others that its largest can reach. So do cores that are too large for the room.
+fn refine_classes(edit cores: [Pending], room: F64) {
+  var tiny_counts = Map<Size, Int>()
+  for each in cores {
+    if halvings_of(each) >= tiny_halvings { tiny_counts.increment(each.queue) }
   }
 
-  finer.sort_by_int(each => each.class)
-  finer
+  for edit each in cores {
+    halvings = halvings_of(each)
+    if 2.0 * each.core.radius > room {
+      each.class = too_large
+    } else if halvings >= tiny_halvings and (tiny_counts.get(each.queue) else 0) >= fewest_tiny {
+      each.class -= halvings - halvings % tiny_halvings
+    }
+  }
 }
 
-fn tininess(core: Core, top_exponent: Int) -> Int {
-  if core.radius <= 0.0 { 0 } else { (top_exponent - exponent_of(core.radius)) / tiny_halvings }
+// How far below its class a core's size is.
+fn halvings_of(each: Pending) -> i32 {
+  if each.core.radius <= 0.0 { 0 } else { each.class - exponent_of(each.core.radius) }
 }
 
 pub fn Neighborhoods.add(edit self, turn: Size, placed: Placed) {

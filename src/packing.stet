@@ -119,11 +119,19 @@ fn placing_order(discs: [Disc], tolerance: F64, is_sweep: Bool) -> List<Entry> {
     order.sort_by(entry => entry.core(tolerance).start())
     order.sort_by(entry => entry.sweep_key(tolerance))
   } else {
-    order.sort_by(entry => -discs[entry.index].priority)
-    order.sort_by(entry => (-discs[entry.index].priority, entry.sweep_key(tolerance)))
+    var ranked = order.map(entry => (sort_key(-discs[entry.index].priority), entry))
+    ranked.sort_by_int(((rank, _)) => rank)
+    ranked.sort_by(((rank, entry)) => (rank, entry.sweep_key(tolerance)))
+    order = ranked.map(((_, entry)) => entry)
   }
 
   order
+}
+
+// Numbers are in the same order as their keys, which sort faster. Adding 0 turns -0 into 0.
+pub fn sort_key(number: F64) -> Int {
+  bits = Int.wrap((number + 0.0).bits())
+  if bits < 0 { bits ^ Int.max_value() } else { bits }
 }
 
 // A disc in the placing order. Its priority is left out, since smaller items sort faster.

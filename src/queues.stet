@@ -5,6 +5,7 @@
 // rest. Where two end at the same place but for rounding, it stops at the one that it comes to
 // first. So a change to the queues or the batches changes the last bits of some layouts.
 
+import sorted
 import ./packing { Core }
 
 // Fewer members than this aren't worth a queue of their own.
@@ -13,8 +14,11 @@ const fewest_members = 48
 // This many suit the processor's vectors.
 pub const batch_size = 8
 
+// What a disc will need is fetched from memory this many turns before its own.
+pub const turns_ahead = 8
+
 // A core that has yet to be placed. Its turn is its index in the placing order.
-pub data Pending { turn: Size, core: Core, class: Int = 0, queue: Size = 0 }
+pub data Pending { turn: Size, core: Core, class: i32 = 0, queue: Size = 0, is_sparse: Bool = false }
 
 pub type Queues { all: List<Queue>, seats: List<Seat> }
   claim every seat in @seats { seat.queue < @all.size }
@@ -44,8 +48,10 @@ pub fn Queues.new(edit cores: [Pending], room: F64) -> Queues {
   claim result.turn_count() == cores.size
   claim every each in cores { each.turn < cores.size }
 
-  typical = cores.map(each => each.core.radius).sorted()[cores.size / 2]
-  var classes = Map<Int, Filling>()
+  var radii = cores.map(each => each.core.radius)
+  sorted.select_nth(edit radii, cores.size / 2, (a, b) => a < b)
+  typical = radii[cores.size / 2]
+  var classes = Map<i32, Filling>()
   for edit each in cores {
     each.class = size_class(each.core, typical, room)
     edit class = classes.get_or_insert(each.class, Filling { radius: each.core.radius })
@@ -81,19 +87,21 @@ pub fn is_full(count: Int, distance: F64, radius: F64) -> Bool {
 // There's a class for each power of two. Each class adds to the cost of placing a disc, so all that
 // are smaller than typical share one, and so do all that are far too large for the room. Cores with
 // no area have their own, since they never block each other however many there are.
-fn size_class(core: Core, typical: F64, room: F64) -> Int {
+fn size_class(core: Core, typical: F64, room: F64) -> i32 {
   if core.radius <= 0.0 { return -1 }
   exponent_of(min(max(core.radius, typical), room))
 }
 
 // This is 1 more for each doubling of a positive length.
-pub fn exponent_of(length: F64) -> Int { Int(length.bits() >> 52) }
+pub fn exponent_of(length: F64) -> i32 { i32(length.bits() >> 52) }
 
 // Returns the offset that the search finds, which is given the turn in which its batch began.
 pub fn Queues.search(edit self, turn: Size, core: Core, search: fn(Size) -> F64?) -> F64? {
   proved require turn < @turn_count()
 
   claim @turn_count() == (old self).turn_count()
+
+  if @seats.get(turn + turns_ahead) is some(later) { @all.prefetch(later.queue) }
 
   seat = @seats[turn]
   edit queue = @all[seat.queue]

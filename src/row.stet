@@ -2,20 +2,24 @@
 // nearby. Along a sparse axis, that's several times as quick as keeping lists.
 
 import ./packing { Blocked, Core, Placed, Window }
-import ./queues { Pending }
+import ./queues { Pending, turns_ahead }
 
 // A disc is sparse if it takes no more steps than this, each way, to find all that it could meet.
 const most_steps = 24
 
-// The spot for the disc that's this many turns ahead is fetched from memory early.
-const turns_ahead = 8
+pub type Row { spots: List<Spot>, visits: List<Visit>, found: List<Found> }
+  claim every visit in @visits { visit.index < @spots.size }
 
-pub type Row { spots: List<Spot>, indexes: List<Size>, found: List<Found> }
-  claim every index in @indexes { index < @spots.size }
+pub spec fn Row.turn_count(self) -> Int { @visits.size }
 
-pub spec fn Row.turn_count(self) -> Int { @indexes.size }
+// Says where a disc's spot is, and how many steps it takes each way if it's sparse.
+data Visit { index: Size, steps: Steps = Steps {} }
+data Steps { back: u8 = 0, on: u8 = 0 }
 
-type Leap = Int where 1 <= it <= 1 << 57
+type Leap = u32 where it >= 1
+
+// A leap that falls short only takes more steps.
+fn leap_of(distance: Int) -> Leap { u32(distance.clamp(1, Int(u32.max_value()))) }
 
 data Spot {
   core: Core,
@@ -32,7 +36,7 @@ data Spot {
 data Found { offset: F64, turn: Int, span: Blocked }
 
 // The cores are in order of position.
-pub fn Row.new(cores: [Pending]) -> Row {
+pub fn Row.new(edit cores: [Pending]) -> Row {
   proved require every each in cores { each.turn < cores.size }
 
   claim result.turn_count() == cores.size
@@ -41,7 +45,7 @@ pub fn Row.new(cores: [Pending]) -> Row {
   for index in 0..spots.size {
     var at = index - 1
     while at >= 0 and spots[at].core.end() <= spots[index].core.end() { at -= spots[at].back }
-    spots[index].back = index - max(at, -1)
+    spots[index].back = leap_of(index - at)
   }
 
   for index in reverse 0..spots.size {
@@ -50,48 +54,56 @@ pub fn Row.new(cores: [Pending]) -> Row {
       at += spots[at].on
     }
 
-    spots[index].on = min(at, spots.size) - index
+    spots[index].on = leap_of(at - index)
   }
 
-  var indexes = List.filled(cores.size, Size(0))
-  for index, each in cores { indexes[each.turn] = index }
-  Row { spots, indexes, found: [] }
+  var visits = List.filled(cores.size, Visit { index: 0 })
+  for index, edit each in cores {
+    steps = if is_in_crowd(spots, index) { none } else { visit_near(spots, index, _ => {}) }
+    each.is_sparse = steps is not none
+    visits[each.turn] = Visit { index, steps: steps else Steps {} }
+  }
+
+  Row { spots, visits, found: [] }
 }
 
-// The index is into the cores that the row was made from.
-pub fn Row.is_sparse(self, index: Size) -> Bool {
-  core = (@spots.get(index) else return false).core
+// This is a quick way to see that most of a crowd isn't sparse.
+fn is_in_crowd(spots: [Spot], index: Size) -> Bool {
+  require index < spots.size
 
-  // This is a quick way to rule out most of a crowd.
-  if @spots.get(index + most_steps) is some(other) and other.core.position <= core.end() {
-    return false
-  }
-
-  visit_near(@spots, index, _ => {})
+  spots.get(index + most_steps) is some(other) and other.core.position <= spots[index].core.end()
 }
 
 // Visits each disc that could meet the one at the index, unless it runs out of steps and returns
-// false. Rounding can make two edges equal but never swaps them, so an equal edge counts.
-inline fn visit_near(spots: [Spot], index: Size, visit: fn(Spot)) -> Bool {
+// none. Rounding can make two edges equal but never swaps them, so an equal edge counts.
+inline fn visit_near(spots: [Spot], index: Size, visit: fn(Spot)) -> Steps? {
   require index < spots.size
 
   core = spots[index].core
-  var before = index - 1, after = index + 1
-  for _ in 0..most_steps {
-    other = spots.get(before) else break
-    is_near = other.core.end() >= core.start()
-    if is_near { visit(other) }
-    before -= if is_near { 1 } else { other.back }
+  var before = index - 1, after = index + 1, steps = Steps {}
+  while spots.get(before) is some(other) {
+    if steps.back >= most_steps { return none }
+    steps.back += 1
+    if other.core.end() >= core.start() {
+      visit(other)
+      before -= 1
+    } else {
+      before -= other.back
+    }
   }
 
-  for _ in 0..most_steps {
-    other = spots.get(after) else break
-    is_near = other.core.start() <= core.end()
-    if is_near { visit(other) }
-    after += if is_near { 1 } else { other.on }
+  while spots.get(after) is some(other) {
+    if steps.on >= most_steps { return none }
+    steps.on += 1
+    if other.core.start() <= core.end() {
+      visit(other)
+      after += 1
+    } else {
+      after += other.on
+    }
   }
 
-  before < 0 and after >= spots.size
+  steps
 }
 
 // Returns the free offset in the window that's nearest to the center line, if there is one. The
@@ -107,12 +119,12 @@ pub fn Row.nearest_free(
 
   claim @turn_count() == (old self).turn_count()
 
-  if @indexes.get(turn + turns_ahead) is some(index) {
-    for at in index - 2..index + 3 { @spots.prefetch(at) }
+  if @visits.get(turn + turns_ahead) is some(Visit { index, steps }) {
+    for at in index - steps.back..=index + steps.on { @spots.prefetch(at) }
   }
 
   @found.clear()
-  _ = visit_near(@spots, @indexes[turn], other => {
+  _ = visit_near(@spots, @visits[turn].index, other => {
     if other.turn < turn and core.meets(other.core) {
       span = core.blocked_by(Placed { core: other.core, offset: other.offset })
       @found.push(Found { offset: other.offset, turn: other.turn, span })
@@ -145,6 +157,6 @@ pub fn Row.add(edit self, turn: Size, offset: F64) {
 
   claim @turn_count() == (old self).turn_count()
 
-  edit spot = @spots[@indexes[turn]]
+  edit spot = @spots[@visits[turn].index]
   (spot.turn, spot.offset) = (turn, offset)
 }

@@ -1,7 +1,7 @@
 // Finds free places for discs that come in any order along the axis, as priorities make them.
 
 import ./neighborhoods { Neighborhoods }
-import ./packing { Core, Placed, Window }
+import ./packing { Core, Placed, Window, sort_key }
 import ./queues { Pending, Queues }
 import ./row { Row }
 
@@ -16,19 +16,15 @@ pub fn Surroundings.new(cores: [Core], room: F64) -> Surroundings {
 
   claim result.turn_count() == cores.size
 
-  var by_position = List.filled_by(cores.size, turn => Pending { turn, core: cores[turn] })
-  by_position.sort_by(each => each.core.position)
+  var turns = List.filled_by(cores.size, turn => (sort_key(cores[turn].position), Size(turn)))
+  turns.sort_by_int(((key, _)) => key)
+  var by_position = turns.map(((_, turn)) => Pending { turn, core: cores[turn] })
   all_queues = Queues(edit by_position, room)
-  whole_row = Row(by_position)
-  var crowded = List<Pending>()
-  for index, each in by_position {
-    if not whole_row.is_sparse(index) { crowded.push(each) }
-  }
-
+  whole_row = Row(edit by_position)
   Surroundings {
     queues: all_queues,
     row: whole_row,
-    neighborhoods: Neighborhoods(cores, crowded, room),
+    neighborhoods: Neighborhoods(cores, by_position, room),
   }
 }
 
