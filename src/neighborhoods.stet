@@ -70,8 +70,8 @@ data Ahead {
   above: [F64; batch_size],
 }
 
-// The cores are in order of their turns, and those that are pending are the same in order of position.
-// Sparse ones are left out.
+// The cores are in order of their turns, and those that are pending are the same in order of
+// position. Sparse ones are left out.
 pub fn Neighborhoods.new(cores: [Core], take pending: List<Pending>, room: F64) -> Neighborhoods {
   proved require every each in pending { each.turn < cores.size }
 

@@ -18,7 +18,13 @@ pub const batch_size = 8
 pub const turns_ahead = 8
 
 // A core that has yet to be placed. Its turn is its index in the placing order.
-pub data Pending { turn: Size, core: Core, class: i32 = 0, queue: Size = 0, is_sparse: Bool = false }
+pub data Pending {
+  turn: Size,
+  core: Core,
+  class: i32 = 0,
+  queue: Size = 0,
+  is_sparse: Bool = false,
+}
 
 pub type Queues { all: List<Queue>, seats: List<Seat> }
   claim every seat in @seats { seat.queue < @all.size }

@@ -59,7 +59,12 @@ pub fn Row.new(edit cores: [Pending]) -> Row {
 
   var visits = List.filled(cores.size, Visit { index: 0 })
   for index, edit each in cores {
-    steps = if is_in_crowd(spots, index) { none } else { visit_near(spots, index, _ => {}) }
+    steps = if is_in_crowd(spots, index) {
+      none
+    } else {
+      visit_near(spots, index, _ => {})
+    }
+
     each.is_sparse = steps is not none
     visits[each.turn] = Visit { index, steps: steps else Steps {} }
   }

@@ -1,7 +1,10 @@
 import random
 
-fn row_of(cores: [Core]) -> Row {
-  Row(List.filled_by(cores.size, turn => Pending { turn, core: cores[turn] }))
+// Also says which of the cores are sparse.
+fn row_of(cores: [Core]) -> (Row, List<Bool>) {
+  var pending = List.filled_by(cores.size, turn => Pending { turn, core: cores[turn] })
+  row = Row(edit pending)
+  (row, pending.map(each => each.is_sparse))
 }
 
 test "a sparse disc visits every disc that it meets, however far off that is" (seed: Int) {
@@ -14,10 +17,10 @@ test "a sparse disc visits every disc that it meets, however far off that is" (s
     })
     .sorted_by(core => core.position)
 
-  var row = row_of(cores)
+  var (row, sparse) = row_of(cores)
   for turn in 0..cores.size { row.add(turn, 0.0) }
   for index, core in cores {
-    if not row.is_sparse(index) { continue }
+    if not sparse[index] { continue }
 
     var visited = List<Int>()
     _ = visit_near(row.spots, index, other => visited.push(other.turn))
@@ -29,7 +32,7 @@ test "a sparse disc visits every disc that it meets, however far off that is" (s
 
 test "specks in single file are sparse, even under one disc that covers them all" {
   specks = List.filled_by(1000, i => Core { position: F64(i + 1), radius: 0.1 })
-  row = row_of([Core { position: 0.0, radius: 2000.0 }][..] + specks)
-  expect not row.is_sparse(0)
-  for index in 1..=1000 { expect row.is_sparse(index) }
+  (_, sparse) = row_of([Core { position: 0.0, radius: 2000.0 }][..] + specks)
+  expect not sparse[0]
+  for index in 1..=1000 { expect sparse[index] }
 }
