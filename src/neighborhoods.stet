@@ -24,10 +24,16 @@ const long_list = 32.0
 
 pub type Neighborhoods {
   all: List<Neighborhood>,
+  // Each neighborhood has one. They're kept apart so that they're quick to search.
+  extents: List<Extent>,
   classes: List<SizeClass>,
+  // For each turn, these are the core's home unless it's sparse, and the classes that it could
+  // meet.
   homes: List<Home?>,
+  contacts: List<u64>,
   room: F64,
 }
+  claim @extents.size == @all.size and @contacts.size == @homes.size
   claim every class in @classes { class.start <= class.end <= @all.size }
   claim every entry in @homes {
     if entry is some(home) { home.is_in(@all) }
@@ -44,12 +50,12 @@ spec fn Home.is_in(self, all: [Neighborhood]) -> Bool {
 
 // Its neighborhoods are those from start up to end, in order of position. The radius is that of
 // their largest member.
-data SizeClass { radius: F64, start: Size, end: Size }
+data SizeClass { bit: u64, radius: F64, start: Size, end: Size }
+
+// The positions of a neighborhood's members are from first to last.
+data Extent { first: F64, last: F64 }
 
 type Neighborhood {
-  // The members' positions are from first to last.
-  first: F64,
-  last: F64,
   // These are in order of their turns.
   members: List<Core> = [],
   ahead: Ahead? = none,
@@ -77,42 +83,44 @@ pub fn Neighborhoods.new(cores: [Core], take pending: List<Pending>, room: F64) 
 
   claim result.turn_count() == cores.size
 
-  pending.retain(each => not each.is_sparse)
   refine_classes(edit pending, room)
+  contacts = contacts_of(pending)
+  pending.retain(each => not each.is_sparse)
   pending.sort_by_int(each => each.class)
 
-  var all = List<Neighborhood>(), classes = List<SizeClass>()
+  var extents = List<Extent>(), classes = List<SizeClass>()
   var homes: List<Home?> = List.filled(cores.size, none)
   for alike in pending.chunks_by(each => each.class) {
     radius = alike.map(each => each.core.radius).max() else continue
-    start = all.size
+    start = extents.size
     for queue in alike.chunks_by(each => each.queue) {
       var count = 0
       for Pending { turn, core, .. } in queue {
         if count > 0
-            and edit all.last() is some(open)
+            and edit extents.last() is some(open)
             and not queues.is_full(count, core.position - open.first, radius) {
           open.last = core.position
           count += 1
         } else {
-          all.push(Neighborhood { first: core.position, last: core.position })
+          extents.push(Extent { first: core.position, last: core.position })
           count = 1
         }
 
-        homes[turn] = Home { neighborhood: all.size - 1 }
+        homes[turn] = Home { neighborhood: extents.size - 1 }
       }
     }
 
-    classes.push(SizeClass { radius, start, end: all.size })
+    classes.push(SizeClass { bit: 1 << bit_of(alike[0]), radius, start, end: extents.size })
   }
 
+  var all = List.filled(extents.size, Neighborhood {})
   for turn, edit entry in homes {
     edit home = entry else continue
     home.slot = all[home.neighborhood].members.size
     all[home.neighborhood].members.push(cores[turn])
   }
 
-  Neighborhoods { all, classes, homes, room }
+  Neighborhoods { all, extents, classes, homes, contacts, room }
 }
 
 // Where a queue has many tiny cores, they get classes of their own, or each would have to pass all
@@ -120,7 +128,9 @@ pub fn Neighborhoods.new(cores: [Core], take pending: List<Pending>, room: F64) 
 fn refine_classes(edit cores: [Pending], room: F64) {
   var tiny_counts = Map<Size, Int>()
   for each in cores {
-    if halvings_of(each) >= tiny_halvings { tiny_counts.increment(each.queue) }
+    if not each.is_sparse and halvings_of(each) >= tiny_halvings {
+      tiny_counts.increment(each.queue)
+    }
   }
 
   for edit each in cores {
@@ -138,20 +148,66 @@ fn halvings_of(each: Pending) -> i32 {
   if each.core.radius <= 0.0 { 0 } else { each.class - exponent_of(each.core.radius) }
 }
 
+// Classes share a bit only if their sizes are very far apart, and that only costs time.
+fn bit_of(each: Pending) -> Int { Int(each.class).floor_mod(64) }
+
+// Returns, for each turn, the bits of the classes that have a member which the core could meet. A
+// rare size's neighborhood is long, and this keeps it from listing all that's between its members.
+fn contacts_of(by_position: [Pending]) -> List<u64> {
+  proved require every each in by_position { each.turn < by_position.size }
+
+  claim result.size == by_position.size
+
+  var lower = List<u64>(), reaches = Reaches {}
+  for each in by_position {
+    lower.push(reaches.pass(each, each.core.start(), each.core.end()))
+  }
+
+  var contacts = List.filled(by_position.size, u64(0))
+  reaches = Reaches {}
+  for at, each in reverse by_position {
+    contacts[each.turn] = lower[at] | reaches.pass(each, -each.core.end(), -each.core.start())
+  }
+
+  contacts
+}
+
+// For each bit that a sweep along the axis has seen, how far ahead its members have reached.
+type Reaches { seen: u64 = 0, ends: [F64; 64] = [-F64.infinity(); 64] }
+
+// Returns the bits that have reached the core's start. Rounding can make two edges equal but never
+// swaps them, so an equal edge counts.
+fn Reaches.pass(edit self, each: Pending, start: F64, end: F64) -> u64 {
+  var reached: u64 = 0, left = @seen
+  while left != 0 {
+    bit = left.trailing_zeros()
+    reached |= u64(@ends[bit] >= start) << bit
+    left &= left - 1
+  }
+
+  if not each.is_sparse {
+    @seen |= 1 << bit_of(each)
+    @ends[bit_of(each)] = max(@ends[bit_of(each)], end)
+  }
+
+  reached
+}
+
 pub fn Neighborhoods.add(edit self, turn: Size, placed: Placed) {
+  proved require turn < @turn_count()
+
   claim @turn_count() == (old self).turn_count()
 
-  position = placed.core.position
+  (position, contacts) = (placed.core.position, @contacts[turn])
   for class in @classes {
     reach = class.radius + placed.core.radius
-    if reach <= 0.0 { continue }
+    if contacts & class.bit == 0 or reach <= 0.0 { continue }
 
     // These compare distances and not edges, as Core.meets does, so rounding can't hide a disc.
-    edit alike = @all[class.start..class.end]
-    nearest = alike.partition_point(each => position - each.last >= reach)
-    for edit each in alike[nearest..] {
-      if each.first - position >= reach { break }
-      each.arrivals.push(Arrival { turn, placed })
+    passed = @extents[class.start..class.end].partition_point(each => position - each.last >= reach)
+    for at in class.start + passed..class.end {
+      if @extents[at].first - position >= reach { break }
+      @all[at].arrivals.push(Arrival { turn, placed })
     }
   }
 }
