@@ -6,14 +6,11 @@
 // queue is divided only affects the speed.
 
 import ./column { Arrival, Column }
-import ./packing { Core, Placed, Window, closeness }
+import ./packing { Core, Placed, Window, closeness, is_shorter }
 import ./queues { Pending, batch_size, exponent_of }
 
 // A core is tiny in its size class if it's at least this many halvings below it.
 const tiny_halvings = 4
-
-// This class is above that of any length.
-const too_large = 4096
 
 // Fewer tiny cores than this in a queue can't make its list long enough to matter.
 const fewest_tiny = 512
@@ -83,8 +80,9 @@ pub fn Neighborhoods.new(cores: [Core], take pending: List<Pending>, room: F64) 
 
   claim result.turn_count() == cores.size
 
-  refine_classes(edit pending, room)
-  contacts = contacts_of(pending)
+  pending.retain(each => not is_shorter(room, 2.0 * each.core.radius))
+  refine_classes(edit pending)
+  contacts = contacts_of(pending, cores.size)
   pending.retain(each => not each.is_sparse)
   pending.sort_by_int(each => each.class)
 
@@ -124,8 +122,8 @@ pub fn Neighborhoods.new(cores: [Core], take pending: List<Pending>, room: F64) 
 }
 
 // Where a queue has many tiny cores, they get classes of their own, or each would have to pass all
-// the others that its largest can reach. So do cores that are too large for the room.
-fn refine_classes(edit cores: [Pending], room: F64) {
+// the others that its largest can reach.
+fn refine_classes(edit cores: [Pending]) {
   var tiny_counts = Map<Size, Int>()
   for each in cores {
     if not each.is_sparse and halvings_of(each) >= tiny_halvings {
@@ -135,9 +133,7 @@ fn refine_classes(edit cores: [Pending], room: F64) {
 
   for edit each in cores {
     halvings = halvings_of(each)
-    if 2.0 * each.core.radius > room {
-      each.class = too_large
-    } else if halvings >= tiny_halvings and (tiny_counts.get(each.queue) else 0) >= fewest_tiny {
+    if halvings >= tiny_halvings and (tiny_counts.get(each.queue) else 0) >= fewest_tiny {
       each.class -= halvings - halvings % tiny_halvings
     }
   }
@@ -153,17 +149,17 @@ fn bit_of(each: Pending) -> Int { Int(each.class).floor_mod(64) }
 
 // Returns, for each turn, the bits of the classes that have a member which the core could meet. A
 // rare size's neighborhood is long, and this keeps it from listing all that's between its members.
-fn contacts_of(by_position: [Pending]) -> List<u64> {
-  proved require every each in by_position { each.turn < by_position.size }
+fn contacts_of(by_position: [Pending], turn_count: Size) -> List<u64> {
+  proved require every each in by_position { each.turn < turn_count }
 
-  claim result.size == by_position.size
+  claim result.size == turn_count
 
   var lower = List<u64>(), reaches = Reaches {}
   for each in by_position {
     lower.push(reaches.pass(each, each.core.start(), each.core.end()))
   }
 
-  var contacts = List.filled(by_position.size, u64(0))
+  var contacts = List.filled(turn_count, u64(0))
   reaches = Reaches {}
   for at, each in reverse by_position {
     contacts[each.turn] = lower[at] | reaches.pass(each, -each.core.end(), -each.core.start())

@@ -70,6 +70,8 @@ fn place(
   for turn, disc in order {
     invariant obstacles.has_turns(order.size)
 
+    if is_shorter(limit, 2.0 * disc.radius) { break }
+
     window = Window {
       lowest: packing.high - room + disc.radius,
       highest: packing.low + room - disc.radius,
