@@ -19,6 +19,10 @@ const fewest_tiny = 512
 // members would.
 const long_list = 32.0
 
+// Finding blockers costs several searches, and may help no later member, so it's done for only one
+// in this many.
+const plug_interval = 32
+
 pub type Neighborhoods {
   all: List<Neighborhood>,
   // Each neighborhood has one. They're kept apart so that they're quick to search.
@@ -62,6 +66,8 @@ type Neighborhood {
   // Just enough of the placed ones to shut out the members that were searched for in vain. A large
   // disc among many small ones is usually refused for these, and needn't pass the rest.
   blockers: Column = Column(),
+  // No more are looked for until this slot.
+  next_plug: Size = 0,
 }
 
 // For a few members from the first slot on, every offset between below and above was taken when
@@ -230,8 +236,11 @@ pub fn Neighborhoods.nearest_free(
   if home.blockers.shuts_out(slimmer, window) { return none }
 
   nearest = home.search(turn, batch_turn, slot, window)
-  if nearest is none and F64(home.placed.size()) * 2.0 * core.radius > long_list * @room {
+  if nearest is none
+      and slot >= home.next_plug
+      and F64(home.placed.size()) * 2.0 * core.radius > long_list * @room {
     home.blockers.plug_holes(home.placed, slimmer, window)
+    home.next_plug = slot + plug_interval
   }
 
   nearest
