@@ -160,10 +160,8 @@ fn contacts_of(by_position: [Pending], turn_count: Size) -> List<u64> {
 
   claim result.size == turn_count
 
-  var lower = List<u64>(), reaches = Reaches {}
-  for each in by_position {
-    lower.push(reaches.pass(each, each.core.start(), each.core.end()))
-  }
+  var reaches = Reaches {}
+  lower = by_position.map(each => reaches.pass(each, each.core.start(), each.core.end()))
 
   var contacts = List.filled(turn_count, u64(0))
   reaches = Reaches {}
@@ -187,9 +185,10 @@ fn Reaches.pass(edit self, each: Pending, start: F64, end: F64) -> u64 {
     left &= left - 1
   }
 
-  if not each.is_sparse {
-    @seen |= 1 << bit_of(each)
-    @ends[bit_of(each)] = max(@ends[bit_of(each)], end)
+  own = bit_of(each)
+  if not each.is_sparse and end > @ends[own] {
+    @seen |= 1 << own
+    @ends[own] = end
   }
 
   reached
@@ -216,7 +215,8 @@ pub fn Neighborhoods.add(edit self, turn: Size, placed: Placed) {
 
 pub fn Neighborhoods.has_member(self, turn: Size) -> Bool { @homes.get(turn) is some(some(_)) }
 
-// Returns the free offset in the window that's nearest to the center line, if there is one.
+// Returns the free offset in the window that's nearest to the center line, if there is one. The
+// core mustn't be sparse.
 pub fn Neighborhoods.nearest_free(
   edit self,
   turn: Size,
@@ -224,11 +224,11 @@ pub fn Neighborhoods.nearest_free(
   core: Core,
   window: Window,
 ) -> F64? {
-  proved require @has_member(turn)
+  proved require turn < @turn_count()
 
   claim @turn_count() == (old self).turn_count()
 
-  Home { neighborhood, slot } = @homes[turn] else panic("it's a member")
+  Home { neighborhood, slot } = try @homes[turn]
   edit home = @all[neighborhood]
 
   // With this taken off, a place that's only just too tight is left for the full search to decide.

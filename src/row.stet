@@ -35,6 +35,19 @@ data Spot {
 // A placed disc that's in the current one's way.
 data Found { offset: F64, turn: Int, span: Blocked }
 
+// Lists are quicker if more than a quarter of the cores each cover a good part of their steps. The
+// cores have to be in order of position.
+pub fn is_worthwhile(cores: [Pending]) -> Bool {
+  var crowded = 0
+  for index, each in cores {
+    if cores.get(index + most_steps / 3) is some(other) and other.core.position <= each.core.end() {
+      crowded += 1
+    }
+  }
+
+  crowded <= cores.size / 4
+}
+
 // The cores are in order of position.
 pub fn Row.new(edit cores: [Pending]) -> Row {
   proved require every each in cores { each.turn < cores.size }
@@ -59,24 +72,12 @@ pub fn Row.new(edit cores: [Pending]) -> Row {
 
   var visits = List.filled(cores.size, Visit { index: 0 })
   for index, edit each in cores {
-    steps = if is_in_crowd(spots, index) {
-      none
-    } else {
-      visit_near(spots, index, _ => {})
-    }
-
+    steps = visit_near(spots, index, _ => {})
     each.is_sparse = steps is not none
     visits[each.turn] = Visit { index, steps: steps else Steps {} }
   }
 
   Row { spots, visits, found: [] }
-}
-
-// This is a quick way to see that most of a crowd isn't sparse.
-fn is_in_crowd(spots: [Spot], index: Size) -> Bool {
-  require index < spots.size
-
-  spots.get(index + most_steps) is some(other) and other.core.position <= spots[index].core.end()
 }
 
 // Visits each disc that could meet the one at the index, unless it runs out of steps and returns

@@ -5,8 +5,9 @@ import ./packing { Core, Placed, Window, sort_key }
 import ./queues { Pending, Queues }
 import ./row { Row }
 
-pub type Surroundings { queues: Queues, row: Row, neighborhoods: Neighborhoods }
-  claim @neighborhoods.turn_count() == @queues.turn_count() == @row.turn_count()
+pub type Surroundings { queues: Queues, row: Row?, neighborhoods: Neighborhoods }
+  claim @neighborhoods.turn_count() == @queues.turn_count()
+  claim if @row is some(row) { row.turn_count() == @queues.turn_count() }
 
 pub spec fn Surroundings.turn_count(self) -> Int { @queues.turn_count() }
 
@@ -20,7 +21,7 @@ pub fn Surroundings.new(cores: [Core], room: F64) -> Surroundings {
   turns.sort_by_int(((key, _)) => key)
   var by_position = turns.map(((_, turn)) => Pending { turn, core: cores[turn] })
   all_queues = Queues(edit by_position, room)
-  whole_row = Row(edit by_position)
+  whole_row: Row? = if row.is_worthwhile(by_position) { Row(edit by_position) } else { none }
   Surroundings {
     queues: all_queues,
     row: whole_row,
@@ -36,14 +37,14 @@ pub fn Surroundings.add_nearest(edit self, turn: Size, core: Core, window: Windo
   claim @turn_count() == (old self).turn_count()
 
   offset = try @queues.search(turn, core, batch_turn => {
-    if @neighborhoods.has_member(turn) {
-      @neighborhoods.nearest_free(turn, batch_turn, core, window)
+    if not @neighborhoods.has_member(turn) and edit @row is some(whole_row) {
+      whole_row.nearest_free(turn, batch_turn, core, window)
     } else {
-      @row.nearest_free(turn, batch_turn, core, window)
+      @neighborhoods.nearest_free(turn, batch_turn, core, window)
     }
   })
 
-  @row.add(turn, offset)
+  if edit @row is some(whole_row) { whole_row.add(turn, offset) }
   @neighborhoods.add(turn, Placed { core, offset })
   offset
 }
