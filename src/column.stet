@@ -1,38 +1,42 @@
 // A list of placed discs, which a search passes along to find a free offset.
 
-import ./packing { Core, Placed, Window }
+import ./packing { Blocked, Core, Placed, Window }
 import ./queues { batch_size }
 
 // The discs are in order of their offsets, and equal ones in the order that they came. None has a
 // radius above the largest.
-pub type Column { placed: List<Placed>, largest: F64 }
+pub type Column { discs: List<Listed>, largest: F64 }
 
-pub fn Column.new() -> Column { Column { placed: [], largest: -F64.infinity() } }
+pub fn Column.new() -> Column { Column { discs: [], largest: -F64.infinity() } }
 
-pub fn Column.size(self) -> Size { @placed.size }
+pub fn Column.size(self) -> Size { @discs.size }
 
 // A disc, and the turn in which it was placed.
-pub data Arrival { turn: Size, placed: Placed }
+pub data Listed { turn: Size, core: Core, offset: F64 }
+
+fn Listed.blocks(self, core: Core) -> Blocked {
+  core.blocked_by(Placed { core: @core, offset: @offset })
+}
 
 // Adds them all at once, because there may be thousands. They have to be in order of their turns,
 // and are left in another.
-pub fn Column.merge(edit self, edit arrivals: [Arrival]) {
-  arrivals.sort_by(each => each.placed.offset)
-  var unmoved = @placed.size
-  for each in arrivals { @placed.push(each.placed) }
-  for at, Arrival { placed, .. } in reverse arrivals {
-    while unmoved > 0 and @placed[unmoved - 1].offset > placed.offset {
-      @placed[unmoved + at] = @placed[unmoved - 1]
+pub fn Column.merge(edit self, edit arrivals: [Listed]) {
+  arrivals.sort_by(each => each.offset)
+  var unmoved = @discs.size
+  @discs.extend(arrivals)
+  for at, placed in reverse arrivals {
+    while unmoved > 0 and @discs[unmoved - 1].offset > placed.offset {
+      @discs[unmoved + at] = @discs[unmoved - 1]
       unmoved -= 1
     }
 
-    @placed[unmoved + at] = placed
+    @discs[unmoved + at] = placed
     @largest = max(@largest, placed.core.radius)
   }
 }
 
-fn Column.insert(edit self, placed: Placed) {
-  @placed.insert(@placed.partition_point(each => each.offset <= placed.offset), placed)
+fn Column.insert(edit self, placed: Listed) {
+  @discs.insert(@discs.partition_point(each => each.offset <= placed.offset), placed)
   @largest = max(@largest, placed.core.radius)
 }
 
@@ -48,9 +52,9 @@ pub fn Column.plug_holes(edit self, other: Column, core: Core, window: Window) {
   for _ in 0..other.size() {
     (below, above) = (@free_below(core, below), @free_above(core, above))
     plug = if above <= window.highest {
-      other.in_way(core, above).max_by(each => core.blocked_by(each).high)
+      other.in_way(core, above).max_by(each => each.blocks(core).high)
     } else if below >= window.lowest {
-      other.in_way(core, below).min_by(each => core.blocked_by(each).low)
+      other.in_way(core, below).min_by(each => each.blocks(core).low)
     } else {
       none
     }
@@ -59,17 +63,21 @@ pub fn Column.plug_holes(edit self, other: Column, core: Core, window: Window) {
   }
 }
 
-fn Column.in_way(self, core: Core, offset: F64) -> List<Placed> {
+fn Column.in_way(self, core: Core, offset: F64) -> List<Listed> {
   farthest = core.radius + @largest
-  rest = @placed[@placed.partition_point(each => offset - each.offset >= farthest)..]
+  rest = @discs[@discs.partition_point(each => offset - each.offset >= farthest)..]
   rest[..rest.partition_point(each => each.offset - offset < farthest)].filter(
-    each => core.meets(each.core) and core.blocked_by(each).takes(offset)
+    each => core.meets(each.core) and each.blocks(core).takes(offset)
   )
 }
 
 // Searches from the center line for the first few cores at once, which takes about as long as it
-// does for one.
-pub simd fn Column.look_ahead(self, cores: [Core]) -> ([F64; batch_size], [F64; batch_size]) {
+// does for one. It heeds only the discs that were placed before the turn.
+pub simd fn Column.look_ahead(
+  self,
+  cores: [Core],
+  turn: Size,
+) -> ([F64; batch_size], [F64; batch_size]) {
   var positions = [0.0; batch_size], radii = [0.0; batch_size]
   for at in 0..min(batch_size, cores.size) {
     positions[at] = cores[at].position
@@ -78,13 +86,15 @@ pub simd fn Column.look_ahead(self, cores: [Core]) -> ([F64; batch_size], [F64; 
 
   farthest = (radii.max() else 0.0) + @largest
   var below = [0.0; batch_size], above = [0.0; batch_size]
-  for other in reverse @placed[..@placed.partition_point(each => each.offset < farthest)] {
+  for other in reverse @discs[..@discs.partition_point(each => each.offset < farthest)] {
+    if other.turn >= turn { continue }
     for at in 0..batch_size {
       below[at] = step_below(Core { position: positions[at], radius: radii[at] }, below[at], other)
     }
   }
 
-  for other in @placed[@placed.partition_point(each => each.offset <= -farthest)..] {
+  for other in @discs[@discs.partition_point(each => each.offset <= -farthest)..] {
+    if other.turn >= turn { continue }
     for at in 0..batch_size {
       above[at] = step_above(Core { position: positions[at], radius: radii[at] }, above[at], other)
     }
@@ -98,7 +108,7 @@ pub simd fn Column.look_ahead(self, cores: [Core]) -> ([F64; batch_size], [F64; 
 pub fn Column.free_above(self, core: Core, start: F64) -> F64 {
   farthest = core.radius + @largest
   var above = start
-  for other in @placed[@placed.partition_point(each => start - each.offset >= farthest)..] {
+  for other in @discs[@discs.partition_point(each => start - each.offset >= farthest)..] {
     if other.offset - above >= farthest { break }
     if is_level(core, above, other) { above = step_above(core, above, other) }
   }
@@ -109,7 +119,7 @@ pub fn Column.free_above(self, core: Core, start: F64) -> F64 {
 pub fn Column.free_below(self, core: Core, start: F64) -> F64 {
   farthest = core.radius + @largest
   var below = start
-  for other in reverse @placed[..@placed.partition_point(each => each.offset - start < farthest)] {
+  for other in reverse @discs[..@discs.partition_point(each => each.offset - start < farthest)] {
     if below - other.offset >= farthest { break }
     if is_level(core, below, other) { below = step_below(core, below, other) }
   }
@@ -118,17 +128,17 @@ pub fn Column.free_below(self, core: Core, start: F64) -> F64 {
 }
 
 // This is a quick way to pass over most of a list whose largest disc is far larger than the rest.
-fn is_level(core: Core, offset: F64, other: Placed) -> Bool {
+fn is_level(core: Core, offset: F64, other: Listed) -> Bool {
   (offset - other.offset).abs() < core.radius + other.core.radius
 }
 
 // Moves the offset to just above the other disc, if that's in the way.
-inline fn step_above(core: Core, offset: F64, other: Placed) -> F64 {
-  span = core.blocked_by(other)
+inline fn step_above(core: Core, offset: F64, other: Listed) -> F64 {
+  span = other.blocks(core)
   if core.meets(other.core) & span.takes(offset) { span.high } else { offset }
 }
 
-inline fn step_below(core: Core, offset: F64, other: Placed) -> F64 {
-  span = core.blocked_by(other)
+inline fn step_below(core: Core, offset: F64, other: Listed) -> F64 {
+  span = other.blocks(core)
   if core.meets(other.core) & span.takes(offset) { span.low } else { offset }
 }

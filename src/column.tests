@@ -2,12 +2,10 @@ import random
 
 test "a few of a column's discs shut out just what all of them do" (seed: Int) {
   var rng = random.new(seed)
-  var arrivals = List.filled_by(rng.below(300), turn => Arrival {
+  var arrivals = List.filled_by(rng.below(300), turn => Listed {
     turn,
-    placed: Placed {
-      core: Core { position: 20.0 * rng.normal(), radius: rng.float() },
-      offset: 120.0 * rng.float() - 60.0,
-    },
+    core: Core { position: 20.0 * rng.normal(), radius: rng.float() },
+    offset: 120.0 * rng.float() - 60.0,
   })
 
   var all = Column(), few = Column()

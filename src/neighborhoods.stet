@@ -1,19 +1,13 @@
 // Lists the placed discs that are in the way of those still to come.
 //
-// The discs are divided into neighborhoods, whose members are alike in size and position, and are
-// all from one queue. Each neighborhood lists every placed disc that could reach a member. So a
-// search reads one list, and a large disc costs the small ones nothing unless it's near them. How a
-// queue is divided only affects the speed.
+// The discs are divided into neighborhoods, whose members are alike in size and position. Each
+// neighborhood lists every placed disc that could reach a member. So a search reads one list, and a
+// large disc costs the small ones nothing unless it's near them. How they're divided only affects
+// the speed, which is best where a neighborhood is one whole queue.
 
-import ./column { Arrival, Column }
+import ./column { Column, Listed }
 import ./packing { Core, Placed, Window, closeness, is_shorter }
-import ./queues { Pending, batch_size, exponent_of }
-
-// A core is tiny in its size class if it's at least this many halvings below it.
-const tiny_halvings = 4
-
-// Fewer tiny cores than this in a queue can't make its list long enough to matter.
-const fewest_tiny = 512
+import ./queues { Pending, batch_size }
 
 // Blockers are only worth finding in a list that has this many times as many discs as a row of
 // members would.
@@ -62,7 +56,7 @@ type Neighborhood {
   ahead: Ahead? = none,
   placed: Column = Column(),
   // These are yet to be merged into the placed ones, and are in order of their turns.
-  arrivals: List<Arrival> = [],
+  arrivals: List<Listed> = [],
   // Just enough of the placed ones to shut out the members that were searched for in vain. A large
   // disc among many small ones is usually refused for these, and needn't pass the rest.
   blockers: Column = Column(),
@@ -87,7 +81,6 @@ pub fn Neighborhoods.new(cores: [Core], take pending: List<Pending>, room: F64) 
   claim result.turn_count() == cores.size
 
   pending.retain(each => not is_shorter(room, 2.0 * each.core.radius))
-  refine_classes(edit pending)
   contacts = contacts_of(pending, cores.size)
   pending.retain(each => not each.is_sparse)
   pending.sort_by_int(each => each.class)
@@ -125,29 +118,6 @@ pub fn Neighborhoods.new(cores: [Core], take pending: List<Pending>, room: F64) 
   }
 
   Neighborhoods { all, extents, classes, homes, contacts, room }
-}
-
-// Where a queue has many tiny cores, they get classes of their own, or each would have to pass all
-// the others that its largest can reach.
-fn refine_classes(edit cores: [Pending]) {
-  var tiny_counts = Map<Size, Int>()
-  for each in cores {
-    if not each.is_sparse and halvings_of(each) >= tiny_halvings {
-      tiny_counts.increment(each.queue)
-    }
-  }
-
-  for edit each in cores {
-    halvings = halvings_of(each)
-    if halvings >= tiny_halvings and (tiny_counts.get(each.queue) else 0) >= fewest_tiny {
-      each.class -= halvings - halvings % tiny_halvings
-    }
-  }
-}
-
-// How far below its class a core's size is.
-fn halvings_of(each: Pending) -> i32 {
-  if each.core.radius <= 0.0 { 0 } else { each.class - exponent_of(each.core.radius) }
 }
 
 // Classes share a bit only if their sizes are very far apart, and that only costs time.
@@ -208,7 +178,7 @@ pub fn Neighborhoods.add(edit self, turn: Size, placed: Placed) {
     passed = @extents[class.start..class.end].partition_point(each => position - each.last >= reach)
     for at in class.start + passed..class.end {
       if @extents[at].first - position >= reach { break }
-      @all[at].arrivals.push(Arrival { turn, placed })
+      @all[at].arrivals.push(Listed { turn, core: placed.core, offset: placed.offset })
     }
   }
 }
@@ -235,7 +205,7 @@ pub fn Neighborhoods.nearest_free(
   slimmer = Core { ..core, radius: core.radius - 10.0 * closeness * @room }
   if home.blockers.shuts_out(slimmer, window) { return none }
 
-  nearest = home.search(turn, batch_turn, slot, window)
+  nearest = home.search(batch_turn, slot, window)
   if nearest is none
       and slot >= home.next_plug
       and F64(home.placed.size()) * 2.0 * core.radius > long_list * @room {
@@ -246,13 +216,7 @@ pub fn Neighborhoods.nearest_free(
   nearest
 }
 
-fn Neighborhood.search(
-  edit self,
-  turn: Size,
-  batch_turn: Size,
-  slot: Size,
-  window: Window,
-) -> F64? {
+fn Neighborhood.search(edit self, batch_turn: Size, slot: Size, window: Window) -> F64? {
   require slot < @members.size
 
   claim @members.size == old @members.size
@@ -261,7 +225,7 @@ fn Neighborhood.search(
   (below, above) = (min(taken_below, window.highest), max(taken_above, window.lowest))
   if window.nearer(below, above) is none { return none }
 
-  @merge_arrivals(turn)
+  @merge_arrivals()
   core = @members[slot]
   window.nearer(@placed.free_below(core, below), @placed.free_above(core, above))
 }
@@ -279,15 +243,13 @@ fn Neighborhood.taken_before(edit self, batch_turn: Size, slot: Size) -> (F64, F
     return (ahead.below[slot - ahead.first_slot], ahead.above[slot - ahead.first_slot])
   }
 
-  @merge_arrivals(batch_turn)
-  (below, above) = @placed.look_ahead(@members[slot..])
+  @merge_arrivals()
+  (below, above) = @placed.look_ahead(@members[slot..], batch_turn)
   @ahead = Ahead { batch_turn, first_slot: slot, below, above }
   (below[0], above[0])
 }
 
-// Merges in those that were placed before the turn.
-fn Neighborhood.merge_arrivals(edit self, turn: Size) {
-  count = @arrivals.partition_point(each => each.turn < turn)
-  @placed.merge(edit @arrivals[..count])
-  @arrivals.remove_range(0, count)
+fn Neighborhood.merge_arrivals(edit self) {
+  @placed.merge(edit @arrivals)
+  @arrivals.clear()
 }

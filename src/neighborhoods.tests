@@ -131,3 +131,16 @@ test "large discs among a great many tiny ones go where a plain search puts them
 
   expect_plain_packing(discs, 90.0, 0.0)
 }
+
+// There are enough size classes for the specks among them to share lists. The smallest is still far
+// larger than what the plain search allows for rounding.
+test "discs of three dozen sizes go where a plain search puts them" {
+  var rng = random.new(each(1, 2))
+  discs = List.filled_by(600, _ => Disc {
+    position: 3.0 * F64(rng.below(6)),
+    radius: 8.0 * F64(0.5).powi(min(rng.below(80), 35)),
+    priority: rng.float(),
+  })
+
+  expect_plain_packing(discs, 30.0, 0.0)
+}

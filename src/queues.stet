@@ -9,7 +9,7 @@ import sorted
 import ./packing { Core }
 
 // Fewer members than this aren't worth a queue of their own.
-const fewest_members = 48
+pub const fewest_members = 48
 
 // This many suit the processor's vectors.
 pub const batch_size = 8
@@ -21,15 +21,17 @@ pub const turns_ahead = 8
 pub data Pending {
   turn: Size,
   core: Core,
-  class: i32 = 0,
+  class: i16 = 0,
   queue: Size = 0,
   is_sparse: Bool = false,
 }
 
-pub type Queues { all: List<Queue>, seats: List<Seat> }
+pub type Queues { all: List<Queue>, seats: List<Seat>, classes: Size }
   claim every seat in @seats { seat.queue < @all.size }
 
 pub spec fn Queues.turn_count(self) -> Int { @seats.size }
+
+pub fn Queues.class_count(self) -> Size { @classes }
 
 // A queue's seats are numbered in order of their turns.
 data Seat { queue: Size, number: Size = 0 }
@@ -57,7 +59,7 @@ pub fn Queues.new(edit cores: [Pending], room: F64) -> Queues {
   var radii = cores.map(each => each.core.radius)
   sorted.select_nth(edit radii, cores.size / 2, (a, b) => a < b)
   typical = radii[cores.size / 2]
-  var classes = Map<i32, Filling>()
+  var classes = Map<i16, Filling>()
   for edit each in cores {
     each.class = size_class(each.core, typical, room)
     edit class = classes.get_or_insert(each.class, Filling { radius: each.core.radius })
@@ -82,7 +84,7 @@ pub fn Queues.new(edit cores: [Pending], room: F64) -> Queues {
     all[seat.queue].seat_count += 1
   }
 
-  Queues { all, seats }
+  Queues { all, seats, classes: classes.size }
 }
 
 // A group of cores up to this radius has no place for one that's this far from its first.
@@ -93,13 +95,13 @@ pub fn is_full(count: Int, distance: F64, radius: F64) -> Bool {
 // There's a class for each power of two. Each class adds to the cost of placing a disc, so all that
 // are smaller than typical share one, and so do all that are far too large for the room. Cores with
 // no area have their own, since they never block each other however many there are.
-fn size_class(core: Core, typical: F64, room: F64) -> i32 {
+fn size_class(core: Core, typical: F64, room: F64) -> i16 {
   if core.radius <= 0.0 { return -1 }
   exponent_of(min(max(core.radius, typical), room))
 }
 
 // This is 1 more for each doubling of a positive length.
-pub fn exponent_of(length: F64) -> i32 { i32(length.bits() >> 52) }
+pub fn exponent_of(length: F64) -> i16 { i16(length.bits() >> 52) }
 
 // Returns the offset that the search finds, which is given the turn in which its batch began.
 pub fn Queues.search(edit self, turn: Size, core: Core, search: fn(Size) -> F64?) -> F64? {

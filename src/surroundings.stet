@@ -3,6 +3,7 @@
 import ./neighborhoods { Neighborhoods }
 import ./packing { Core, Placed, Window, sort_key }
 import ./queues { Pending, Queues }
+import ./regrouping
 import ./row { Row }
 
 pub type Surroundings { queues: Queues, row: Row?, neighborhoods: Neighborhoods }
@@ -22,6 +23,7 @@ pub fn Surroundings.new(cores: [Core], room: F64) -> Surroundings {
   var by_position = turns.map(((_, turn)) => Pending { turn, core: cores[turn] })
   all_queues = Queues(edit by_position, room)
   whole_row: Row? = if row.is_worthwhile(by_position) { Row(edit by_position) } else { none }
+  regrouping.regroup(edit by_position, all_queues.class_count())
   Surroundings {
     queues: all_queues,
     row: whole_row,

@@ -18,6 +18,7 @@ type Mix =
   | four_powers_of_ten
   | fifteen_powers_of_ten
   | growing
+  | three_hundred_powers_of_ten
 
 type Order = shuffled | largest_first | smallest_first | backward | few_chosen
 
@@ -42,6 +43,7 @@ fn radius_of(mix: Mix, index: Int, edit rng: random.Rng) -> F64 {
     :four_powers_of_ten => spread_over(4.0, edit rng)
     :fifteen_powers_of_ten => spread_over(15.0, edit rng)
     :growing => 0.05 * F64(2000.0).pow(F64(index) / F64(count))
+    :three_hundred_powers_of_ten => spread_over(300.0, edit rng)
   }
 }
 

@@ -47,3 +47,8 @@ test "so are dots of many sizes" {
   expect checksum_of(10_000, 600, [0.0, 0.01, 0.1, 0.3, 0.3, 1.0, 3.0, 10.0, 99.0], 70.0)
     == 0x89ca_1d32_9ed0_ed28
 }
+
+test "so are dots of more sizes than get lists of their own" {
+  radii = List.filled_by(120, i => 20.0 * F64(0.5).powi(i)) + List.filled(30, 0.03)
+  expect checksum_of(10_000, 100, radii, 70.0) == 0xd839_007d_cffc_a400
+}
