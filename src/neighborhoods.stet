@@ -6,6 +6,7 @@
 // the speed, which is best where a neighborhood is one whole queue.
 
 import ./column { Column, Listed }
+import ./contacts
 import ./packing { Core, Placed, Window, closeness, is_shorter }
 import ./queues { Pending, batch_size }
 
@@ -22,8 +23,7 @@ pub type Neighborhoods {
   // Each neighborhood has one. They're kept apart so that they're quick to search.
   extents: List<Extent>,
   classes: List<SizeClass>,
-  // For each turn, these are the core's home unless it's sparse, and the classes that it could
-  // meet.
+  // For each turn, these are the core's home, and the bits of the classes that it could meet.
   homes: List<Home?>,
   contacts: List<u64>,
   room: F64,
@@ -61,7 +61,7 @@ type Neighborhood {
   // disc among many small ones is usually refused for these, and needn't pass the rest.
   blockers: Column = Column(),
   // No more are looked for until this slot.
-  next_plug: Size = 0,
+  next_plug: Int = 0,
 }
 
 // For a few members from the first slot on, every offset between below and above was taken when
@@ -74,14 +74,14 @@ data Ahead {
 }
 
 // The cores are in order of their turns, and those that are pending are the same in order of
-// position. Sparse ones are left out.
+// position. Those that are sparse, or wider than the room, get no home.
 pub fn Neighborhoods.new(cores: [Core], take pending: List<Pending>, room: F64) -> Neighborhoods {
   proved require every each in pending { each.turn < cores.size }
 
   claim result.turn_count() == cores.size
 
   pending.retain(each => not is_shorter(room, 2.0 * each.core.radius))
-  contacts = contacts_of(pending, cores.size)
+  all_contacts = contacts.of_turns(pending, cores.size)
   pending.retain(each => not each.is_sparse)
   pending.sort_by_int(each => each.class)
 
@@ -90,24 +90,13 @@ pub fn Neighborhoods.new(cores: [Core], take pending: List<Pending>, room: F64) 
   for alike in pending.chunks_by(each => each.class) {
     radius = alike.map(each => each.core.radius).max() else continue
     start = extents.size
-    for queue in alike.chunks_by(each => each.queue) {
-      var count = 0
-      for Pending { turn, core, .. } in queue {
-        if count > 0
-            and edit extents.last() is some(open)
-            and not queues.is_full(count, core.position - open.first, radius) {
-          open.last = core.position
-          count += 1
-        } else {
-          extents.push(Extent { first: core.position, last: core.position })
-          count = 1
-        }
-
-        homes[turn] = Home { neighborhood: extents.size - 1 }
-      }
-    }
-
-    classes.push(SizeClass { bit: 1 << bit_of(alike[0]), radius, start, end: extents.size })
+    divide(alike, radius, edit extents, edit homes)
+    classes.push(SizeClass {
+      bit: 1 << contacts.bit_of(alike[0]),
+      radius,
+      start,
+      end: extents.size,
+    })
   }
 
   var all = List.filled(extents.size, Neighborhood {})
@@ -117,51 +106,37 @@ pub fn Neighborhoods.new(cores: [Core], take pending: List<Pending>, room: F64) 
     all[home.neighborhood].members.push(cores[turn])
   }
 
-  Neighborhoods { all, extents, classes, homes, contacts, room }
+  Neighborhoods { all, extents, classes, homes, contacts: all_contacts, room }
 }
 
-// Classes share a bit only if their sizes are very far apart, and that only costs time.
-fn bit_of(each: Pending) -> Int { Int(each.class).floor_mod(64) }
+// Gives homes to the cores of one size class, in new neighborhoods that each keep to one queue.
+fn divide(alike: [Pending], radius: F64, edit extents: List<Extent>, edit homes: [Home?]) {
+  proved require every each in alike { each.turn < homes.size }
+  proved require are_among(homes, extents.size)
 
-// Returns, for each turn, the bits of the classes that have a member which the core could meet. A
-// rare size's neighborhood is long, and this keeps it from listing all that's between its members.
-fn contacts_of(by_position: [Pending], turn_count: Size) -> List<u64> {
-  proved require every each in by_position { each.turn < turn_count }
+  claim extents.size >= old extents.size and are_among(homes, extents.size)
 
-  claim result.size == turn_count
+  var count = 0
+  for at, Pending { turn, core, queue, .. } in alike {
+    if at > 0
+        and alike[at - 1].queue == queue
+        and edit extents.last() is some(open)
+        and not queues.is_full(count, core.position - open.first, radius) {
+      open.last = core.position
+      count += 1
+    } else {
+      extents.push(Extent { first: core.position, last: core.position })
+      count = 1
+    }
 
-  var reaches = Reaches {}
-  lower = by_position.map(each => reaches.pass(each, each.core.start(), each.core.end()))
-
-  var contacts = List.filled(turn_count, u64(0))
-  reaches = Reaches {}
-  for at, each in reverse by_position {
-    contacts[each.turn] = lower[at] | reaches.pass(each, -each.core.end(), -each.core.start())
+    homes[turn] = Home { neighborhood: extents.size - 1 }
   }
-
-  contacts
 }
 
-// For each bit that a sweep along the axis has seen, how far ahead its members have reached.
-type Reaches { seen: u64 = 0, ends: [F64; 64] = [-F64.infinity(); 64] }
-
-// Returns the bits that have reached the core's start. Rounding can make two edges equal but never
-// swaps them, so an equal edge counts.
-fn Reaches.pass(edit self, each: Pending, start: F64, end: F64) -> u64 {
-  var reached: u64 = 0, left = @seen
-  while left != 0 {
-    bit = left.trailing_zeros()
-    reached |= u64(@ends[bit] >= start) << bit
-    left &= left - 1
+spec fn are_among(homes: [Home?], count: Int) -> Bool {
+  every entry in homes {
+    if entry is some(home) { home.neighborhood < count }
   }
-
-  own = bit_of(each)
-  if not each.is_sparse and end > @ends[own] {
-    @seen |= 1 << own
-    @ends[own] = end
-  }
-
-  reached
 }
 
 pub fn Neighborhoods.add(edit self, turn: Size, placed: Placed) {
@@ -169,10 +144,10 @@ pub fn Neighborhoods.add(edit self, turn: Size, placed: Placed) {
 
   claim @turn_count() == (old self).turn_count()
 
-  (position, contacts) = (placed.core.position, @contacts[turn])
+  (position, bits) = (placed.core.position, @contacts[turn])
   for class in @classes {
     reach = class.radius + placed.core.radius
-    if contacts & class.bit == 0 or reach <= 0.0 { continue }
+    if bits & class.bit == 0 or reach <= 0.0 { continue }
 
     // These compare distances and not edges, as Core.meets does, so rounding can't hide a disc.
     passed = @extents[class.start..class.end].partition_point(each => position - each.last >= reach)

@@ -26,6 +26,11 @@ pub data Pending {
   is_sparse: Bool = false,
 }
 
+// Each one's turn is an index into a list as long as theirs.
+pub spec fn have_turns(cores: [Pending]) -> Bool {
+  every each in cores { each.turn < cores.size }
+}
+
 pub type Queues { all: List<Queue>, seats: List<Seat>, classes: Size }
   claim every seat in @seats { seat.queue < @all.size }
 
@@ -40,7 +45,7 @@ type Queue {
   seat_count: Size = 0,
   // The latest batch began in this turn, and has the seats up to this one.
   batch_turn: Size = 0,
-  batch_end: Size = 0,
+  batch_end: Int = 0,
   // The latest member that was searched for in vain.
   refused: Core? = none,
 }
@@ -51,10 +56,10 @@ type Filling { radius: F64, queue: Size = 0, first: F64 = 0.0, count: Size = 0 }
 // Gives each core its size class and its queue. They have to be in order of position.
 pub fn Queues.new(edit cores: [Pending], room: F64) -> Queues {
   require not cores.is_empty()
-  proved require every each in cores { each.turn < cores.size }
+  proved require have_turns(cores)
 
   claim result.turn_count() == cores.size
-  claim every each in cores { each.turn < cores.size }
+  claim have_turns(cores)
 
   var radii = cores.map(each => each.core.radius)
   sorted.select_nth(edit radii, cores.size / 2, (a, b) => a < b)
@@ -103,8 +108,8 @@ fn size_class(core: Core, typical: F64, room: F64) -> i16 {
 // This is 1 more for each doubling of a positive length.
 pub fn exponent_of(length: F64) -> i16 { i16(length.bits() >> 52) }
 
-// Returns the offset that the search finds, which is given the turn in which its batch began.
-pub fn Queues.search(edit self, turn: Size, core: Core, search: fn(Size) -> F64?) -> F64? {
+// Returns the turn in which the core's batch began, or none if it's known to have no place.
+pub fn Queues.call(edit self, turn: Size, core: Core) -> Size? {
   proved require turn < @turn_count()
 
   claim @turn_count() == (old self).turn_count()
@@ -122,9 +127,16 @@ pub fn Queues.search(edit self, turn: Size, core: Core, search: fn(Size) -> F64?
     (queue.batch_turn, queue.batch_end) = (turn, seat.number + batch_size)
   }
 
-  nearest = search(queue.batch_turn)
-  if nearest is none { queue.refused = core }
-  nearest
+  queue.batch_turn
+}
+
+// Notes that the core was searched for in vain.
+pub fn Queues.refuse(edit self, turn: Size, core: Core) {
+  proved require turn < @turn_count()
+
+  claim @turn_count() == (old self).turn_count()
+
+  @all[@seats[turn].queue].refused = core
 }
 
 fn contains(outer: Core, inner: Core) -> Bool {

@@ -4,7 +4,7 @@
 // - If a queue has many tiny cores, each would have to pass all that the queue's largest can reach.
 // - If there are very many classes, each class of specks would need a copy of the same list.
 
-import ./queues { Pending, exponent_of, fewest_members }
+import ./queues { Pending, exponent_of, fewest_members, have_turns }
 
 // A coarse class spans this many halvings, and a core is tiny if it's this many below its class.
 const halvings = 4
@@ -17,7 +17,9 @@ const most_classes = 32
 
 // The cores have to be in order of position.
 pub fn regroup(edit cores: [Pending], class_count: Size) {
-  claim every at in 0..cores.size { cores[at].turn == (old cores)[at].turn }
+  proved require have_turns(cores)
+
+  claim have_turns(cores)
 
   var tiny_counts = Map<Size, Int>()
   for each in cores {

@@ -2,7 +2,7 @@
 // nearby. Along a sparse axis, that's several times as quick as keeping lists.
 
 import ./packing { Blocked, Core, Placed, Window }
-import ./queues { Pending, turns_ahead }
+import ./queues { Pending, have_turns, turns_ahead }
 
 // A disc is sparse if it takes no more steps than this, each way, to find all that it could meet.
 const most_steps = 24
@@ -50,9 +50,10 @@ pub fn is_worthwhile(cores: [Pending]) -> Bool {
 
 // The cores are in order of position.
 pub fn Row.new(edit cores: [Pending]) -> Row {
-  proved require every each in cores { each.turn < cores.size }
+  proved require have_turns(cores)
 
   claim result.turn_count() == cores.size
+  claim have_turns(cores)
 
   var spots = cores.map(each => Spot { core: each.core })
   for index in 0..spots.size {

@@ -38,13 +38,17 @@ pub fn Surroundings.add_nearest(edit self, turn: Size, core: Core, window: Windo
 
   claim @turn_count() == (old self).turn_count()
 
-  offset = try @queues.search(turn, core, batch_turn => {
-    if not @neighborhoods.has_member(turn) and edit @row is some(whole_row) {
-      whole_row.nearest_free(turn, batch_turn, core, window)
-    } else {
-      @neighborhoods.nearest_free(turn, batch_turn, core, window)
-    }
-  })
+  batch_turn = try @queues.call(turn, core)
+  nearest = if not @neighborhoods.has_member(turn) and edit @row is some(whole_row) {
+    whole_row.nearest_free(turn, batch_turn, core, window)
+  } else {
+    @neighborhoods.nearest_free(turn, batch_turn, core, window)
+  }
+
+  offset = nearest else {
+    @queues.refuse(turn, core)
+    return none
+  }
 
   if edit @row is some(whole_row) { whole_row.add(turn, offset) }
   @neighborhoods.add(turn, Placed { core, offset })
