@@ -1,6 +1,6 @@
 // A list of placed discs, which a search passes along to find a free offset.
 
-import ./packing { Blocked, Core, Placed, Window }
+import ./packing { Blocked, Core, Placed, Window, closeness }
 import ./queues { batch_size }
 
 // The discs are in order of their offsets, and equal ones in the order that they came. None has a
@@ -110,7 +110,7 @@ pub fn Column.free_above(self, core: Core, start: F64) -> F64 {
   var above = start
   for other in @discs[@discs.partition_point(each => start - each.offset >= farthest)..] {
     if other.offset - above >= farthest { break }
-    if is_level(core, above, other) { above = step_above(core, above, other) }
+    if may_overlap(core, above, other) { above = step_above(core, above, other) }
   }
 
   above
@@ -121,15 +121,17 @@ pub fn Column.free_below(self, core: Core, start: F64) -> F64 {
   var below = start
   for other in reverse @discs[..@discs.partition_point(each => each.offset - start < farthest)] {
     if below - other.offset >= farthest { break }
-    if is_level(core, below, other) { below = step_below(core, below, other) }
+    if may_overlap(core, below, other) { below = step_below(core, below, other) }
   }
 
   below
 }
 
-// This is a quick way to pass over most of a list whose largest disc is far larger than the rest.
-fn is_level(core: Core, offset: F64, other: Listed) -> Bool {
-  (offset - other.offset).abs() < core.radius + other.core.radius
+// This is a quick way to pass over most of a list, with no square root. It errs toward true.
+fn may_overlap(core: Core, offset: F64, other: Listed) -> Bool {
+  reach = core.radius + other.core.radius
+  (along, across) = (core.position - other.core.position, offset - other.offset)
+  across * across <= (reach - along) * (reach + along) * (1.0 + closeness)
 }
 
 // Moves the offset to just above the other disc, if that's in the way.

@@ -10,7 +10,7 @@ import ./queues { Pending, exponent_of, fewest_members, have_turns }
 const halvings = 4
 
 // Fewer tiny cores than this in a queue can't make its list long enough to matter.
-const fewest_tiny = 512
+const fewest_tiny = 96
 
 // Up to this many classes cost less than mixing queues in one list, which breaks up their batches.
 const most_classes = 32

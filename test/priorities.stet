@@ -98,6 +98,14 @@ fn main() {
   if drawn != (40_079, 40_106) { panic("{drawn} dots are drawn") }
   _ = run_two_sizes(1_000_000, 40.0, 0.2)
 
+  // Each large dot covers a few hundred small ones, all of which are placed before it.
+  small_first = List.filled_by(100_000, i => {
+    radius = if i % 5 < 3 { 100.0 } else { 0.1 }
+    Observation { position: 0.1 * F64(i), radius, priority: -radius }
+  })
+
+  _ = compare("two sizes, the smallest first", small_first, 400.0)
+
   run_long_axis(100_000)
   run_long_axis(1_000_000)
 }
