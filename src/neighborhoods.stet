@@ -88,6 +88,9 @@ pub fn Neighborhoods.new(cores: [Core], take pending: List<Pending>, room: F64) 
   var extents = List<Extent>(), classes = List<SizeClass>()
   var homes: List<Home?> = List.filled(cores.size, none)
   for alike in pending.chunks_by(each => each.class) {
+    invariant every class in classes { class.start <= class.end <= extents.size }
+    invariant homes.size == cores.size and are_among(homes, extents.size)
+
     radius = alike.map(each => each.core.radius).max() else continue
     start = extents.size
     divide(alike, radius, edit extents, edit homes)
@@ -99,13 +102,7 @@ pub fn Neighborhoods.new(cores: [Core], take pending: List<Pending>, room: F64) 
     })
   }
 
-  var all = List.filled(extents.size, Neighborhood {})
-  for turn, edit entry in homes {
-    edit home = entry else continue
-    home.slot = all[home.neighborhood].members.size
-    all[home.neighborhood].members.push(cores[turn])
-  }
-
+  all = move_in(cores, edit homes, extents.size)
   Neighborhoods { all, extents, classes, homes, contacts: all_contacts, room }
 }
 
@@ -131,6 +128,30 @@ fn divide(alike: [Pending], radius: F64, edit extents: List<Extent>, edit homes:
 
     homes[turn] = Home { neighborhood: extents.size - 1 }
   }
+}
+
+// Makes the neighborhoods, and gives each core that has a home its slot there.
+fn move_in(cores: [Core], edit homes: [Home?], count: Size) -> List<Neighborhood> {
+  proved require homes.size == cores.size and are_among(homes, count)
+
+  claim result.size == count
+  claim every entry in homes {
+    if entry is some(home) { home.is_in(result) }
+  }
+
+  var all = List.filled(count, Neighborhood {})
+  for turn in 0..homes.size {
+    invariant all.size == count and are_among(homes, count)
+    invariant every entry in homes[..turn] {
+      if entry is some(home) { home.is_in(all) }
+    }
+
+    Home { neighborhood, .. } = homes[turn] else continue
+    homes[turn] = Home { neighborhood, slot: all[neighborhood].members.size }
+    all[neighborhood].members.push(cores[turn])
+  }
+
+  all
 }
 
 spec fn are_among(homes: [Home?], count: Int) -> Bool {

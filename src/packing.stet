@@ -70,6 +70,7 @@ fn place(
   for turn, disc in order {
     invariant obstacles.has_turns(order.size)
 
+    // It would pass the limit wherever it went, and the surroundings keep no list for it.
     if is_shorter(limit, 2.0 * disc.radius) { break }
 
     window = Window {

@@ -71,8 +71,13 @@ pub fn Queues.new(edit cores: [Pending], room: F64) -> Queues {
     class.radius = max(class.radius, each.core.radius)
   }
 
-  var all = List<Queue>(), seats = List.filled(cores.size, Seat { queue: 0 })
-  for edit each in cores {
+  // Queue 0 has no members, and stands for none.
+  var all = List.filled(1, Queue {}), seats = List.filled(cores.size, Seat { queue: 0 })
+  for at, edit each in cores {
+    invariant all.size > 0 and every seat in seats { seat.queue < all.size }
+    invariant every _, open in classes { open.queue < all.size and open.count <= at }
+    invariant every queue in all { queue.seat_count == 0 }
+
     edit open = classes.get_or_insert(each.class, Filling { radius: each.core.radius })
     if open.count == 0 or is_full(open.count, each.core.position - open.first, open.radius) {
       open = Filling { ..open, queue: all.size, first: each.core.position, count: 0 }
@@ -84,7 +89,9 @@ pub fn Queues.new(edit cores: [Pending], room: F64) -> Queues {
     seats[each.turn].queue = open.queue
   }
 
-  for edit seat in seats {
+  for at, edit seat in seats {
+    invariant every queue in all { queue.seat_count <= at }
+
     seat.number = all[seat.queue].seat_count
     all[seat.queue].seat_count += 1
   }

@@ -18,9 +18,7 @@ pub fn Surroundings.new(cores: [Core], room: F64) -> Surroundings {
 
   claim result.turn_count() == cores.size
 
-  var turns = List.filled_by(cores.size, turn => (sort_key(cores[turn].position), Size(turn)))
-  turns.sort_by_int(((key, _)) => key)
-  var by_position = turns.map(((_, turn)) => Pending { turn, core: cores[turn] })
+  var by_position = sorted_by_position(cores)
   all_queues = Queues(edit by_position, room)
   whole_row: Row? = if row.is_worthwhile(by_position) { Row(edit by_position) } else { none }
   regrouping.regroup(edit by_position, all_queues.class_count())
@@ -29,6 +27,15 @@ pub fn Surroundings.new(cores: [Core], room: F64) -> Surroundings {
     row: whole_row,
     neighborhoods: Neighborhoods(cores, by_position, room),
   }
+}
+
+fn sorted_by_position(cores: [Core]) -> List<Pending> {
+  claim result.size == cores.size and queues.have_turns(result)
+
+  var turns = List.filled_by(cores.size, turn => (sort_key(cores[turn].position), Size(turn)))
+  turns.sort_by_int(((key, _)) => key)
+  prove every entry in turns { entry.1 < cores.size }
+  turns.map(((_, turn)) => Pending { turn, core: cores[turn] })
 }
 
 // Puts the core at the free offset in the window that's nearest to the center line, if there is
