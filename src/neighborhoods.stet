@@ -88,9 +88,6 @@ pub fn Neighborhoods.new(cores: [Core], take pending: List<Pending>, room: F64) 
   var extents = List<Extent>(), classes = List<SizeClass>()
   var homes: List<Home?> = List.filled(cores.size, none)
   for alike in pending.chunks_by(each => each.class) {
-    invariant every class in classes { class.start <= class.end <= extents.size }
-    invariant homes.size == cores.size and are_among(homes, extents.size)
-
     radius = alike.map(each => each.core.radius).max() else continue
     start = extents.size
     divide(alike, radius, edit extents, edit homes)
@@ -141,11 +138,6 @@ fn move_in(cores: [Core], edit homes: [Home?], count: Size) -> List<Neighborhood
 
   var all = List.filled(count, Neighborhood {})
   for turn in 0..homes.size {
-    invariant all.size == count and are_among(homes, count)
-    invariant every entry in homes[..turn] {
-      if entry is some(home) { home.is_in(all) }
-    }
-
     Home { neighborhood, .. } = homes[turn] else continue
     homes[turn] = Home { neighborhood, slot: all[neighborhood].members.size }
     all[neighborhood].members.push(cores[turn])

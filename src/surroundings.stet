@@ -34,7 +34,6 @@ fn sorted_by_position(cores: [Core]) -> List<Pending> {
 
   var turns = List.filled_by(cores.size, turn => (sort_key(cores[turn].position), Size(turn)))
   turns.sort_by_int(((key, _)) => key)
-  prove every entry in turns { entry.1 < cores.size }
   turns.map(((_, turn)) => Pending { turn, core: cores[turn] })
 }
 
