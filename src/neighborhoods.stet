@@ -14,8 +14,8 @@ import ./queues { Pending, batch_size }
 // members would.
 const long_list = 32.0
 
-// Finding blockers costs several searches, and may help no later member, so it's done for only one
-// in this many.
+// Finding blockers costs several searches, and may help no later member, so it's done for at most
+// one member in this many.
 const plug_interval = 32
 
 pub type Neighborhoods {
@@ -174,7 +174,7 @@ pub fn Neighborhoods.add(edit self, turn: Size, placed: Placed) {
 pub fn Neighborhoods.has_member(self, turn: Size) -> Bool { @homes.get(turn) is some(some(_)) }
 
 // Returns the free offset in the window that's nearest to the center line, if there is one. The
-// core mustn't be sparse.
+// core mustn't be sparse. Any other that has no home is too wide for the room.
 pub fn Neighborhoods.nearest_free(
   edit self,
   turn: Size,

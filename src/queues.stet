@@ -17,7 +17,8 @@ pub const batch_size = 8
 // What a disc will need is fetched from memory this many turns before its own.
 pub const turns_ahead = 8
 
-// A core that has yet to be placed. Its turn is its index in the placing order.
+// A core that has yet to be placed. Its turn is its index in the placing order. The queues fill in
+// its class and its queue, and the row says if it's sparse.
 pub data Pending {
   turn: Size,
   core: Core,

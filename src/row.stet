@@ -48,7 +48,7 @@ pub fn is_worthwhile(cores: [Pending]) -> Bool {
   crowded <= cores.size / 4
 }
 
-// The cores are in order of position.
+// Marks the cores that are sparse. They have to be in order of position.
 pub fn Row.new(edit cores: [Pending]) -> Row {
   proved require have_turns(cores)
 

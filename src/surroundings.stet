@@ -1,4 +1,8 @@
 // Finds free places for discs that come in any order along the axis, as priorities make them.
+//
+// A disc that meets only a few others is sparse, and finds them in the row. Any other reads its
+// neighborhood's list. Both give the same answer, to the bit, since the queues set the order in
+// which a search passes what's in its way.
 
 import ./neighborhoods { Neighborhoods }
 import ./packing { Core, Placed, Window, sort_key }
