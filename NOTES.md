@@ -1,7 +1,7 @@
 # Notes
 
 ## Open questions
-None.
+- Does the second exception to rule 15 cover every plot whose smallest dots go first? README.md gave it for plots that then draw far more dots side by side. But if the radii are spread evenly over 15 or more powers of ten, that order can take up to 16 times as long and draw no more. For now that's counted as part of the exception, and README.md says so.
 
 ## Rules that must always hold
 1. My dot is drawn at exactly the position that I gave it.
@@ -18,6 +18,7 @@ None.
 12. A least width that's in range never makes the call fail.
 13. A least width never shrinks or withholds dots that fit. Rule 3 comes first, so a band may be narrower than I asked.
 14. A category whose smallest dot fits beside markers of half their full size has at least one dot drawn.
+15. Whatever the sizes of my dots, priorities take at most ten times as long as none. README.md gives the two exceptions: priorities that make the dots shrink, and putting the smallest first.
 
 ## Other rules
 - The caller states the tolerance, which is 0 otherwise. The package adds a billionth of the width for rounding, even in a vast width. So in a width of 1e18, ties of radius 5 are all drawn in one place.
@@ -44,7 +45,6 @@ None.
 - An observation is *alone* if, along the value axis, the clear gap between its dot and each other dot of its category, drawn or withheld, is at least the diameter of that band's markers. The dots are taken at the layout's scale. It may reach into the lane, and sits as near to the center line as the band allows.
 - Nothing else moves for a dot that's alone. The bands, the lane, the center line and the other dots are where they'd be if it had to keep out of the lane, even if no marker is then left. The outline follows it into the lane, so may pass under a marker.
 - A dot that's too large for its band is withheld like any other.
-- A plot in which every observation has its own priority should take at most ten times as long as with none, even if a few dots are far larger than the rest. It may take longer if its priorities make the dots shrink, or put far more of them side by side.
 - A radius may be 0. An empty category has no dots and no outline, and its band has no width unless there's some to spare or a least width.
 - Categories are the same only if their names are the same bytes. One that's listed twice gets one band.
 - The width has to be at least 1e-100, and no number may be beyond 1e100, because lengths are squared.
