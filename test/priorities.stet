@@ -63,6 +63,13 @@ fn check_highest_drawn(observations: [Observation], layout: Layout) {
 }
 
 fn main() {
+  // test/million.sh asks for these, which take a minute in a development build.
+  if Env.args().first() is some("million") {
+    _ = run_two_sizes(1_000_000, 40.0, 0.2)
+    run_long_axis(1_000_000)
+    return
+  }
+
   crowd = List.filled_by(100_000, i => Observation {
     position: F64(i % 8000) / 10.0,
     radius: 3.0,
@@ -96,7 +103,6 @@ fn main() {
 
   drawn = run_two_sizes(100_000, 100.0, 0.1)
   if drawn != (40_079, 40_106) { panic("{drawn} dots are drawn") }
-  _ = run_two_sizes(1_000_000, 40.0, 0.2)
 
   // Each large dot covers a few hundred small ones, all of which are placed before it.
   small_first = List.filled_by(100_000, i => {
@@ -107,5 +113,4 @@ fn main() {
   _ = compare("two sizes, the smallest first", small_first, 400.0)
 
   run_long_axis(100_000)
-  run_long_axis(1_000_000)
 }
