@@ -100,7 +100,7 @@ for edit each in observations { each.priority = rng.float() }
 
 With a priority for every observation, most large plots take one to four times as long as with none, whatever the sizes of the dots (test/priorities.stet and bench/sizes.stet). Two kinds can take over ten times as long, because the priorities change what there is to do:
 - A plot that only just fits with no priorities, and has to shrink with them, is packed about ten times to find its scale. Those that we timed took 4 to 16 times as long.
-- Putting the smallest dots first can draw hundreds of times as many side by side. With 100,000 ties of mixed sizes that took 4 times as long, 30 times with a tolerance as large as a typical radius, and 130 times with radii over 15 powers of ten. That order also makes each large dot pass every speck beneath it, even if no more are drawn. That took up to 9 times as long with log-normal radii, and up to 16 times with radii that are spread evenly over 15 or more powers of ten.
+- Putting the smallest dots first can take that long only if it draws far more dots side by side, or if the radii span 15 or more powers of ten. Where it drew hundreds of times as many, 100,000 ties of mixed sizes took 4 times as long, 30 times with a tolerance as large as a typical radius, and 130 times with radii over 15 powers of ten. Where it drew no more, radii that were spread evenly over 15 or more powers of ten took up to 16 times as long, and log-normal ones up to 9 times.
 
 These times are for what `stet build` makes. In a development build, as from `stet run`, the ratios can be up to three times as high.
 
