@@ -1,13 +1,5 @@
-fn tied(count: Size, category: Str = "", position: F64 = 0.0) -> List<Observation> {
-  List.filled(count, Observation { position, radius: 5.0, category })
-}
-
-fn ranked(position: F64, priority: F64, category: Str = "") -> Observation {
-  Observation { position, radius: 5.0, category, priority }
-}
-
-fn observations_at(positions: [F64], radius: F64) -> List<Observation> {
-  positions.map(position => Observation { position, radius })
+import ./tests/helpers {
+  acrosses_of, bands_of, observations_at, only_swarm, ranked, tied, widths_of,
 }
 
 // Observation i is at i mod the period.
@@ -15,18 +7,8 @@ fn cycling(count: Size, period: Int, category: Str) -> List<Observation> {
   List.filled_by(count, i => Observation { position: F64(i % period), radius: 4.0, category })
 }
 
-fn widths_of(layout: Layout) -> List<F64> { layout.swarms.map(swarm => swarm.band.width()) }
-
-fn acrosses_of(layout: Layout) -> List<F64> {
-  layout.swarms.flat_map(swarm => swarm.dots.map(dot => dot.across))
-}
-
-fn bands_of(layout: Layout) -> List<(F64, F64)> {
-  layout.swarms.map(swarm => (swarm.band.low, swarm.band.high))
-}
-
 test "one category spreads out from the middle of the width" {
-  [swarm] = lay_out(tied(3, position: 42.0), 100.0).swarms else panic("there's one category")
+  swarm = only_swarm(lay_out(tied(3, position: 42.0), 100.0))
   expect swarm.center_line == 50.0
   expect swarm.dots == [
     Dot { observation: 0, position: 42.0, across: 50.0, radius: 5.0 },
@@ -55,7 +37,7 @@ test "an exact fit isn't lost to rounding" (count: u8) {
 
 test "a dot takes a place that it fits exactly" {
   observations = observations_at([0.0, 7.0, 7.0, 7.0, 14.0, 14.0, 14.0], 4.0)
-  [swarm] = lay_out(observations, 100.0).swarms else panic("there's one category")
+  swarm = only_swarm(lay_out(observations, 100.0))
   expect swarm.dots[4..].map(dot => dot.across.round_to(6)) == [50.0, 42.0, 58.0]
 
   // The swarm is 27.9 wide.
@@ -120,33 +102,32 @@ test "the more overcrowded category gets the wider band" {
 
 test "two rows that barely meet are less busy than one longer row" {
   observations = tied(12, "a") + tied(12, "a", position: 9.9) + tied(20, "b")
-  [a, b] =
-    lay_out(observations, 100.0, Options { min_scale: 1.0 }).swarms else panic("there are two")
+  layout = lay_out(observations, 100.0, Options { min_scale: 1.0 })
 
   // They need 121.4 and 200. Each gets 25, and the other 50 go by what they lack.
-  expect a.band.width().is_near(42.76, 0.01) and b.band.width().is_near(57.24, 0.01)
+  expect widths_of(layout).map(width => width.round_to(2)) == [42.76, 57.24]
 }
 
 test "of swarms that are too large to measure, rows that barely meet are one crowd" {
   observations = tied(6000, "a") + tied(6000, "a", position: 9.9) + tied(10_000, "b")
   layout = lay_out(observations + tied(30_000, "c"), 300.0, Options { min_scale: 1.0 })
-  [a, b, c] = widths_of(layout) else panic("there are three")
+  widths = widths_of(layout)
 
   // They need about 60,000, 100,000 and 300,000, but the first one's crowd is 120,000.
-  expect b < a < c
+  expect widths.size == 3 and widths[1] < widths[0] < widths[2]
 }
 
 test "much busier categories get wider bands, though they're too large to measure" {
   observations = cycling(16_000, 50, "a") + cycling(8000, 50, "b") + cycling(4000, 50, "c")
-  [a, b, c, d] =
-    widths_of(lay_out(observations + cycling(2000, 50, "d"), 400.0)) else panic("there are four")
-  expect a > b > c > d >= 50.0 and a >= 2.0 * d
+  widths = widths_of(lay_out(observations + cycling(2000, 50, "d"), 400.0))
+  expect widths.size == 4 and widths[0] > widths[1] > widths[2] > widths[3] >= 50.0
+  expect widths[0] >= 2.0 * widths[3]
 }
 
 test "the larger crowd gets the wider band, even with fewer observations" {
   layout = lay_out(cycling(12_000, 50, "a") + cycling(80_000, 1000, "b"), 400.0)
-  [a, b] = widths_of(layout) else panic("there are two")
-  expect a > b
+  widths = widths_of(layout)
+  expect widths.size == 2 and widths[0] > widths[1]
 }
 
 test "a swarm that can squeeze into its band gives up no lane" {
@@ -173,7 +154,7 @@ test "so does one that's too large to measure, with a crowd of over twice its ba
 }
 
 test "a dot that's wider than its band is counted, by a marker that fits" {
-  [swarm] = lay_out(tied(1), 4.0).swarms else panic("there's one category")
+  swarm = only_swarm(lay_out(tied(1), 4.0))
   expect swarm.dots.is_empty()
   expect swarm.markers == [Marker { observations: [0], position: 0.0, across: 3.0, radius: 1.0 }]
 }
@@ -186,7 +167,8 @@ test "each of eleven narrow bands shows a dot, beside a smaller marker" {
     expect swarm.dots.map(dot => dot.observation) == [2 * at]
     expect swarm.dots[0].across.is_near(swarm.band.low + 2.5, 1e-9)
 
-    [marker] = swarm.markers else panic("there's one marker")
+    expect swarm.markers.size == 1
+    marker = swarm.markers[0]
     expect marker.observations == [2 * at + 1] and marker.radius.is_near(45.0 / 22.0, 1e-9)
     expect marker.across.is_near(swarm.band.low + 5.0 + 45.0 / 22.0, 1e-9)
   }
@@ -202,22 +184,22 @@ test "markers shrink to exactly half of their size" {
 
 test "markers keep their size if half of it wouldn't do, or a dot fits already" {
   marker = Marker { observations: [0, 1, 2], position: 0.0, across: 15.0, radius: 5.0 }
-  [too_wide] = lay_out(observations_at([0.0; 3], 16.0), 20.0).swarms else panic("there's one")
+  too_wide = only_swarm(lay_out(observations_at([0.0; 3], 16.0), 20.0))
   expect too_wide.dots.is_empty() and too_wide.markers == [marker]
 
-  [fitting] = lay_out(observations_at([0.0; 3], 10.0), 20.0).swarms else panic("there's one")
+  fitting = only_swarm(lay_out(observations_at([0.0; 3], 10.0), 20.0))
   expect fitting.dots == [Dot { observation: 0, position: 0.0, across: 5.0, radius: 5.0 }]
   expect fitting.markers == [Marker { ..marker, observations: [1, 2] }]
 }
 
 test "markers shrink only for the smallest dot of their category" {
   (large, options) = (observations_at([0.0; 3], 42.0), Options { min_scale: 1.0 })
-  [alike] = lay_out(large, 100.0, options).swarms else panic("there's one category")
+  alike = only_swarm(lay_out(large, 100.0, options))
   expect alike.dots == [Dot { observation: 0, position: 0.0, across: 42.0, radius: 42.0 }]
   expect alike.markers
     == [Marker { observations: [1, 2], position: 0.0, across: 92.0, radius: 8.0 }]
 
-  [mixed] = lay_out(large + tied(1), 100.0, options).swarms else panic("there's one category")
+  mixed = only_swarm(lay_out(large + tied(1), 100.0, options))
   expect mixed.dots == [Dot { observation: 3, position: 0.0, across: 50.0, radius: 5.0 }]
   expect mixed.markers
     == [Marker { observations: [0, 1, 2], position: 0.0, across: 90.0, radius: 10.0 }]
@@ -225,8 +207,7 @@ test "markers shrink only for the smallest dot of their category" {
 
 test "a dot is alone if it's clear by the diameter of the smaller markers" {
   observations = observations_at([0.0; 2], 42.0) + observations_at([105.0], 45.0)
-  [swarm] =
-    lay_out(observations, 100.0, Options { min_scale: 1.0 }).swarms else panic("there's one")
+  swarm = only_swarm(lay_out(observations, 100.0, Options { min_scale: 1.0 }))
   expect swarm.dots.map(dot => (dot.observation, dot.across)) == [(0, 42.0), (2, 45.0)]
   expect swarm.markers == [Marker { observations: [1], position: 0.0, across: 92.0, radius: 8.0 }]
 }
@@ -236,8 +217,7 @@ test "one tied pair doesn't hide the dots that stand alone" {
   (width, across, radius, withheld) = each((19.0, 5.0, 4.5, 1), (13.0, 6.5, 3.25, 2))
   lone = observations_at(List.filled_by(49, i => 20.0 * F64(i + 1)), 5.0)
   observations = tied(2) + lone
-  [swarm] = lay_out(observations, width, Options { min_scale: 1.0 }).swarms
-    else panic("there's one category")
+  swarm = only_swarm(lay_out(observations, width, Options { min_scale: 1.0 }))
 
   indexes = List.filled_by(observations.size, i => Size(i))
   drawn = indexes[..2 - withheld] + indexes[2..]
@@ -271,7 +251,7 @@ test "an outlier is drawn if it fits in its band at the smallest size" {
   expect layout.swarms[0].markers.map(marker => marker.count()) == [3]
 
   // Here the markers shrink, and one of the ties is drawn too.
-  [wider] = lay_out(observations, 9.0).swarms else panic("there's one category")
+  wider = only_swarm(lay_out(observations, 9.0))
   expect wider.dots.map(dot => (dot.observation, dot.across)) == [(0, 2.5), (3, 2.5)]
   expect wider.markers.map(marker => (marker.radius, marker.count())) == [(2.0, 2)]
 }
@@ -289,7 +269,7 @@ test "priorities of -0 and 0 are equal, even beside others" {
 
 test "the lowest priorities are withheld, and their marker lists the highest of them first" {
   observations = List.filled_by(10, i => ranked(0.0, F64(i % 5)))
-  [swarm] = lay_out(observations, 50.0, Options { min_scale: 1.0 }).swarms else panic("there's one")
+  swarm = only_swarm(lay_out(observations, 50.0, Options { min_scale: 1.0 }))
   expect swarm.dots.map(dot => (dot.observation, dot.across)) == [(3, 5.0), (4, 15.0), (9, 25.0)]
   expect swarm.markers
     == [Marker { observations: [8, 2, 7, 1, 6, 0, 5], position: 0.0, across: 40.0, radius: 10.0 }]
@@ -297,7 +277,7 @@ test "the lowest priorities are withheld, and their marker lists the highest of 
 
 test "a crowd makes way for a higher priority that's farther along the axis" {
   options = Options { min_scale: 1.0 }
-  [swarm] = lay_out(tied(6) + [ranked(8.0, 1.0)], 50.0, options).swarms else panic("there's one")
+  swarm = only_swarm(lay_out(tied(6) + [ranked(8.0, 1.0)], 50.0, options))
   expect swarm.center_line == 19.0
   expect swarm.dots.map(dot => (dot.observation, dot.across)) == [(0, 25.0), (1, 13.0), (6, 19.0)]
   expect swarm.markers.map(marker => (marker.position, marker.observations))
@@ -335,12 +315,12 @@ test "a dot that's within the tolerance still keeps a larger one off" {
 
 test "priority doesn't open the lane, or keep an outlier from being drawn" {
   observations = [ranked(0.0, 9.0), ranked(0.0, 9.0), ranked(100.0, -1.0)]
-  [swarm] = lay_out(observations, 13.0, Options { min_scale: 1.0 }).swarms else panic("there's one")
+  swarm = only_swarm(lay_out(observations, 13.0, Options { min_scale: 1.0 }))
   expect swarm.dots == [Dot { observation: 2, position: 100.0, across: 6.5, radius: 5.0 }]
   expect swarm.markers.map(marker => (marker.radius, marker.observations)) == [(3.25, [0, 1])]
 
   // Nor does it open a narrower one.
-  [wider] = lay_out(observations, 19.0, Options { min_scale: 1.0 }).swarms else panic("there's one")
+  wider = only_swarm(lay_out(observations, 19.0, Options { min_scale: 1.0 }))
   expect wider.dots.map(dot => (dot.observation, dot.across)) == [(0, 5.0), (2, 5.0)]
   expect wider.markers.map(marker => (marker.radius, marker.observations)) == [(4.5, [1])]
 }
@@ -399,9 +379,9 @@ test "dots that have shrunk shrink further, to fit the bands that a least width 
   observations = tied(20, "a") + tied(10, "b") + tied(1, "c")
   before = lay_out(observations, 248.0)
   layout = lay_out(observations, 248.0, Options { min_band_width: 40.0 })
-  [a, b, c] = widths_of(layout) else panic("there are three")
-  expect b.is_near(widths_of(before)[1], 1e-9) and c.is_near(40.0, 1e-9)
-  expect 0.995 * a <= 200.0 * layout.scale <= a
+  widths = widths_of(layout)
+  expect widths[1].is_near(widths_of(before)[1], 1e-9) and widths[2].is_near(40.0, 1e-9)
+  expect 0.995 * widths[0] <= 200.0 * layout.scale <= widths[0]
   expect layout.swarms.map(swarm => swarm.dots.size) == [20, 10, 1]
 }
 
@@ -422,15 +402,15 @@ test "a swarm that becomes the busier as the dots shrink further gets the wider 
   rows = tied(6, "b") + [Observation { position: 13.5, radius: 15.0, category: "b" }]
   observations = tied(20, "a") + rows + tied(7, "c") + tied(1, "d")
   before = widths_of(lay_out(observations, 300.0))
-  layout = lay_out(observations, 300.0, Options { min_band_width: 50.0 })
-  [_, b, c, d] = widths_of(layout) else panic("there are four")
-  expect before[1] > before[2] and c > b and d.is_near(50.0, 1e-9)
+  after = widths_of(lay_out(observations, 300.0, Options { min_band_width: 50.0 }))
+  expect before[1] > before[2] and after[2] > after[1]
+  expect after.size == 4 and after[3].is_near(50.0, 1e-9)
 }
 
 test "an overcrowded category gives way to a least width, and withholds more" {
   observations = tied(30, "bus", 120.0) + tied(1, "bus", 300.0) + tied(1, "train", 80.0)
   layout = lay_out(observations, 100.0, Options { gap: 10.0, min_band_width: 20.0 })
-  [bus, train] = layout.swarms else panic("there are two")
+  (bus, train) = (layout.swarms[0], layout.swarms[1])
   expect layout.scale == 0.5 and bands_of(layout) == [(0.0, 70.0), (80.0, 100.0)]
   expect bus.dots.size == 11
   expect bus.markers.map(marker => (marker.count(), marker.across, marker.position))

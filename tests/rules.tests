@@ -2,6 +2,7 @@
 // only what a caller can see.
 import random
 import swarm { Dot, Layout, Observation, Options, Point, Swarm }
+import ./helpers { only_swarm }
 import ./plots {
   Plot, grid_plot, has_overflow, narrow_plot, outlier_plot, random_plot, uneven_plot,
 }
@@ -416,7 +417,7 @@ test "the lane stays, even if drawing an outlier leaves it with no marker" {
   plot = Plot { observations, width: 21.0, options: Options { min_scale: 1.0, marker_radius: 1.0 } }
   expect_rules(plot)
 
-  [group] = plot.layout().swarms else panic("there's one category")
+  group = only_swarm(plot.layout())
   expect group.markers.is_empty() and group.center_line == 6.0
   expect group.dots.map(dot => dot.across) == [10.0, 6.0, 15.0]
 }

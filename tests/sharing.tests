@@ -2,6 +2,7 @@
 // could, by laying it out alone with width to spare and measuring the dots.
 import random
 import swarm { Layout, Observation, Options }
+import ./helpers { widths_of }
 import ./plots { Plot, grid_plot, has_overflow, random_plot, uneven_plot }
 
 fn need_of(plot: Plot, category: Str, scale: F64) -> F64 {
@@ -122,8 +123,6 @@ test "a least width costs no dots that fit, and gives a busier category no less"
     expect_busier_no_narrower(plot.labeled(seed), margin: 1e-10)
   }
 }
-
-fn widths_of(layout: Layout) -> List<F64> { layout.swarms.map(group => group.band.width()) }
 
 test "a least width that every band has already changes nothing" (seed: Int) {
   for plot in [random_plot(seed), uneven_plot(seed)] {

@@ -1,6 +1,7 @@
 // Tries the three uses of priority that README.md shows, and the limits that it warns of.
 import random
 import swarm { Observation }
+import ./helpers { only_swarm }
 
 fn rounded_values(count: Size) -> List<Observation> {
   var rng = random.new(1)
@@ -58,7 +59,7 @@ fn rows_of(counts: [Size]) -> List<Observation> {
 
 test "lower positions crowd out a commoner value, unless priorities are random" {
   observations = rows_of([40, 0, 1000])
-  [plain] = swarm.lay_out(observations, 200.0).swarms else panic("there's one category")
+  plain = only_swarm(swarm.lay_out(observations, 200.0))
   expect plain.dots.map(dot => dot.position) == [0.0; 36]
   expect plain.markers.map(marker => marker.count()) == [1004]
 
