@@ -1,6 +1,6 @@
 import system { FakeLog, FakeStdout }
 
-test "the three plots fit, shrink and overflow" {
+test "the demo's three plots fit, shrink and overflow" {
   var stdout = FakeStdout.new()
   code = with Console = edit stdout, Log = FakeLog.new() { main() }
   picture = stdout.out.utf8_lossy()

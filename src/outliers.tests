@@ -24,7 +24,11 @@ test "the edge of a vast disc is where it is" {
 }
 
 // Far along the axis, rounding would move the discs' ends, or make them one point.
-test "it agrees with exact arithmetic on every pair" (cells: List<(u8, u8)>, size: u8, far: u8) {
+test "the discs that are alone agree with exact arithmetic" (
+  cells: List<(u8, u8)>,
+  size: u8,
+  far: u8,
+) {
   (origin, step) = [(0.0, 1), (1e16, 2), (1e17, 16), (1e30, 0)][far % 4]
   gap = 1 + Int(size % 16)
   small = cells.map(((position, radius)) => (step * Int(position), Int(radius % 24)))

@@ -28,7 +28,7 @@ test "dots are checked at positions too large for their radii to register" {
   expect not are_all_apart(dots_of([(1e30, 0.0, 1.0), (1e30, 1.9, 1.0)]), 0.0)
 }
 
-test "it agrees with exact arithmetic on every pair" (circles: List<(u8, u8, u8)>, depth: u8) {
+test "the overlap check agrees with exact arithmetic" (circles: List<(u8, u8, u8)>, depth: u8) {
   small = circles.map(((x, y, radius)) => (Int(x % 64), Int(y % 64), Int(radius % 16)))
   tolerance = Int(depth % 4)
   var expected = true

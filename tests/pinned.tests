@@ -27,28 +27,28 @@ fn checksum_of(count: Size, tenths: Int, radii: [F64], width: F64) -> u64 {
   checksum(swarm.lay_out(observations, width))
 }
 
-test "a crowd is laid out as it always was" {
+test "a crowd keeps its pinned layout" {
   expect checksum_of(5000, 100, [0.3], 60.0) == 0x74bf_7764_465c_3627
 }
 
-test "so are dots that each meet only a few" {
+test "dots that each meet only a few keep their pinned layout" {
   expect checksum_of(5000, 4000, [0.3], 60.0) == 0x377d_27e7_60e3_4400
 }
 
-test "so are a few large dots among those" {
+test "a few large dots among sparse small ones keep their pinned layout" {
   expect checksum_of(5000, 4000, List.filled(200, 0.3) + [2.0, 9.0], 20.0) == 0x5351_c25b_4013_b8b1
 }
 
-test "so are small dots among a crowd of large ones" {
+test "small dots among a crowd of large ones keep their pinned layout" {
   expect checksum_of(20_000, 200, [0.14, 0.14, 20.0, 20.0, 20.0], 70.0) == 0x464b_bce7_f5f9_6c18
 }
 
-test "so are dots of many sizes" {
+test "dots of many sizes keep their pinned layout" {
   expect checksum_of(10_000, 600, [0.0, 0.01, 0.1, 0.3, 0.3, 1.0, 3.0, 10.0, 99.0], 70.0)
     == 0x89ca_1d32_9ed0_ed28
 }
 
-test "so are dots of more sizes than get lists of their own" {
+test "dots of more sizes than get lists of their own keep their pinned layout" {
   radii = List.filled_by(120, i => 20.0 * F64(0.5).powi(i)) + List.filled(30, 0.03)
   expect checksum_of(10_000, 100, radii, 70.0) == 0xd839_007d_cffc_a400
 }

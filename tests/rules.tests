@@ -319,7 +319,7 @@ test "the rules hold for bands that are about as wide as a dot, in any unit" (se
   }
 }
 
-test "those plots have markers of full size, of half size and in between" {
+test "the narrow plots have markers of full size, of half size and in between" {
   var fractions = List<F64>()
   for seed in 0..200 {
     plot = narrow_plot(seed)
@@ -341,7 +341,7 @@ test "the rules hold with priorities" (seed: Int) {
   }
 }
 
-test "with priorities too, an exact fit is a free place" (seed: Int) {
+test "an exact fit is a free place for dots that have priorities" (seed: Int) {
   plot = grid_plot(seed).ranked(seed)
   expect_rules(plot)
   expect_no_better_place(plot, plot.layout(), spare: -1e-12)
@@ -422,7 +422,7 @@ test "the lane stays, even if drawing an outlier leaves it with no marker" {
   expect group.dots.map(dot => dot.across) == [10.0, 6.0, 15.0]
 }
 
-test "many of those plots have a dot that reaches into the lane" {
+test "many of the outlier plots have a dot that reaches into the lane" {
   swarms = List.filled_by(100, seed => outlier_plot(seed).layout()).flat_map(each => each.swarms)
   expect swarms.count(
     group => group.dots.any(dot => dot.across + dot.radius > dot_limit(group) + 0.01)

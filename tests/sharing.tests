@@ -202,7 +202,7 @@ test "swarms whose needs become equal, but for rounding, keep the bands that wer
   expect_busier_no_narrower(plot, margin: 1e-10)
 }
 
-test "those plots include every way that a least width can turn out" {
+test "the random plots include every way that a least width can turn out" {
   outcomes = List.filled_by(400, seed => expect_least_width(random_plot(seed).labeled(seed)))
   for outcome in Outcome.all { expect outcomes.has(outcome) }
 }
@@ -257,7 +257,9 @@ test "crowds take no account of priority" {
 }
 
 // In so narrow a width, most swarms are too large to measure.
-test "crowds decide in drawn plots, and a dot that's only touched isn't in one" (seed: Int) {
+test "crowds decide the bands of random plots, and leave out a dot that's only touched" (
+  seed: Int,
+) {
   var rng = random.new(seed)
   plot = [uneven_plot(seed), grid_plot(seed), random_plot(seed)][rng.below(3)]
   expect_crowds_decide(Plot { ..plot, width: 12.0 + 30.0 * rng.float() }.converted(0.3, 0.1))

@@ -20,7 +20,7 @@ test "a swarm that can squeeze into its band gives up no lane" {
   expect layout.swarms[0].dots.size == 3
 }
 
-test "so does one that's too large to measure, with a crowd of over twice its band" {
+test "a swarm that's too large to measure can squeeze into a band of under half its crowd" {
   rows = tied(2) + observations_at([5.95; 3], 1.0) + tied(2, position: 9.9)
   lopsided = rows + [Observation { position: 50.0, radius: 10.0 }]
   others = List.filled_by(20_000, i => Observation {

@@ -18,7 +18,7 @@ test "all dots shrink together, and hardly more than they have to" {
   expect layout.swarms.map(group => group.dots.size) == [1, 9]
 }
 
-test "the search is as close from a tiny min_scale" {
+test "dots shrink hardly more than they have to, however tiny min_scale is" {
   options = Options { min_scale: each(1e-3, 1e-300, 5e-324) }
   expect 0.0995 <= lay_out(tied(100), 100.0, options).scale <= 0.1
 }
