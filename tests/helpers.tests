@@ -27,3 +27,5 @@ pub fn bands_of(layout: Layout) -> List<(F64, F64)> {
 pub fn acrosses_of(layout: Layout) -> List<F64> {
   layout.swarms.flat_map(group => group.dots.map(dot => dot.across))
 }
+
+pub fn marker_counts(group: Swarm) -> List<Size> { group.markers.map(marker => marker.count()) }

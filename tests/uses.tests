@@ -1,7 +1,7 @@
 // Tries the three uses of priority that README.md shows, and the limits that it warns of.
 import random
 import swarm { Observation }
-import ./helpers { only_swarm }
+import ./helpers { marker_counts, only_swarm }
 
 fn rounded_values(count: Size) -> List<Observation> {
   var rng = random.new(1)
@@ -61,7 +61,7 @@ test "lower positions crowd out a commoner value, unless priorities are random" 
   observations = rows_of([40, 0, 1000])
   plain = only_swarm(swarm.lay_out(observations, 200.0))
   expect plain.dots.map(dot => dot.position) == [0.0; 36]
-  expect plain.markers.map(marker => marker.count()) == [1004]
+  expect marker_counts(plain) == [1004]
 
   dots = swarm.lay_out(with_random_priorities(observations, each(1..=5)), 200.0).swarms[0].dots
   expect dots.count(dot => dot.position == 2.0) >= 30

@@ -1,6 +1,6 @@
 // Which categories get bands, and how the width is shared among them.
 import swarm { Observation, Options, lay_out }
-import ../helpers { bands_of, tied, widths_of }
+import ../helpers { acrosses_of, bands_of, marker_counts, tied, widths_of }
 
 // Observation i is at i mod the period.
 fn cycling(count: Size, period: Int, category: Str) -> List<Observation> {
@@ -13,6 +13,12 @@ test "listed categories come first, once each, even if they're empty" {
   expect layout.swarms.map(group => group.category) == ["b", "empty", "z", "a"]
   expect layout.swarms.map(group => group.dots.map(dot => dot.observation))
     == [[2], [], [0, 3], [1]]
+}
+
+test "categories are the same only if their names are the same bytes" {
+  names = ["a", "A", "\u{e9}", "e\u{301}"]
+  layout = lay_out(names.flat_map(name => tied(1, name)), 100.0)
+  expect layout.swarms.size == 4 and acrosses_of(layout) == [12.5, 37.5, 62.5, 87.5]
 }
 
 test "no observations make no swarms" { expect lay_out([], 100.0).swarms.is_empty() }
@@ -33,6 +39,35 @@ test "a category that fills an equal share exactly loses nothing to rounding" {
   quiet = List.filled(count, Observation { position: 0.3, radius: 0.1, category: "quiet" })
   layout = lay_out(quiet + tied(50, "busy"), F64(count) * 2.0 / 5.0, Options { min_scale: 1.0 })
   expect layout.swarms[0].dots.size == count
+}
+
+test "a category that outgrows an equal share by one observation can lose most of its dots" {
+  fitting = lay_out(tied(1000, "a") + tied(20, "b"), 200.0)
+  expect widths_of(fitting) == [100.0, 100.0] and fitting.swarms[1].dots.size == 20
+
+  layout = lay_out(tied(1000, "a") + tied(21, "b"), 200.0)
+  expect layout.swarms[1].band.width().is_near(51.10, 0.005)
+  expect layout.swarms.map(group => group.dots.size) == [25, 6]
+  expect layout.swarms.map(marker_counts) == [[975], [15]]
+}
+
+test "a dot that's too large ever to be drawn still widens its band" {
+  vast = Observation { position: 0.0, radius: 5000.0, category: "a" }
+  layout = lay_out([vast][..] + tied(30, "b"), 100.0)
+  expect layout.swarms.map(marker_counts) == [[1], [28]]
+
+  (a, b) = (layout.swarms[0], layout.swarms[1])
+  expect a.band.width().is_near(73.77, 0.005) and a.markers[0].radius == 10.0
+  expect a.dots.is_empty() and a.outline.is_empty()
+  expect b.dots.size == 2 and b.markers[0].radius.is_near(6.556, 0.0005)
+}
+
+test "an empty category's band has no width in an overcrowded plot, but keeps its gap" {
+  layout = lay_out(tied(30, "a"), 100.0, Options { categories: ["empty"], gap: 10.0 })
+  expect bands_of(layout) == [(0.0, 0.0), (10.0, 100.0)]
+  expect layout.swarms.map(group => group.dots.size) == [0, 14]
+  expect layout.swarms.map(marker_counts) == [[], [16]]
+  expect layout.swarms[0].outline.is_empty()
 }
 
 test "the more overcrowded category gets the wider band" {

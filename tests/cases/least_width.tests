@@ -1,5 +1,5 @@
 // How min_band_width widens the narrow bands, and what gives way.
-import swarm { Observation, Options, lay_out }
+import swarm { Marker, Observation, Options, lay_out }
 import ../helpers { acrosses_of, bands_of, tied, widths_of }
 
 test "a narrow band is widened to the least width" {
@@ -93,6 +93,19 @@ test "an overcrowded category gives way to a least width, and withholds more" {
   expect bus.markers.map(marker => (marker.count(), marker.across, marker.position))
     == [(20, 60.0, 120.0)]
   expect train.dots.map(dot => dot.across) == [90.0]
+}
+
+test "a least width can withhold a dot from a swarm that had only just squeezed in" {
+  large = Observation { position: 5.0, radius: 10.0, category: "a" }
+  observations = [large][..] + tied(1, "a", 5.0) + tied(1, "a", 10.0) + tied(1, "b")
+  before = lay_out(observations, 20.0)
+  expect before.scale == 0.5 and widths_of(before) == [15.0, 5.0]
+  expect before.swarms.map(group => group.dots.size) == [3, 1]
+
+  layout = lay_out(observations, 20.0, Options { min_band_width: 10.0 })
+  expect widths_of(layout) == [10.0, 10.0]
+  expect layout.swarms.flat_map(group => group.markers)
+    == [Marker { observations: [0], position: 5.0, across: 7.5, radius: 2.5 }]
 }
 
 test "a crowded band that's widened has room for more dots" {

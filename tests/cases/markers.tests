@@ -1,6 +1,6 @@
 // What's withheld, the markers that count it, and the outliers that may use their lane.
 import swarm { Dot, Marker, Observation, Options, lay_out }
-import ../helpers { observations_at, only_swarm, tied }
+import ../helpers { marker_counts, observations_at, only_swarm, tied }
 
 test "what doesn't fit at the smallest size is counted beside the swarm" {
   layout = lay_out(tied(21) + tied(1, position: 500.0), 100.0)
@@ -86,6 +86,14 @@ test "markers shrink only for the smallest dot of their category" {
     == [Marker { observations: [0, 1, 2], position: 0.0, across: 90.0, radius: 10.0 }]
 }
 
+test "markers don't shrink if the smallest dot has no radius, even if it's alone" {
+  observations = observations_at([0.0; 3], 15.0) + observations_at([100.0], 0.0)
+  group = only_swarm(lay_out(observations, 20.0))
+  expect group.dots == [Dot { observation: 3, position: 100.0, across: 10.0, radius: 0.0 }]
+  expect group.markers
+    == [Marker { observations: [0, 1, 2], position: 0.0, across: 15.0, radius: 5.0 }]
+}
+
 test "a dot is alone if it's clear by the diameter of the smaller markers" {
   observations = observations_at([0.0; 2], 42.0) + observations_at([105.0], 45.0)
   group = only_swarm(lay_out(observations, 100.0, Options { min_scale: 1.0 }))
@@ -129,7 +137,7 @@ test "an outlier is drawn if it fits in its band at the smallest size" {
   expect layout.scale == 0.5
   expect layout.swarms[0].dots
     == [Dot { observation: 3, position: 100.0, across: 3.0, radius: 2.5 }]
-  expect layout.swarms[0].markers.map(marker => marker.count()) == [3]
+  expect marker_counts(layout.swarms[0]) == [3]
 
   // Here the markers shrink, and one of the ties is drawn too.
   wider = only_swarm(lay_out(observations, 9.0))

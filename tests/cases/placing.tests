@@ -1,6 +1,6 @@
 // Where dots go in a plot that has room for them.
 import swarm { Dot, Options, lay_out }
-import ../helpers { observations_at, only_swarm, tied }
+import ../helpers { acrosses_of, observations_at, only_swarm, tied }
 
 test "one category spreads out from the middle of the width" {
   group = only_swarm(lay_out(tied(3, position: 42.0), 100.0))
@@ -35,4 +35,10 @@ test "a dot that's as near on both sides goes to the narrower one" {
   layout = lay_out(observations_at([0.0, 4.0, 4.0, 4.0, 8.0, 8.0], 5.0), 100.0)
   expect layout.swarms[0].dots.map(dot => dot.across.round())
     == [50.0, 59.0, 41.0, 69.0, 32.0, 22.0]
+}
+
+test "ties are drawn in one place if the width is so vast that rounding hides them" {
+  layout = lay_out(tied(3), 1e18)
+  expect layout.scale == 1.0 and layout.tolerance.is_near(1e9, 1e-6)
+  expect acrosses_of(layout) == [5e17; 3]
 }

@@ -51,3 +51,18 @@ test "gaps that leave no room are refused" {
   options = Options { categories: ["a", "b", "c"], gap: 50.0 }
   expect lay_out([], 100.0, options) fails :gaps_fill_width
 }
+
+// Returns what the Problem says, or none if the plot is laid out.
+fn refusal_of(observations: [Observation], options: Options = Options {}) -> Text? {
+  _ = lay_out(observations, 100.0, options) catch problem { return "{problem}" }
+  none
+}
+
+test "a Problem says in words what's wrong" {
+  expect refusal_of(tied(1) + [Observation { position: 0.0, radius: -1.0 }])
+    == "the radius of observation 1 must be from 0 to 1e100"
+  expect refusal_of(tied(1), Options { marker_radius: -1.0 })
+    == "marker_radius must be from 0 to 1e100"
+  expect refusal_of(tied(1, "a") + tied(1, "b"), Options { gap: 100.0 })
+    == "the gaps between the bands take up the whole width"
+}

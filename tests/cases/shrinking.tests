@@ -1,6 +1,6 @@
 // When dots shrink and how far, and how the tolerance shrinks with them.
 import swarm { Observation, Options, lay_out }
-import ../helpers { tied }
+import ../helpers { marker_counts, tied }
 
 test "dots keep their size if a wider band is enough" {
   expect lay_out(tied(1, "quiet") + tied(9, "busy"), 100.0).scale == 1.0
@@ -49,5 +49,5 @@ test "shrunken dots don't pile up within the tolerance" {
   row = layout.swarms[0].dots.map(dot => dot.across).sorted()
   expect row.size == 159
   for at in 1..row.size { expect (row[at] - row[at - 1]).is_near(0.5, 1e-9) }
-  expect layout.swarms[0].markers.map(marker => marker.count()) == [9841]
+  expect marker_counts(layout.swarms[0]) == [9841]
 }
