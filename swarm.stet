@@ -7,7 +7,7 @@ pub module
 
 must only panic explicitly
 
-import ./src/bands { rounding_slack }
+import ./src/bands
 import ./src/fitting { Share }
 import ./src/input
 import ./src/markers
@@ -15,6 +15,7 @@ import ./src/outliers
 import ./src/outline
 import ./src/overlap
 import ./src/packing { Disc }
+import ./src/rounding { rounding_slack, tolerance_per_width }
 
 pub data Observation {
   position: F64,
@@ -218,7 +219,7 @@ pub fn lay_out(observations: [Observation], width: F64, options: Options = Optio
 
   prove identical(discs, swarms.map(each => discs_in(each.category, observations)))
 
-  tolerance = options.tolerance * fit.scale + width * 1e-9
+  tolerance = options.tolerance * fit.scale + width * tolerance_per_width
   if not overlap.are_all_apart(swarms.flat_map(each => each.dots), tolerance) { dots_overlap() }
 
   Layout { swarms, scale: fit.scale, tolerance }

@@ -1,11 +1,7 @@
 // Shares the width among the categories. The room is the width less the gaps.
 
 import ../swarm { Band }
-import ./packing { is_shorter }
-
-// A swarm that fits exactly, such as three dots of radius 0.1 in a width of 0.6, may seem too wide
-// after rounding. This factor forgives that, and stays far inside the layout's tolerance.
-pub const rounding_slack = 1.0 + 1e-12
+import ./rounding { is_shorter, rounding_slack }
 
 // Gives each category the width that it needs, and an equal part of the room that's left.
 pub fn share_spare(needs: [F64], room: F64) -> List<F64> {

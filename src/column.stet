@@ -1,6 +1,7 @@
 // A list of placed discs, which a search passes along to find a free offset.
 
-import ./packing { Blocked, Core, Placed, Window, closeness }
+import ./packing { Blocked, Core, Placed, Window }
+import ./rounding { closeness }
 import ./queues { batch_size }
 
 // The discs are in order of their offsets, and equal ones in the order that they came. None has a

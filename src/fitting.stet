@@ -1,9 +1,10 @@
 // Finds how large the dots can be and how wide each band is, and packs every category to suit.
 
 import ../swarm { Options }
-import ./bands { rounding_slack }
+import ./bands
 import ./needs
 import ./packing { Disc, Packing }
+import ./rounding { rounding_slack }
 
 // The search stops when the scale that fits is within half a percent of one that doesn't.
 const scale_precision = 1.005

@@ -7,7 +7,8 @@
 
 import ./column { Column, Listed }
 import ./contacts
-import ./packing { Core, Placed, Window, closeness, is_shorter }
+import ./packing { Core, Placed, Window }
+import ./rounding { closeness, is_shorter }
 import ./queues { Pending, batch_size }
 
 // Blockers are only worth finding in a list that has this many times as many discs as a row of

@@ -2,7 +2,8 @@
 // along the value axis. No marker can reach such a dot, so it's free to use the markers' lane.
 
 import ./exact { Sum }
-import ./packing { Disc, closeness }
+import ./packing { Disc }
+import ./rounding { closeness }
 
 // Says of each disc whether all the others are at least this far clear of it.
 pub fn find_alone(discs: [Disc], gap: F64) -> List<Bool> {

@@ -1,12 +1,8 @@
 // Packs one category's dots around a center line. An offset is a sideways distance from that line,
 // and is negative on its low side.
 
+import ./rounding { closeness, is_shorter }
 import ./surroundings { Surroundings }
-
-// Lengths that differ by less than this fraction count as equal. Evenly spaced values give many
-// exact fits and ties, which rounding would otherwise decide. It's a tenth of what the layout's
-// tolerance allows for rounding.
-pub const closeness = 1e-10
 
 // A dot that has yet to be placed.
 pub data Disc { position: F64, radius: F64, priority: F64 = 0.0 }
@@ -183,8 +179,6 @@ pub fn Window.nearer(self, below: F64, above: F64) -> F64? {
   if is_shorter(above, -below) { return above }
   if @ties_go_low { below } else { above }
 }
-
-pub fn is_shorter(length: F64, other: F64) -> Bool { length < other * (1.0 - closeness) }
 
 // The discs that have been placed. A front is quicker, but only serves for a sweep.
 type Obstacles = front(Front) | surroundings(Surroundings)
