@@ -9,12 +9,12 @@ must only panic explicitly
 
 import ./src/bands
 import ./src/fitting { Share }
+import ./src/geometry { Disc }
 import ./src/input
 import ./src/markers
 import ./src/outliers
 import ./src/outline
 import ./src/overlap
-import ./src/packing { Disc }
 import ./src/rounding { rounding_slack, tolerance_per_width }
 
 pub data Observation {

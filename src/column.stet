@@ -1,8 +1,8 @@
 // A list of placed discs, which a search passes along to find a free offset.
 
-import ./packing { Blocked, Core, Placed, Window }
-import ./rounding { closeness }
+import ./geometry { Blocked, Core, Placed, Window }
 import ./queues { batch_size }
+import ./rounding { closeness }
 
 // The discs are in order of their offsets, and equal ones in the order that they came. None has a
 // radius above the largest.

@@ -2,8 +2,9 @@
 
 import ../swarm { Options }
 import ./bands
+import ./geometry { Disc }
 import ./needs
-import ./packing { Disc, Packing }
+import ./packing { Packing }
 import ./rounding { rounding_slack }
 
 // The search stops when the scale that fits is within half a percent of one that doesn't.

@@ -3,7 +3,7 @@
 // of dots.
 
 import ./exact { Sum }
-import ./packing { Core, Disc, core_of }
+import ./geometry { Core, Disc, core_of }
 import ./rounding { closeness }
 
 // Returns the greatest sum of the diameters of the cores that one line across the axis passes

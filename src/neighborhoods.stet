@@ -7,9 +7,9 @@
 
 import ./column { Column, Listed }
 import ./contacts
-import ./packing { Core, Placed, Window }
-import ./rounding { closeness, is_shorter }
+import ./geometry { Core, Placed, Window }
 import ./queues { Pending, batch_size }
+import ./rounding { closeness, is_shorter }
 
 // Blockers are only worth finding in a list that has this many times as many discs as a row of
 // members would.

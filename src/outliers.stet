@@ -2,7 +2,7 @@
 // along the value axis. No marker can reach such a dot, so it's free to use the markers' lane.
 
 import ./exact { Sum }
-import ./packing { Disc }
+import ./geometry { Disc }
 import ./rounding { closeness }
 
 // Says of each disc whether all the others are at least this far clear of it.

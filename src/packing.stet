@@ -1,11 +1,11 @@
-// Packs one category's dots around a center line. An offset is a sideways distance from that line,
-// and is negative on its low side.
+// Packs one category's discs around a center line, one at a time. Each is given its place by one of
+// two searches: the sweep if their priorities are all equal, and otherwise the one for priorities.
 
-import ./rounding { closeness, is_shorter }
+import ./float_bits { sort_key }
+import ./geometry { Core, Disc, Window, core_of }
+import ./rounding { is_shorter }
 import ./surroundings { Surroundings }
-
-// A dot that has yet to be placed.
-pub data Disc { position: F64, radius: F64, priority: F64 = 0.0 }
+import ./sweep { Front }
 
 // The offsets are in the order of the discs, with none for a disc that found no place. The placed
 // discs reach sideways from low to high.
@@ -57,7 +57,7 @@ fn place(
   is_sweep = discs.all(disc => disc.priority == discs[0].priority)
   order = placing_order(discs, tolerance, is_sweep)
   var obstacles: Obstacles = if is_sweep {
-    :front(Front {})
+    :front(Front())
   } else {
     :surroundings(Surroundings(order.map(entry => entry.core(tolerance)), min(room, limit)))
   }
@@ -89,17 +89,6 @@ fn place(
   packing
 }
 
-// The part of a disc that no other core may enter. Its radius is negative if the disc is small
-// enough to hide within the tolerance.
-pub data Core { position: F64, radius: F64 }
-
-pub fn core_of(disc: Disc, tolerance: F64) -> Core {
-  Core { position: disc.position, radius: disc.radius - tolerance / 2.0 }
-}
-
-pub fn Core.start(self) -> F64 { @position - @radius }
-pub fn Core.end(self) -> F64 { @position + @radius }
-
 // Discs of equal priority are placed in order of where they start, and not of their centers. So if
 // they're all equal, the packing is one sweep along the axis, and can forget a disc that ends
 // before the current one starts, however large the later ones are. The rest of the key keeps the
@@ -127,12 +116,6 @@ fn placing_order(discs: [Disc], tolerance: F64, is_sweep: Bool) -> List<Entry> {
   order
 }
 
-// Numbers are in the same order as their keys, which sort faster. Adding 0 turns -0 into 0.
-pub fn sort_key(number: F64) -> Int {
-  bits = Int.wrap((number + 0.0).bits())
-  if bits < 0 { bits ^ Int.max_value() } else { bits }
-}
-
 // A disc in the placing order. Its priority is left out, since smaller items sort faster.
 data Entry { index: Size, position: F64, radius: F64 }
 
@@ -142,42 +125,6 @@ fn Entry.core(self, tolerance: F64) -> Core {
 
 fn Entry.sweep_key(self, tolerance: F64) -> (F64, F64, F64) {
   (@core(tolerance).start(), -@radius, @position)
-}
-
-pub data Placed { core: Core, offset: F64 }
-
-// A disc just touches another at the offsets low and high. Those in between are taken, unless
-// they're within the margin of an end.
-pub data Blocked { low: F64, high: F64, margin: F64 }
-
-pub fn Blocked.takes(self, offset: F64) -> Bool { @low + @margin < offset < @high - @margin }
-
-// They're near enough along the axis that they can't have the same offset.
-pub fn Core.meets(self, other: Core) -> Bool {
-  is_shorter((@position - other.position).abs(), @radius + other.radius)
-}
-
-// The answer means nothing unless the two cores meet.
-pub fn Core.blocked_by(self, other: Placed) -> Blocked {
-  reach = @radius + other.core.radius
-  along = (@position - other.core.position).abs()
-  across = ((reach - along) * (reach + along)).sqrt()
-  Blocked { low: other.offset - across, high: other.offset + across, margin: closeness * reach }
-}
-
-// A disc keeps the swarm within its room at the offsets from lowest to highest.
-pub data Window { lowest: F64, highest: F64, ties_go_low: Bool }
-
-// Chooses between the first free offsets on each side, unless both are outside the window.
-pub fn Window.nearer(self, below: F64, above: F64) -> F64? {
-  if above > @highest {
-    return if below < @lowest { none } else { below }
-  }
-
-  if below < @lowest { return above }
-  if is_shorter(-below, above) { return below }
-  if is_shorter(above, -below) { return above }
-  if @ties_go_low { below } else { above }
 }
 
 // The discs that have been placed. A front is quicker, but only serves for a sweep.
@@ -198,48 +145,7 @@ fn Obstacles.add_nearest(edit self, turn: Size, core: Core, window: Window) -> F
   claim every count: Int { @has_turns(count) == (old self).has_turns(count) }
 
   match edit self {
-    :front(front) => {
-      front.advance_to(core)
-      offset = try front.nearest_free(window)
-      front.add(core, offset)
-      offset
-    }
+    :front(front) => front.add_nearest(core, window)
     :surroundings(surroundings) => surroundings.add_nearest(turn, core, window)
   }
-}
-
-// The placed discs that the sweep hasn't yet passed, and what each denies to the current disc. Both
-// lists are in order of the discs' offsets.
-type Front { placed: List<Placed> = [], blocked: List<Blocked> = [] }
-
-fn Front.advance_to(edit self, core: Core) {
-  // Rounding can make two edges equal but never swaps them, so an equal edge has to stay.
-  start = core.start()
-  @placed.retain(other => other.core.end() >= start)
-
-  @blocked.clear()
-  for other in @placed {
-    if core.meets(other.core) { @blocked.push(core.blocked_by(other)) }
-  }
-}
-
-fn Front.nearest_free(self, window: Window) -> F64? {
-  // One pass each way is enough. The spans are in order of their middles, so stepping over one
-  // can't land in an earlier one, unless that contains it and was stepped over already.
-  var above = max(0.0, window.lowest), below = min(0.0, window.highest)
-  for span in @blocked {
-    if span.takes(above) { above = span.high }
-  }
-
-  for span in reverse @blocked {
-    if span.takes(below) { below = span.low }
-  }
-
-  window.nearer(below, above)
-}
-
-fn Front.add(edit self, core: Core, offset: F64) {
-  // A core with no area blocks nothing that comes after it in the sweep.
-  if core.radius <= 0.0 { return }
-  @placed.insert(@placed.partition_point(other => other.offset < offset), Placed { core, offset })
 }

@@ -6,7 +6,8 @@
 // first. So a change to the queues or the batches changes the last bits of some layouts.
 
 import sorted
-import ./packing { Core }
+import ./float_bits { exponent_of }
+import ./geometry { Core }
 
 // Fewer members than this aren't worth a queue of their own.
 pub const fewest_members = 48
@@ -112,9 +113,6 @@ fn size_class(core: Core, typical: F64, room: F64) -> i16 {
   if core.radius <= 0.0 { return -1 }
   exponent_of(min(max(core.radius, typical), room))
 }
-
-// This is 1 more for each doubling of a positive length.
-pub fn exponent_of(length: F64) -> i16 { i16(length.bits() >> 52) }
 
 // Returns the turn in which the core's batch began, or none if it's known to have no place.
 pub fn Queues.call(edit self, turn: Size, core: Core) -> Size? {

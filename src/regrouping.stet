@@ -4,7 +4,8 @@
 // - If a queue has many tiny cores, each would have to pass all that the queue's largest can reach.
 // - If there are very many classes, each class of specks would need a copy of the same list.
 
-import ./queues { Pending, exponent_of, fewest_members, have_turns }
+import ./float_bits { exponent_of }
+import ./queues { Pending, fewest_members, have_turns }
 
 // A coarse class spans this many halvings, and a core is tiny if it's this many below its class.
 const halvings = 4

@@ -1,7 +1,7 @@
 // Keeps every disc in order of position, so that one which meets only a few others can find them
 // nearby. Along a sparse axis, that's several times as quick as keeping lists.
 
-import ./packing { Blocked, Core, Placed, Window }
+import ./geometry { Blocked, Core, Placed, Window }
 import ./queues { Pending, have_turns, turns_ahead }
 
 // A disc is sparse if it takes no more steps than this, each way, to find all that it could meet.
