@@ -3,8 +3,8 @@
 
 import ./float_bits { sort_key }
 import ./geometry { Core, Disc, Window, core_of }
+import ./priorities/surroundings { Surroundings }
 import ./rounding { is_shorter }
-import ./surroundings { Surroundings }
 import ./sweep { Front }
 
 // The offsets are in the order of the discs, with none for a disc that found no place. The placed

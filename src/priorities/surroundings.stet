@@ -4,8 +4,8 @@
 // neighborhood's list. Both give the same answer, to the bit, since the queues set the order in
 // which a search passes what's in its way.
 
-import ./float_bits { sort_key }
-import ./geometry { Core, Placed, Window }
+import ../float_bits { sort_key }
+import ../geometry { Core, Placed, Window }
 import ./neighborhoods { Neighborhoods }
 import ./queues { Pending, Queues }
 import ./regrouping

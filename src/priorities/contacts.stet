@@ -4,11 +4,11 @@
 import ./queues { Pending }
 
 // Classes share a bit only if their sizes are very far apart, and that only costs time.
-pub fn bit_of(each: Pending) -> Int { Int(each.class).floor_mod(64) }
+internal fn bit_of(each: Pending) -> Int { Int(each.class).floor_mod(64) }
 
 // Returns, for each turn, the bits of the classes that have a member which the core could meet.
 // Sparse cores don't count as members.
-pub fn of_turns(by_position: [Pending], turn_count: Size) -> List<u64> {
+internal fn of_turns(by_position: [Pending], turn_count: Size) -> List<u64> {
   proved require every each in by_position { each.turn < turn_count }
 
   claim result.size == turn_count

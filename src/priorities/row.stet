@@ -1,16 +1,16 @@
 // Keeps every disc in order of position, so that one which meets only a few others can find them
 // nearby. Along a sparse axis, that's several times as quick as keeping lists.
 
-import ./geometry { Blocked, Core, Placed, Window }
+import ../geometry { Blocked, Core, Placed, Window }
 import ./queues { Pending, have_turns, turns_ahead }
 
 // A disc is sparse if it takes no more steps than this, each way, to find all that it could meet.
 const most_steps = 24
 
-pub type Row { spots: List<Spot>, visits: List<Visit>, found: List<Found> }
+internal type Row { spots: List<Spot>, visits: List<Visit>, found: List<Found> }
   claim every visit in @visits { visit.index < @spots.size }
 
-pub spec fn Row.turn_count(self) -> Int { @visits.size }
+internal spec fn Row.turn_count(self) -> Int { @visits.size }
 
 // Says where a disc's spot is, and how many steps it takes each way if it's sparse.
 data Visit { index: Size, steps: Steps = Steps {} }
@@ -37,7 +37,7 @@ data Found { offset: F64, turn: Int, span: Blocked }
 
 // Lists are quicker if more than a quarter of the cores each cover a good part of their steps. The
 // cores have to be in order of position.
-pub fn is_worthwhile(cores: [Pending]) -> Bool {
+internal fn is_worthwhile(cores: [Pending]) -> Bool {
   var crowded = 0
   for index, each in cores {
     if cores.get(index + most_steps / 3) is some(other) and other.core.position <= each.core.end() {
@@ -49,7 +49,7 @@ pub fn is_worthwhile(cores: [Pending]) -> Bool {
 }
 
 // Marks the cores that are sparse. They have to be in order of position.
-pub fn Row.new(edit cores: [Pending]) -> Row {
+internal fn Row.new(edit cores: [Pending]) -> Row {
   proved require have_turns(cores)
 
   claim result.turn_count() == cores.size
@@ -115,7 +115,7 @@ inline fn visit_near(spots: [Spot], index: Size, visit: fn(Spot)) -> Steps? {
 
 // Returns the free offset in the window that's nearest to the center line, if there is one. The
 // core has to be sparse.
-pub fn Row.nearest_free(
+internal fn Row.nearest_free(
   edit self,
   turn: Size,
   batch_turn: Size,
@@ -159,7 +159,7 @@ fn step_past(found: [Found], turn: Int, start_below: F64, start_above: F64) -> (
   (below, above)
 }
 
-pub fn Row.add(edit self, turn: Size, offset: F64) {
+internal fn Row.add(edit self, turn: Size, offset: F64) {
   proved require turn < @turn_count()
 
   claim @turn_count() == (old self).turn_count()

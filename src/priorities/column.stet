@@ -1,19 +1,19 @@
 // A list of placed discs, which a search passes along to find a free offset.
 
-import ./geometry { Blocked, Core, Placed, Window }
+import ../geometry { Blocked, Core, Placed, Window }
+import ../rounding { closeness }
 import ./queues { batch_size }
-import ./rounding { closeness }
 
 // The discs are in order of their offsets, and equal ones in the order that they came. None has a
 // radius above the largest.
-pub type Column { discs: List<Listed>, largest: F64 }
+internal type Column { discs: List<Listed>, largest: F64 }
 
-pub fn Column.new() -> Column { Column { discs: [], largest: -F64.infinity() } }
+internal fn Column.new() -> Column { Column { discs: [], largest: -F64.infinity() } }
 
-pub fn Column.size(self) -> Size { @discs.size }
+internal fn Column.size(self) -> Size { @discs.size }
 
 // A disc, and the turn in which it was placed.
-pub data Listed { turn: Size, core: Core, offset: F64 }
+internal data Listed { turn: Size, core: Core, offset: F64 }
 
 fn Listed.blocks(self, core: Core) -> Blocked {
   core.blocked_by(Placed { core: @core, offset: @offset })
@@ -21,7 +21,7 @@ fn Listed.blocks(self, core: Core) -> Blocked {
 
 // Adds them all at once, because there may be thousands. They have to be in order of their turns,
 // and are left in another.
-pub fn Column.merge(edit self, edit arrivals: [Listed]) {
+internal fn Column.merge(edit self, edit arrivals: [Listed]) {
   arrivals.sort_by(each => each.offset)
   var unmoved = @discs.size
   @discs.extend(arrivals)
@@ -42,13 +42,13 @@ fn Column.insert(edit self, placed: Listed) {
 }
 
 // The discs leave the core no place in the window.
-pub fn Column.shuts_out(self, core: Core, window: Window) -> Bool {
+internal fn Column.shuts_out(self, core: Core, window: Window) -> Bool {
   @free_above(core, max(0.0, window.lowest)) > window.highest
     and @free_below(core, min(0.0, window.highest)) < window.lowest
 }
 
 // Copies in as few discs from the other column as it takes to shut the core out, if they can.
-pub fn Column.plug_holes(edit self, other: Column, core: Core, window: Window) {
+internal fn Column.plug_holes(edit self, other: Column, core: Core, window: Window) {
   var above = max(0.0, window.lowest), below = min(0.0, window.highest)
   for _ in 0..other.size() {
     (below, above) = (@free_below(core, below), @free_above(core, above))
@@ -74,7 +74,7 @@ fn Column.in_way(self, core: Core, offset: F64) -> List<Listed> {
 
 // Searches from the center line for the first few cores at once, which takes about as long as it
 // does for one. It heeds only the discs that were placed before the turn.
-pub simd fn Column.look_ahead(
+internal simd fn Column.look_ahead(
   self,
   cores: [Core],
   turn: Size,
@@ -106,7 +106,7 @@ pub simd fn Column.look_ahead(
 
 // Returns the first free offset from the start up. One pass is enough, as it is for a sweep's
 // front.
-pub fn Column.free_above(self, core: Core, start: F64) -> F64 {
+internal fn Column.free_above(self, core: Core, start: F64) -> F64 {
   farthest = core.radius + @largest
   var above = start
   for other in @discs[@discs.partition_point(each => start - each.offset >= farthest)..] {
@@ -117,7 +117,7 @@ pub fn Column.free_above(self, core: Core, start: F64) -> F64 {
   above
 }
 
-pub fn Column.free_below(self, core: Core, start: F64) -> F64 {
+internal fn Column.free_below(self, core: Core, start: F64) -> F64 {
   farthest = core.radius + @largest
   var below = start
   for other in reverse @discs[..@discs.partition_point(each => each.offset - start < farthest)] {

@@ -6,21 +6,21 @@
 // first. So a change to the queues or the batches changes the last bits of some layouts.
 
 import sorted
-import ./float_bits { exponent_of }
-import ./geometry { Core }
+import ../float_bits { exponent_of }
+import ../geometry { Core }
 
 // Fewer members than this aren't worth a queue of their own.
-pub const fewest_members = 48
+internal const fewest_members = 48
 
 // This many suit the processor's vectors.
-pub const batch_size = 8
+internal const batch_size = 8
 
 // What a disc will need is fetched from memory this many turns before its own.
-pub const turns_ahead = 8
+internal const turns_ahead = 8
 
 // A core that has yet to be placed. Its turn is its index in the placing order. The queues fill in
 // its class and its queue, and the row says if it's sparse.
-pub data Pending {
+internal data Pending {
   turn: Size,
   core: Core,
   class: i16 = 0,
@@ -29,16 +29,16 @@ pub data Pending {
 }
 
 // Each one's turn is an index into a list as long as theirs.
-pub spec fn have_turns(cores: [Pending]) -> Bool {
+internal spec fn have_turns(cores: [Pending]) -> Bool {
   every each in cores { each.turn < cores.size }
 }
 
-pub type Queues { all: List<Queue>, seats: List<Seat>, classes: Size }
+internal type Queues { all: List<Queue>, seats: List<Seat>, classes: Size }
   claim every seat in @seats { seat.queue < @all.size }
 
-pub spec fn Queues.turn_count(self) -> Int { @seats.size }
+internal spec fn Queues.turn_count(self) -> Int { @seats.size }
 
-pub fn Queues.class_count(self) -> Size { @classes }
+internal fn Queues.class_count(self) -> Size { @classes }
 
 // A queue's seats are numbered in order of their turns.
 data Seat { queue: Size, number: Size = 0 }
@@ -56,7 +56,7 @@ type Queue {
 type Filling { radius: F64, queue: Size = 0, first: F64 = 0.0, count: Size = 0 }
 
 // Gives each core its size class and its queue. They have to be in order of position.
-pub fn Queues.new(edit cores: [Pending], room: F64) -> Queues {
+internal fn Queues.new(edit cores: [Pending], room: F64) -> Queues {
   require not cores.is_empty()
   proved require have_turns(cores)
 
@@ -102,7 +102,7 @@ pub fn Queues.new(edit cores: [Pending], room: F64) -> Queues {
 }
 
 // A group of cores up to this radius has no place for one that's this far from its first.
-pub fn is_full(count: Int, distance: F64, radius: F64) -> Bool {
+internal fn is_full(count: Int, distance: F64, radius: F64) -> Bool {
   count >= fewest_members and distance > 2.0 * radius
 }
 
@@ -115,7 +115,7 @@ fn size_class(core: Core, typical: F64, room: F64) -> i16 {
 }
 
 // Returns the turn in which the core's batch began, or none if it's known to have no place.
-pub fn Queues.call(edit self, turn: Size, core: Core) -> Size? {
+internal fn Queues.call(edit self, turn: Size, core: Core) -> Size? {
   proved require turn < @turn_count()
 
   claim @turn_count() == (old self).turn_count()
@@ -137,7 +137,7 @@ pub fn Queues.call(edit self, turn: Size, core: Core) -> Size? {
 }
 
 // Notes that the core was searched for in vain.
-pub fn Queues.refuse(edit self, turn: Size, core: Core) {
+internal fn Queues.refuse(edit self, turn: Size, core: Core) {
   proved require turn < @turn_count()
 
   claim @turn_count() == (old self).turn_count()

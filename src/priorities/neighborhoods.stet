@@ -5,11 +5,11 @@
 // large disc costs the small ones nothing unless it's near them. How they're divided only affects
 // the speed, which is best where a neighborhood is one whole queue.
 
+import ../geometry { Core, Placed, Window }
+import ../rounding { closeness, is_shorter }
 import ./column { Column, Listed }
 import ./contacts
-import ./geometry { Core, Placed, Window }
 import ./queues { Pending, batch_size }
-import ./rounding { closeness, is_shorter }
 
 // Blockers are only worth finding in a list that has this many times as many discs as a row of
 // members would.
@@ -19,7 +19,7 @@ const long_list = 32.0
 // one member in this many.
 const plug_interval = 32
 
-pub type Neighborhoods {
+internal type Neighborhoods {
   all: List<Neighborhood>,
   // Each neighborhood has one. They're kept apart so that they're quick to search.
   extents: List<Extent>,
@@ -35,7 +35,7 @@ pub type Neighborhoods {
     if entry is some(home) { home.is_in(@all) }
   }
 
-pub spec fn Neighborhoods.turn_count(self) -> Int { @homes.size }
+internal spec fn Neighborhoods.turn_count(self) -> Int { @homes.size }
 
 // Says where a core is among a neighborhood's members.
 data Home { neighborhood: Size, slot: Size = 0 }
@@ -76,7 +76,11 @@ data Ahead {
 
 // The cores are in order of their turns, and those that are pending are the same in order of
 // position. Those that are sparse, or wider than the room, get no home.
-pub fn Neighborhoods.new(cores: [Core], take pending: List<Pending>, room: F64) -> Neighborhoods {
+internal fn Neighborhoods.new(
+  cores: [Core],
+  take pending: List<Pending>,
+  room: F64,
+) -> Neighborhoods {
   proved require every each in pending { each.turn < cores.size }
 
   claim result.turn_count() == cores.size
@@ -153,7 +157,7 @@ spec fn are_among(homes: [Home?], count: Int) -> Bool {
   }
 }
 
-pub fn Neighborhoods.add(edit self, turn: Size, placed: Placed) {
+internal fn Neighborhoods.add(edit self, turn: Size, placed: Placed) {
   proved require turn < @turn_count()
 
   claim @turn_count() == (old self).turn_count()
@@ -172,11 +176,11 @@ pub fn Neighborhoods.add(edit self, turn: Size, placed: Placed) {
   }
 }
 
-pub fn Neighborhoods.has_member(self, turn: Size) -> Bool { @homes.get(turn) is some(some(_)) }
+internal fn Neighborhoods.has_member(self, turn: Size) -> Bool { @homes.get(turn) is some(some(_)) }
 
 // Returns the free offset in the window that's nearest to the center line, if there is one. The
 // core mustn't be sparse. Any other that has no home is too wide for the room.
-pub fn Neighborhoods.nearest_free(
+internal fn Neighborhoods.nearest_free(
   edit self,
   turn: Size,
   batch_turn: Size,

@@ -4,7 +4,7 @@
 // - If a queue has many tiny cores, each would have to pass all that the queue's largest can reach.
 // - If there are very many classes, each class of specks would need a copy of the same list.
 
-import ./float_bits { exponent_of }
+import ../float_bits { exponent_of }
 import ./queues { Pending, fewest_members, have_turns }
 
 // A coarse class spans this many halvings, and a core is tiny if it's this many below its class.
@@ -17,7 +17,7 @@ const fewest_tiny = 96
 const most_classes = 32
 
 // The cores have to be in order of position.
-pub fn regroup(edit cores: [Pending], class_count: Size) {
+internal fn regroup(edit cores: [Pending], class_count: Size) {
   proved require have_turns(cores)
 
   claim have_turns(cores)
