@@ -17,7 +17,8 @@ pub fn core_of(disc: Disc, tolerance: F64) -> Core {
 pub fn Core.start(self) -> F64 { @position - @radius }
 pub fn Core.end(self) -> F64 { @position + @radius }
 
-pub data Placed { core: Core, offset: F64 }
+// A disc that has its place. Its turn is its index in the order of placing.
+pub data Placed { core: Core, offset: F64, turn: Size }
 
 // A disc just touches another at the offsets low and high. Those in between are taken, unless
 // they're within the margin of an end.

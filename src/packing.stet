@@ -145,7 +145,7 @@ fn Obstacles.add_nearest(edit self, turn: Size, core: Core, window: Window) -> F
   claim every count: Int { @has_turns(count) == (old self).has_turns(count) }
 
   match edit self {
-    :front(front) => front.add_nearest(core, window)
+    :front(front) => front.add_nearest(turn, core, window)
     :surroundings(surroundings) => surroundings.add_nearest(turn, core, window)
   }
 }

@@ -10,10 +10,10 @@ pub fn Front.new() -> Front { Front { placed: [], blocked: [] } }
 
 // Puts the core at the free offset in the window that's nearest to the center line, if there is
 // one.
-pub fn Front.add_nearest(edit self, core: Core, window: Window) -> F64? {
+pub fn Front.add_nearest(edit self, turn: Size, core: Core, window: Window) -> F64? {
   @advance_to(core)
   offset = try @nearest_free(window)
-  @add(core, offset)
+  @add(Placed { core, offset, turn })
   offset
 }
 
@@ -43,8 +43,8 @@ fn Front.nearest_free(self, window: Window) -> F64? {
   window.nearer(below, above)
 }
 
-fn Front.add(edit self, core: Core, offset: F64) {
+fn Front.add(edit self, disc: Placed) {
   // A core with no area blocks nothing that comes after it in the sweep.
-  if core.radius <= 0.0 { return }
-  @placed.insert(@placed.partition_point(other => other.offset < offset), Placed { core, offset })
+  if disc.core.radius <= 0.0 { return }
+  @placed.insert(@placed.partition_point(other => other.offset < disc.offset), disc)
 }

@@ -1,27 +1,20 @@
 // A list of placed discs, which a search passes along to find a free offset.
 
-import ../geometry { Blocked, Core, Placed, Window }
+import ../geometry { Core, Placed, Window }
 import ../rounding { closeness }
 import ./queues { batch_size }
 
 // The discs are in order of their offsets, and equal ones in the order that they came. None has a
 // radius above the largest.
-internal type Column { discs: List<Listed>, largest: F64 }
+internal type Column { discs: List<Placed>, largest: F64 }
 
 internal fn Column.new() -> Column { Column { discs: [], largest: -F64.infinity() } }
 
 internal fn Column.size(self) -> Size { @discs.size }
 
-// A disc, and the turn in which it was placed.
-internal data Listed { turn: Size, core: Core, offset: F64 }
-
-fn Listed.blocks(self, core: Core) -> Blocked {
-  core.blocked_by(Placed { core: @core, offset: @offset })
-}
-
 // Adds them all at once, because there may be thousands. They have to be in order of their turns,
 // and are left in another.
-internal fn Column.merge(edit self, edit arrivals: [Listed]) {
+internal fn Column.merge(edit self, edit arrivals: [Placed]) {
   arrivals.sort_by(each => each.offset)
   var unmoved = @discs.size
   @discs.extend(arrivals)
@@ -36,7 +29,7 @@ internal fn Column.merge(edit self, edit arrivals: [Listed]) {
   }
 }
 
-fn Column.insert(edit self, placed: Listed) {
+fn Column.insert(edit self, placed: Placed) {
   @discs.insert(@discs.partition_point(each => each.offset <= placed.offset), placed)
   @largest = max(@largest, placed.core.radius)
 }
@@ -53,9 +46,9 @@ internal fn Column.plug_holes(edit self, other: Column, core: Core, window: Wind
   for _ in 0..other.size() {
     (below, above) = (@free_below(core, below), @free_above(core, above))
     plug = if above <= window.highest {
-      other.in_way(core, above).max_by(each => each.blocks(core).high)
+      other.in_way(core, above).max_by(each => core.blocked_by(each).high)
     } else if below >= window.lowest {
-      other.in_way(core, below).min_by(each => each.blocks(core).low)
+      other.in_way(core, below).min_by(each => core.blocked_by(each).low)
     } else {
       none
     }
@@ -64,11 +57,11 @@ internal fn Column.plug_holes(edit self, other: Column, core: Core, window: Wind
   }
 }
 
-fn Column.in_way(self, core: Core, offset: F64) -> List<Listed> {
+fn Column.in_way(self, core: Core, offset: F64) -> List<Placed> {
   farthest = core.radius + @largest
   rest = @discs[@discs.partition_point(each => offset - each.offset >= farthest)..]
   rest[..rest.partition_point(each => each.offset - offset < farthest)].filter(
-    each => core.meets(each.core) and each.blocks(core).takes(offset)
+    each => core.meets(each.core) and core.blocked_by(each).takes(offset)
   )
 }
 
@@ -129,19 +122,19 @@ internal fn Column.free_below(self, core: Core, start: F64) -> F64 {
 }
 
 // This is a quick way to pass over most of a list, with no square root. It errs toward true.
-fn may_overlap(core: Core, offset: F64, other: Listed) -> Bool {
+fn may_overlap(core: Core, offset: F64, other: Placed) -> Bool {
   reach = core.radius + other.core.radius
   (along, across) = (core.position - other.core.position, offset - other.offset)
   across * across <= (reach - along) * (reach + along) * (1.0 + closeness)
 }
 
 // Moves the offset to just above the other disc, if that's in the way.
-inline fn step_above(core: Core, offset: F64, other: Listed) -> F64 {
-  span = other.blocks(core)
+inline fn step_above(core: Core, offset: F64, other: Placed) -> F64 {
+  span = core.blocked_by(other)
   if core.meets(other.core) & span.takes(offset) { span.high } else { offset }
 }
 
-inline fn step_below(core: Core, offset: F64, other: Listed) -> F64 {
-  span = other.blocks(core)
+inline fn step_below(core: Core, offset: F64, other: Placed) -> F64 {
+  span = core.blocked_by(other)
   if core.meets(other.core) & span.takes(offset) { span.low } else { offset }
 }

@@ -2,7 +2,7 @@ import random
 
 test "a few of a column's discs shut out just what all of them do" (seed: Int) {
   var rng = random.new(seed)
-  var arrivals = List.filled_by(rng.below(300), turn => Listed {
+  var arrivals = List.filled_by(rng.below(300), turn => Placed {
     turn,
     core: Core { position: 20.0 * rng.normal(), radius: rng.float() },
     offset: 120.0 * rng.float() - 60.0,

@@ -7,7 +7,7 @@
 
 import ../geometry { Core, Placed, Window }
 import ../rounding { closeness, is_shorter }
-import ./column { Column, Listed }
+import ./column { Column }
 import ./contacts
 import ./queues { Pending, batch_size }
 
@@ -57,7 +57,7 @@ type Neighborhood {
   ahead: Ahead? = none,
   placed: Column = Column(),
   // These are yet to be merged into the placed ones, and are in order of their turns.
-  arrivals: List<Listed> = [],
+  arrivals: List<Placed> = [],
   // Just enough of the placed ones to shut out the members that were searched for in vain. A large
   // disc among many small ones is usually refused for these, and needn't pass the rest.
   blockers: Column = Column(),
@@ -157,12 +157,12 @@ spec fn are_among(homes: [Home?], count: Int) -> Bool {
   }
 }
 
-internal fn Neighborhoods.add(edit self, turn: Size, placed: Placed) {
-  proved require turn < @turn_count()
+internal fn Neighborhoods.add(edit self, placed: Placed) {
+  proved require placed.turn < @turn_count()
 
   claim @turn_count() == (old self).turn_count()
 
-  (position, bits) = (placed.core.position, @contacts[turn])
+  (position, bits) = (placed.core.position, @contacts[placed.turn])
   for class in @classes {
     reach = class.radius + placed.core.radius
     if bits & class.bit == 0 or reach <= 0.0 { continue }
@@ -171,7 +171,7 @@ internal fn Neighborhoods.add(edit self, turn: Size, placed: Placed) {
     passed = @extents[class.start..class.end].partition_point(each => position - each.last >= reach)
     for at in class.start + passed..class.end {
       if @extents[at].first - position >= reach { break }
-      @all[at].arrivals.push(Listed { turn, core: placed.core, offset: placed.offset })
+      @all[at].arrivals.push(placed)
     }
   }
 }

@@ -22,17 +22,23 @@ type Leap = u32 where it >= 1
 fn leap_of(distance: Int) -> Leap { u32(distance.clamp(1, Int(u32.max_value()))) }
 
 data Spot {
-  core: Core,
-  // The offset means nothing until the disc is placed, and till then its turn is later than any.
-  offset: F64 = 0.0,
-  turn: Int = Int.max_value(),
+  disc: Occupant,
   // It's this far back to the nearest disc that ends later, and this far on to the nearest that
   // starts earlier. Whatever can't meet this disc from one side can't meet those in between.
   back: Leap = 1,
   on: Leap = 1,
 }
 
-// A placed disc that's in the current one's way.
+type Occupant = waiting(Core) | placed(Placed)
+
+fn Spot.core(self) -> Core {
+  match @disc {
+    :waiting(core) => core
+    :placed(placed) => placed.core
+  }
+}
+
+// The span that a placed disc denies to the current one, and the keys that it's sorted by.
 data Found { offset: F64, turn: Int, span: Blocked }
 
 // Lists are quicker if more than a quarter of the cores each cover a good part of their steps. The
@@ -55,16 +61,16 @@ internal fn Row.new(edit cores: [Pending]) -> Row {
   claim result.turn_count() == cores.size
   claim have_turns(cores)
 
-  var spots = cores.map(each => Spot { core: each.core })
+  var spots = cores.map(each => Spot { disc: :waiting(each.core) })
   for index in 0..spots.size {
     var at = index - 1
-    while at >= 0 and spots[at].core.end() <= spots[index].core.end() { at -= spots[at].back }
+    while at >= 0 and spots[at].core().end() <= spots[index].core().end() { at -= spots[at].back }
     spots[index].back = leap_of(index - at)
   }
 
   for index in reverse 0..spots.size {
     var at = index + 1
-    while at < spots.size and spots[at].core.start() >= spots[index].core.start() {
+    while at < spots.size and spots[at].core().start() >= spots[index].core().start() {
       at += spots[at].on
     }
 
@@ -86,12 +92,12 @@ internal fn Row.new(edit cores: [Pending]) -> Row {
 inline fn visit_near(spots: [Spot], index: Size, visit: fn(Spot)) -> Steps? {
   require index < spots.size
 
-  core = spots[index].core
+  core = spots[index].core()
   var before = index - 1, after = index + 1, steps = Steps {}
   while spots.get(before) is some(other) {
     if steps.back >= most_steps { return none }
     steps.back += 1
-    if other.core.end() >= core.start() {
+    if other.core().end() >= core.start() {
       visit(other)
       before -= 1
     } else {
@@ -102,7 +108,7 @@ inline fn visit_near(spots: [Spot], index: Size, visit: fn(Spot)) -> Steps? {
   while spots.get(after) is some(other) {
     if steps.on >= most_steps { return none }
     steps.on += 1
-    if other.core.start() <= core.end() {
+    if other.core().start() <= core.end() {
       visit(other)
       after += 1
     } else {
@@ -131,10 +137,9 @@ internal fn Row.nearest_free(
   }
 
   @found.clear()
-  _ = visit_near(@spots, @visits[turn].index, other => {
-    if other.turn < turn and core.meets(other.core) {
-      span = core.blocked_by(Placed { core: other.core, offset: other.offset })
-      @found.push(Found { offset: other.offset, turn: other.turn, span })
+  _ = visit_near(@spots, @visits[turn].index, spot => {
+    if spot.disc is :placed(other) and core.meets(other.core) {
+      @found.push(Found { offset: other.offset, turn: other.turn, span: core.blocked_by(other) })
     }
   })
 
@@ -159,11 +164,10 @@ fn step_past(found: [Found], turn: Int, start_below: F64, start_above: F64) -> (
   (below, above)
 }
 
-internal fn Row.add(edit self, turn: Size, offset: F64) {
-  proved require turn < @turn_count()
+internal fn Row.add(edit self, placed: Placed) {
+  proved require placed.turn < @turn_count()
 
   claim @turn_count() == (old self).turn_count()
 
-  edit spot = @spots[@visits[turn].index]
-  (spot.turn, spot.offset) = (turn, offset)
+  @spots[@visits[placed.turn].index].disc = :placed(placed)
 }

@@ -18,12 +18,15 @@ test "a sparse disc visits every disc that it meets, however far off that is" (s
     .sorted_by(core => core.position)
 
   var (row, sparse) = row_of(cores)
-  for turn in 0..cores.size { row.add(turn, 0.0) }
+  for turn, core in cores { row.add(Placed { core, offset: 0.0, turn }) }
   for index, core in cores {
     if not sparse[index] { continue }
 
     var visited = List<Int>()
-    _ = visit_near(row.spots, index, other => visited.push(other.turn))
+    _ = visit_near(row.spots, index, spot => {
+      if spot.disc is :placed(other) { visited.push(other.turn) }
+    })
+
     for at, other in cores {
       if at != index and core.meets(other) { expect visited.count(turn => turn == at) == 1 }
     }

@@ -61,7 +61,8 @@ pub fn Surroundings.add_nearest(edit self, turn: Size, core: Core, window: Windo
     return none
   }
 
-  if edit @row is some(whole_row) { whole_row.add(turn, offset) }
-  @neighborhoods.add(turn, Placed { core, offset })
+  placed = Placed { core, offset, turn }
+  if edit @row is some(whole_row) { whole_row.add(placed) }
+  @neighborhoods.add(placed)
   offset
 }
