@@ -9,7 +9,9 @@ import ../geometry { Core, Placed, Window }
 import ../rounding { closeness, is_shorter }
 import ./column { Column }
 import ./contacts
-import ./queues { Pending, batch_size }
+import ./grouping { Group }
+import ./lineup { Lineup, Pending }
+import ./queues { batch_size }
 
 // Blockers are only worth finding in a list that has this many times as many discs as a row of
 // members would.
@@ -23,14 +25,14 @@ internal type Neighborhoods {
   all: List<Neighborhood>,
   // Each neighborhood has one. They're kept apart so that they're quick to search.
   extents: List<Extent>,
-  classes: List<SizeClass>,
-  // For each turn, these are the core's home, and the bits of the classes that it could meet.
+  districts: List<District>,
+  // For each turn, these are the core's home, and the bits of the groups that it could meet.
   homes: List<Home?>,
   contacts: List<u64>,
   room: F64,
 }
   claim @extents.size == @all.size and @contacts.size == @homes.size
-  claim every class in @classes { class.start <= class.end <= @all.size }
+  claim every district in @districts { district.start <= district.end <= @all.size }
   claim every entry in @homes {
     if entry is some(home) { home.is_in(@all) }
   }
@@ -44,9 +46,9 @@ spec fn Home.is_in(self, all: [Neighborhood]) -> Bool {
   @neighborhood < all.size and @slot < all[@neighborhood].members.size
 }
 
-// Its neighborhoods are those from start up to end, in order of position. The radius is that of
-// their largest member.
-data SizeClass { bit: u64, radius: F64, start: Size, end: Size }
+// One group's neighborhoods, which are those from start up to end, in order of position. The radius
+// is that of their largest member.
+data District { bit: u64, radius: F64, start: Size, end: Size }
 
 // The positions of a neighborhood's members are from first to last.
 data Extent { first: F64, last: F64 }
@@ -74,53 +76,53 @@ data Ahead {
   above: [F64; batch_size],
 }
 
-// The cores are in order of their turns, and those that are pending are the same in order of
-// position. Those that are sparse, or wider than the room, get no home.
+// The cores are the lineup's, in order of their turns. Only those that are in a group get a home.
 internal fn Neighborhoods.new(
   cores: [Core],
-  take pending: List<Pending>,
+  line: Lineup,
+  groups: [Group],
   room: F64,
 ) -> Neighborhoods {
-  proved require every each in pending { each.turn < cores.size }
+  require line.by_position.size == cores.size
+  proved require every group in groups { group.is_within(cores.size) }
 
   claim result.turn_count() == cores.size
 
-  pending.retain(each => not is_shorter(room, 2.0 * each.core.radius))
-  all_contacts = contacts.of_turns(pending, cores.size)
-  pending.retain(each => not each.is_sparse)
-  pending.sort_by_int(each => each.class)
-
-  var extents = List<Extent>(), classes = List<SizeClass>()
+  var extents = List<Extent>(), districts = List<District>()
   var homes: List<Home?> = List.filled(cores.size, none)
-  for alike in pending.chunks_by(each => each.class) {
-    radius = alike.map(each => each.core.radius).max() else continue
+  for at, group in groups {
+    invariant every district in districts { district.start <= district.end <= extents.size }
+
+    radius = group.members.map(index => line.by_position[index].core.radius).max() else continue
     start = extents.size
-    divide(alike, radius, edit extents, edit homes)
-    classes.push(SizeClass {
-      bit: 1 << contacts.bit_of(alike[0]),
-      radius,
-      start,
-      end: extents.size,
-    })
+    divide(line, group, radius, edit extents, edit homes)
+    districts.push(District { bit: 1 << contacts.bit_of(at), radius, start, end: extents.size })
   }
 
   all = move_in(cores, edit homes, extents.size)
-  Neighborhoods { all, extents, classes, homes, contacts: all_contacts, room }
+  Neighborhoods { all, extents, districts, homes, contacts: contacts.of_turns(line, groups), room }
 }
 
-// Gives homes to the cores of one size class, in new neighborhoods that each keep to one queue.
-fn divide(alike: [Pending], radius: F64, edit extents: List<Extent>, edit homes: [Home?]) {
-  proved require every each in alike { each.turn < homes.size }
+// Gives the group's members homes in new neighborhoods. Only a coarse group's may mix queues.
+fn divide(
+  line: Lineup,
+  group: Group,
+  radius: F64,
+  edit extents: List<Extent>,
+  edit homes: [Home?],
+) {
+  proved require line.by_position.size == homes.size and group.is_within(homes.size)
   proved require are_among(homes, extents.size)
 
   claim extents.size >= old extents.size and are_among(homes, extents.size)
 
-  var count = 0
-  for at, Pending { turn, core, queue, .. } in alike {
-    if at > 0
-        and alike[at - 1].queue == queue
+  var count = 0, previous_queue: Size? = none
+  for index in group.members {
+    Pending { turn, core, queue, .. } = line.by_position[index]
+    if previous_queue is some(previous)
+        and (previous == queue or group.kind is :coarse(_))
         and edit extents.last() is some(open)
-        and not queues.is_full(count, core.position - open.first, radius) {
+        and not lineup.is_full(count, core.position - open.first, radius) {
       open.last = core.position
       count += 1
     } else {
@@ -129,6 +131,7 @@ fn divide(alike: [Pending], radius: F64, edit extents: List<Extent>, edit homes:
     }
 
     homes[turn] = Home { neighborhood: extents.size - 1 }
+    previous_queue = queue
   }
 }
 
@@ -163,13 +166,14 @@ internal fn Neighborhoods.add(edit self, placed: Placed) {
   claim @turn_count() == (old self).turn_count()
 
   (position, bits) = (placed.core.position, @contacts[placed.turn])
-  for class in @classes {
-    reach = class.radius + placed.core.radius
-    if bits & class.bit == 0 or reach <= 0.0 { continue }
+  for district in @districts {
+    reach = district.radius + placed.core.radius
+    if bits & district.bit == 0 or reach <= 0.0 { continue }
 
     // These compare distances and not edges, as Core.meets does, so rounding can't hide a disc.
-    passed = @extents[class.start..class.end].partition_point(each => position - each.last >= reach)
-    for at in class.start + passed..class.end {
+    own_extents = @extents[district.start..district.end]
+    passed = own_extents.partition_point(each => position - each.last >= reach)
+    for at in district.start + passed..district.end {
       if @extents[at].first - position >= reach { break }
       @all[at].arrivals.push(placed)
     }

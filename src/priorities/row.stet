@@ -2,12 +2,12 @@
 // nearby. Along a sparse axis, that's several times as quick as keeping lists.
 
 import ../geometry { Blocked, Core, Placed, Window }
-import ./queues { Pending, have_turns, turns_ahead }
+import ./lineup { Pending, prefetch_distance }
 
 // A disc is sparse if it takes no more steps than this, each way, to find all that it could meet.
 const most_steps = 24
 
-internal type Row { spots: List<Spot>, visits: List<Visit>, found: List<Found> }
+internal type Row { spots: List<Spot>, sparse: List<Bool>, visits: List<Visit>, found: List<Found> }
   claim every visit in @visits { visit.index < @spots.size }
 
 internal spec fn Row.turn_count(self) -> Int { @visits.size }
@@ -54,12 +54,11 @@ internal fn is_worthwhile(cores: [Pending]) -> Bool {
   crowded <= cores.size / 4
 }
 
-// Marks the cores that are sparse. They have to be in order of position.
-internal fn Row.new(edit cores: [Pending]) -> Row {
-  proved require have_turns(cores)
+// The cores have to be in order of position.
+internal fn Row.new(cores: [Pending]) -> Row {
+  proved require every each in cores { each.turn < cores.size }
 
   claim result.turn_count() == cores.size
-  claim have_turns(cores)
 
   var spots = cores.map(each => Spot { disc: :waiting(each.core) })
   for index in 0..spots.size {
@@ -78,14 +77,18 @@ internal fn Row.new(edit cores: [Pending]) -> Row {
   }
 
   var visits = List.filled(cores.size, Visit { index: 0 })
-  for index, edit each in cores {
+  var sparse = List.filled(cores.size, false)
+  for index, each in cores {
     steps = visit_near(spots, index, _ => {})
-    each.is_sparse = steps is not none
+    sparse[index] = steps is not none
     visits[each.turn] = Visit { index, steps: steps else Steps {} }
   }
 
-  Row { spots, visits, found: [] }
+  Row { spots, sparse, visits, found: [] }
 }
+
+// The index is in order of position.
+internal fn Row.has_sparse_at(self, index: Size) -> Bool { @sparse.get(index) is some(true) }
 
 // Visits each disc that could meet the one at the index, unless it runs out of steps and returns
 // none. Rounding can make two edges equal but never swaps them, so an equal edge counts.
@@ -132,7 +135,7 @@ internal fn Row.nearest_free(
 
   claim @turn_count() == (old self).turn_count()
 
-  if @visits.get(turn + turns_ahead) is some(Visit { index, steps }) {
+  if @visits.get(turn + prefetch_distance) is some(Visit { index, steps }) {
     for at in index - steps.back..=index + steps.on { @spots.prefetch(at) }
   }
 

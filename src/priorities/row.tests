@@ -1,10 +1,15 @@
 import random
 
-// Also says which of the cores are sparse.
+// Also says which of the cores are sparse. A row takes no notice of classes or queues.
 fn row_of(cores: [Core]) -> (Row, List<Bool>) {
-  var pending = List.filled_by(cores.size, turn => Pending { turn, core: cores[turn] })
-  row = Row(edit pending)
-  (row, pending.map(each => each.is_sparse))
+  row = Row(List.filled_by(cores.size, turn => Pending {
+    turn,
+    core: cores[turn],
+    class: :no_area,
+    queue: 0,
+  }))
+
+  (row, List.filled_by(cores.size, index => row.has_sparse_at(index)))
 }
 
 test "a sparse disc visits every disc that it meets, however far off that is" (seed: Int) {

@@ -1,14 +1,18 @@
-// Finds free places for discs that come in any order along the axis, as priorities make them.
+// Finds free places for discs that come in any order along the axis, as priorities make them. The
+// other files in this folder serve only this one.
 //
 // A disc that meets only a few others is sparse, and finds them in the row. Any other reads its
 // neighborhood's list. Both give the same answer, to the bit, since the queues set the order in
 // which a search passes what's in its way.
+//
+// It's set up in stages, and none changes what an earlier one made. The lineup comes first, then
+// the row, then groups of the discs that aren't sparse, and last their neighborhoods.
 
-import ../float_bits { sort_key }
 import ../geometry { Core, Placed, Window }
+import ./grouping { groups_of }
+import ./lineup { Lineup }
 import ./neighborhoods { Neighborhoods }
-import ./queues { Pending, Queues }
-import ./regrouping
+import ./queues { Queues }
 import ./row { Row }
 
 pub type Surroundings { queues: Queues, row: Row?, neighborhoods: Neighborhoods }
@@ -23,23 +27,17 @@ pub fn Surroundings.new(cores: [Core], room: F64) -> Surroundings {
 
   claim result.turn_count() == cores.size
 
-  var by_position = sorted_by_position(cores)
-  all_queues = Queues(edit by_position, room)
-  whole_row: Row? = if row.is_worthwhile(by_position) { Row(edit by_position) } else { none }
-  regrouping.regroup(edit by_position, all_queues.class_count())
+  line = Lineup(cores, room)
+  whole_row: Row? = if row.is_worthwhile(line.by_position) { Row(line.by_position) } else { none }
+
+  var crowded = copy line.placeable
+  if whole_row is some(made) { crowded.retain(index => not made.has_sparse_at(index)) }
+
   Surroundings {
-    queues: all_queues,
+    queues: Queues(line),
     row: whole_row,
-    neighborhoods: Neighborhoods(cores, by_position, room),
+    neighborhoods: Neighborhoods(cores, line, groups_of(line, crowded), room),
   }
-}
-
-fn sorted_by_position(cores: [Core]) -> List<Pending> {
-  claim result.size == cores.size and queues.have_turns(result)
-
-  var turns = List.filled_by(cores.size, turn => (sort_key(cores[turn].position), Size(turn)))
-  turns.sort_by_int(((key, _)) => key)
-  turns.map(((_, turn)) => Pending { turn, core: cores[turn] })
 }
 
 // Puts the core at the free offset in the window that's nearest to the center line, if there is
