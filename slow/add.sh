@@ -32,6 +32,7 @@ add() {
   [ "$status" = 0 ] || fail "stet add exited with $status"
   [ "$(tail -n 1 "$scratch/report")" = "add: passed." ] || fail "stet add didn't say that it passed"
   if grep -qE 'NOT PROVED|NOT READY' "$scratch/report"; then fail "stet add reported a fault"; fi
+  if grep -q 'unproved guard' "$scratch/report"; then fail "stet add warned of a guard"; fi
 }
 
 # Prints the first block in README.md that's in this language.
