@@ -253,6 +253,7 @@ fn build_swarm(
   proved require every index in group.members { index < observations.size }
   proved require input.are_members(group.members, group.category, observations)
   proved require share.packed.offsets.size == group.members.size
+  proved require share.has_lane_if_needed()
 
   claim result.category == group.category and result.total() == group.members.size
   claim every index in 0..observations.size {
@@ -265,14 +266,14 @@ fn build_swarm(
   claim result.has_ranked_markers(observations)
 
   packed = share.packed
-  lane_low = band.high - 2.0 * share.marker_radius
-  center_line = min(max(band.middle(), band.low - packed.low), lane_low - packed.high)
+  high_limit = share.lane?.low_edge(band) else band.high
+  center_line = min(max(band.middle(), band.low - packed.low), high_limit - packed.high)
 
   // The packing keeps every dot out of the lane, but those that are alone may have the whole band.
   // They're in no other dot's way, so nothing else moves for them.
-  is_alone = if share.marker_radius > 0.0 {
+  is_alone = if share.lane is some(lane) and lane.width() > 0.0 {
     discs = group.members.map(index => disc_at(observations[index], scale))
-    outliers.find_alone(discs, 2.0 * share.marker_radius)
+    outliers.find_alone(discs, lane.width())
   } else {
     List.filled(group.members.size, false)
   }
@@ -286,7 +287,7 @@ fn build_swarm(
 
     invariant if packed.is_whole() { withheld.is_empty() }
     invariant every i in withheld {
-      may_be_withheld(i, observations, scale, band, share.marker_radius)
+      share.lane is some(lane) and may_be_withheld(i, observations, scale, band, lane.marker_radius)
     }
 
     Disc { position, radius, .. } = disc_at(observations[index], scale)
@@ -303,14 +304,16 @@ fn build_swarm(
     }
   }
 
-  lane_middle = band.high - share.marker_radius
   Swarm {
     category: group.category,
     band,
     center_line,
     outline: outline.around(dots),
     dots,
-    markers: markers.gather(observations, withheld, lane_middle, share.marker_radius),
+    markers: match share.lane {
+      some(lane) => markers.gather(observations, withheld, lane.middle(band), lane.marker_radius)
+      none => []
+    },
   }
 }
 

@@ -3,6 +3,7 @@
 import ../swarm { Options }
 import ./bands
 import ./geometry { Disc }
+import ./lanes { Lane }
 import ./needs
 import ./packing { Packing }
 import ./rounding { rounding_slack }
@@ -41,8 +42,10 @@ pub spec fn Fit.covers(self, categories: [List<Disc>]) -> Bool {
     and every at, share in @shares { share.packed.offsets.size == categories[at].size }
 }
 
-// The width includes a lane for markers, which is twice their radius.
-pub data Share { packed: Packing, width: F64, marker_radius: F64 = 0.0 }
+// The width includes any lane.
+pub data Share { packed: Packing, width: F64, lane: Lane? = none }
+
+pub spec fn Share.has_lane_if_needed(self) -> Bool { @packed.is_whole() or @lane is not none }
 
 pub fn fit(categories: [List<Disc>], room: F64, options: Options) -> Fit {
   proved require 0.0 < options.min_scale <= 1.0
@@ -52,6 +55,7 @@ pub fn fit(categories: [List<Disc>], room: F64, options: Options) -> Fit {
   claim result.shares.size == categories.size
 
   claim result.covers(categories)
+  claim every share in result.shares { share.has_lane_if_needed() }
   claim options.min_scale <= result.scale <= 1.0
   claim result.scale == options.min_scale
     or every share in result.shares { share.packed.is_whole() }
@@ -241,6 +245,7 @@ fn pack_at(discs: [Disc], room: F64, scale: F64, tolerance: F64) -> Packing? {
 fn overcrowded(categories: [List<Disc>], room: F64, options: Options) -> Fit {
   claim result.shares.size == categories.size
   claim result.covers(categories) and identical(result.scale, options.min_scale)
+  claim every share in result.shares { share.has_lane_if_needed() }
   claim result.spares_the_quiet(categories, room, options)
   claim result.favors_the_busy(categories, room, options)
   claim result.has_wide_bands(room, options)
@@ -345,6 +350,7 @@ fn measuring_limit(count: F64, room: F64) -> F64 {
 // in.
 fn confined(discs: [Disc], least_need: F64, width: F64, options: Options) -> Share {
   claim result.packed.offsets.size == discs.size
+  claim result.has_lane_if_needed()
 
   // Squeezing only evens out a lopsided swarm, so one that needs twice its band isn't worth a try.
   if least_need <= 2.0 * width
@@ -353,28 +359,12 @@ fn confined(discs: [Disc], least_need: F64, width: F64, options: Options) -> Sha
     return Share { packed, width }
   }
 
-  marker_radius = marker_radius_for(discs, width, options)
+  lane = Lane(discs, width, options.marker_radius)
   Share {
-    packed: packing.pack(discs, room_beside(marker_radius, width), least_tolerance(options)),
+    packed: packing.pack(discs, lane.room_beside(width), least_tolerance(options)),
     width,
-    marker_radius,
+    lane,
   }
-}
-
-// The lane takes at most half of the band. If that leaves no room for any disc, the markers shrink
-// until the smallest fits, unless that would take them below half of their size.
-fn marker_radius_for(discs: [Disc], width: F64, options: Options) -> F64 {
-  full = min(options.marker_radius, width / 4.0)
-  smallest = discs.min_by(disc => disc.radius)?.radius else return full
-  if room_beside(full, width) < 2.0 * smallest <= room_beside(full / 2.0, width) {
-    max(width / 2.0 - smallest, full / 2.0)
-  } else {
-    full
-  }
-}
-
-fn room_beside(marker_radius: F64, width: F64) -> F64 {
-  (width - 2.0 * marker_radius) * rounding_slack
 }
 
 fn scaled(discs: [Disc], scale: F64) -> List<Disc> {

@@ -40,6 +40,12 @@ test "a dot that's wider than its band is counted, by a marker that fits" {
   expect group.markers == [Marker { observations: [0], position: 0.0, across: 3.0, radius: 1.0 }]
 }
 
+test "markers of no size take no width from the dots, and still count what's withheld" {
+  group = only_swarm(lay_out(tied(3), 20.0, Options { min_scale: 1.0, marker_radius: 0.0 }))
+  expect group.dots.map(dot => dot.across) == [5.0, 15.0]
+  expect group.markers == [Marker { observations: [2], position: 0.0, across: 20.0, radius: 0.0 }]
+}
+
 test "each of eleven narrow bands shows a dot, beside a smaller marker" {
   layout = lay_out(List.filled_by(11, i => tied(2, "{i}")).flat_map(pair => pair), 100.0)
   expect layout.scale == 0.5 and layout.swarms.size == 11
