@@ -63,9 +63,9 @@ fn rationed(need: F64, floor: F64, rest: F64, lacking: F64) -> F64 {
 
 // Widens the narrow bands to the least width, or to an equal share if that's less. The widest give
 // up what it takes, and come down to one level.
-pub fn widen(widths: [F64], least_width: F64, room: F64) -> List<F64> {
+pub fn widen(widths: [F64], min_band_width: F64, room: F64) -> List<F64> {
   claim result.size == widths.size
-  claim every width in result { not is_too_narrow(width, least_width, room, widths.size) }
+  claim every width in result { not is_too_narrow(width, min_band_width, room, widths.size) }
 
   // The bands keep their order of width.
   claim every i in 0..widths.size {
@@ -81,31 +81,32 @@ pub fn widen(widths: [F64], least_width: F64, room: F64) -> List<F64> {
     }
   }
 
-  if are_wide_enough(widths, least_width, room) { return copy widths }
+  if are_wide_enough(widths, min_band_width, room) { return copy widths }
 
   equal_share = room / F64(widths.size)
-  least = min(least_width, equal_share)
-  level = level_that_fills(widths.map(width => Limits { least, most: max(width, least) }), room)
+  narrowest = min(min_band_width, equal_share)
+  level =
+    level_that_fills(widths.map(width => Limits { narrowest, widest: max(width, narrowest) }), room)
 
   // Only rounding could put the level below an equal share, which a quiet category may need.
-  most = max(level, equal_share)
-  widths.map(width => width.clamp(least, most))
+  widest = max(level, equal_share)
+  widths.map(width => width.clamp(narrowest, widest))
 }
 
 // Does the same, but takes from no band what its swarm needs. If that leaves too little, the narrow
 // bands are widened as far as it goes.
-pub fn widen_from_spare(widths: [F64], needs: [F64], least_width: F64, room: F64) -> List<F64> {
+pub fn widen_from_spare(widths: [F64], needs: [F64], min_band_width: F64, room: F64) -> List<F64> {
   require needs.size == widths.size
 
   claim result.size == widths.size
-  claim if 0.0 <= least_width {
+  claim if 0.0 <= min_band_width {
     every at, need in needs { not (result[at] < need) }
   }
 
-  affordable = level_that_fills(needs.map(need => Limits { least: need, most: room }), room)
+  affordable = level_that_fills(needs.map(need => Limits { narrowest: need, widest: room }), room)
   limits = List.filled_by(widths.size, at => {
-    least = max(needs[at], least_width.clamp(0.0, affordable))
-    Limits { least, most: max(widths[at], least) }
+    narrowest = max(needs[at], min_band_width.clamp(0.0, affordable))
+    Limits { narrowest, widest: max(widths[at], narrowest) }
   })
 
   level = level_that_fills(limits, room)
@@ -113,13 +114,13 @@ pub fn widen_from_spare(widths: [F64], needs: [F64], least_width: F64, room: F64
 }
 
 // Rounding is forgiven, so that asking for the width that a band already has changes nothing.
-pub fn are_wide_enough(widths: [F64], least_width: F64, room: F64) -> Bool {
-  least = min(least_width, room / F64(widths.size)) - room * (rounding_slack - 1.0)
-  not widths.any(width => width < least)
+pub fn are_wide_enough(widths: [F64], min_band_width: F64, room: F64) -> Bool {
+  narrowest = min(min_band_width, room / F64(widths.size)) - room * (rounding_slack - 1.0)
+  not widths.any(width => width < narrowest)
 }
 
 // Each band has the width that its swarm needs.
-pub fn hold(widths: [F64], needs: [F64]) -> Bool {
+pub fn are_needs_met(widths: [F64], needs: [F64]) -> Bool {
   require needs.size == widths.size
 
   for at, need in needs {
@@ -145,19 +146,19 @@ pub fn are_in_order(widths: [F64], needs: [F64]) -> Bool {
 }
 
 // How narrow and how wide a band may be.
-data Limits { least: F64, most: F64 }
+data Limits { narrowest: F64, widest: F64 }
 
-fn Limits.nearest(self, level: F64) -> F64 { level.clamp(@least, @most) }
+fn Limits.nearest(self, level: F64) -> F64 { level.clamp(@narrowest, @widest) }
 
 // Returns the level at which the bands fill the room, if each is as near to it as its limits allow.
 fn level_that_fills(bands: [Limits], room: F64) -> F64 {
   // Between one limit and the next, the same bands rise with the level.
-  steps = bands.flat_map(band => [band.least, band.most]).sorted()
+  steps = bands.flat_map(band => [band.narrowest, band.widest]).sorted()
   passed = steps.partition_point(level => bands.sum(band => band.nearest(level)) <= room)
   if passed == 0 { return 0.0 }
 
   step = steps[passed - 1]
-  rising = bands.count(band => band.least <= step < band.most)
+  rising = bands.count(band => band.narrowest <= step < band.widest)
   left = room - bands.sum(band => band.nearest(step))
   if rising == 0 { step } else { step + left / F64(rising) }
 }
@@ -186,8 +187,8 @@ spec fn favors_the_busy(needs: [F64], widths: [F64]) -> Bool {
 }
 
 // The band is below both the least width and an equal share, by more than rounding.
-pub spec fn is_too_narrow(width: F64, least_width: F64, room: F64, count: Int) -> Bool {
-  0.0 < room and width < min(least_width, room / F64(count)) - room * (rounding_slack - 1.0)
+pub spec fn is_too_narrow(width: F64, min_band_width: F64, room: F64, count: Int) -> Bool {
+  0.0 < room and width < min(min_band_width, room / F64(count)) - room * (rounding_slack - 1.0)
 }
 
 proof fn some_lack(needs: [F64], floor: F64) {

@@ -70,14 +70,15 @@ pub fn fit(categories: [List<Disc>], room: F64, options: Options) -> Fit {
   claim result.is_whole() or result.favors_the_busy(categories, room, options)
   claim result.is_whole() or result.has_wide_bands(room, options)
 
-  found = largest(categories, room, options) else return overcrowded(categories, room, options)
+  found =
+    largest_fit(categories, room, options) else return overcrowded_fit(categories, room, options)
   if bands.are_wide_enough(found.widths(), options.min_band_width, room) { return found }
-  widened(categories, found, room, options)
+  fit_with_min_band_width(categories, found, room, options)
 }
 
 // Returns the largest scale that it finds at which every dot has a place, or none if they don't fit
 // even at min_scale.
-fn largest(categories: [List<Disc>], room: F64, options: Options) -> Fit? {
+fn largest_fit(categories: [List<Disc>], room: F64, options: Options) -> Fit? {
   require options.min_scale <= 1.0
 
   claim if result is some(found) { found.shares.size == categories.size }
@@ -89,15 +90,15 @@ fn largest(categories: [List<Disc>], room: F64, options: Options) -> Fit? {
 
   claim if fits(categories, room, options.min_scale, options.tolerance) { result is not none }
 
-  if at_scale(categories, room, 1.0, options.tolerance) is some(full_size) { return full_size }
+  if fit_at_scale(categories, room, 1.0, options.tolerance) is some(full_size) { return full_size }
 
-  smallest = try at_scale(categories, room, options.min_scale, options.tolerance)
-  grown(categories, smallest, 1.0, room, options.tolerance, _ => true)
+  smallest = try fit_at_scale(categories, room, options.min_scale, options.tolerance)
+  largest_fit_from(categories, smallest, 1.0, room, options.tolerance, _ => true)
 }
 
 // Returns the largest fit that it finds which will do, or else the smallest. A smaller scale nearly
 // always needs less room, so it searches by halves.
-fn grown(
+fn largest_fit_from(
   categories: [List<Disc>],
   take smallest: Fit,
   top_scale: F64,
@@ -118,7 +119,7 @@ fn grown(
 
     scale = best.scale.sqrt() * too_large.sqrt()
     if too_large <= best.scale * scale_precision or not (best.scale < scale < too_large) { break }
-    match at_scale(categories, room, scale, tolerance) {
+    match fit_at_scale(categories, room, scale, tolerance) {
       some(larger) if will_do(larger) => best = larger
       else => too_large = scale
     }
@@ -127,7 +128,7 @@ fn grown(
   best
 }
 
-fn at_scale(categories: [List<Disc>], room: F64, scale: F64, tolerance: F64) -> Fit? {
+fn fit_at_scale(categories: [List<Disc>], room: F64, scale: F64, tolerance: F64) -> Fit? {
   claim if result is some(found) { found.shares.size == categories.size }
   claim if result is some(found) { found.covers(categories) }
   claim if result is some(found) { found.is_whole() and identical(found.scale, scale) }
@@ -159,7 +160,12 @@ fn at_scale(categories: [List<Disc>], room: F64, scale: F64, tolerance: F64) -> 
 }
 
 // Widens the narrow bands of a fit in which every dot has a place, and withholds none to do so.
-fn widened(categories: [List<Disc>], found: Fit, room: F64, options: Options) -> Fit {
+fn fit_with_min_band_width(
+  categories: [List<Disc>],
+  found: Fit,
+  room: F64,
+  options: Options,
+) -> Fit {
   require found.shares.size == categories.size
   proved require found.covers(categories) and found.is_whole() and options.min_scale <= found.scale
 
@@ -169,11 +175,11 @@ fn widened(categories: [List<Disc>], found: Fit, room: F64, options: Options) ->
   claim if found.scale == 1.0 { result.scale == 1.0 }
 
   asked = bands.widen(found.widths(), options.min_band_width, room)
-  if in_bands(categories, found, asked, options.tolerance) is some(moved) { return moved }
+  if fit_in_bands(categories, found, asked, options.tolerance) is some(moved) { return moved }
 
-  resized = shrunk_for(asked, categories, found.scale, room, options) else found
+  resized = smaller_fit_for(asked, categories, found.scale, room, options) else found
   if bands.are_in_order(asked, resized.needs())
-      and in_bands(categories, resized, asked, options.tolerance) is some(moved) {
+      and fit_in_bands(categories, resized, asked, options.tolerance) is some(moved) {
     return moved
   }
 
@@ -185,7 +191,7 @@ fn widened(categories: [List<Disc>], found: Fit, room: F64, options: Options) ->
 
 // Shrinks the dots further, until no swarm needs more than its width or they reach min_scale.
 // Returns none for dots that fit at full size, which never shrink.
-fn shrunk_for(
+fn smaller_fit_for(
   widths: [F64],
   categories: [List<Disc>],
   scale: F64,
@@ -201,19 +207,19 @@ fn shrunk_for(
 
   if scale == 1.0 { return none }
 
-  smallest = try at_scale(categories, room, options.min_scale, options.tolerance)
-  grown(
+  smallest = try fit_at_scale(categories, room, options.min_scale, options.tolerance)
+  largest_fit_from(
     categories,
     smallest,
     scale,
     room,
     options.tolerance,
-    found => bands.hold(widths, found.needs()),
+    found => bands.are_needs_met(widths, found.needs()),
   )
 }
 
 // Moves the swarms to bands of these widths, or returns none if one can't even squeeze in.
-fn in_bands(categories: [List<Disc>], found: Fit, widths: [F64], tolerance: F64) -> Fit? {
+fn fit_in_bands(categories: [List<Disc>], found: Fit, widths: [F64], tolerance: F64) -> Fit? {
   require found.shares.size == categories.size and widths.size == categories.size
   proved require found.covers(categories) and found.is_whole()
 
@@ -242,7 +248,7 @@ fn pack_at(discs: [Disc], room: F64, scale: F64, tolerance: F64) -> Packing? {
 }
 
 // Packs the dots at their smallest, and withholds those that their bands have no place for.
-fn overcrowded(categories: [List<Disc>], room: F64, options: Options) -> Fit {
+fn overcrowded_fit(categories: [List<Disc>], room: F64, options: Options) -> Fit {
   claim result.shares.size == categories.size
   claim result.covers(categories) and identical(result.scale, options.min_scale)
   claim every share in result.shares { share.has_lane_if_needed() }
@@ -251,7 +257,7 @@ fn overcrowded(categories: [List<Disc>], room: F64, options: Options) -> Fit {
   claim result.has_wide_bands(room, options)
 
   limit = measuring_limit(categories.sum(discs => F64(discs.size)), room)
-  spreads = categories.map(discs => spread_at_smallest(discs, limit, options))
+  spreads = categories.map(discs => spread_at_min_scale(discs, limit, options))
   wanted = needs_of(categories, spreads, limit, options)
   widths = bands.widen(bands.ration(wanted, room), options.min_band_width, room)
 
@@ -269,8 +275,10 @@ fn overcrowded(categories: [List<Disc>], room: F64, options: Options) -> Fit {
       shares.push(Share { packed, width })
     } else {
       // A crowd can be more than the need, so only the limit is sure for an unmeasured swarm.
-      least_need = min(wanted[at], limit)
-      shares.push(confined(scaled(categories[at], options.min_scale), least_need, width, options))
+      need_lower_bound = min(wanted[at], limit)
+      shares.push(
+        confined_share(scaled(categories[at], options.min_scale), need_lower_bound, width, options)
+      )
     }
   }
 
@@ -292,8 +300,8 @@ fn needs_of(
     every j, b in spreads {
       if a is none
           and b is none
-          and crowd_at_smallest(categories[i], options)
-            <= crowd_at_smallest(categories[j], options) {
+          and crowd_at_min_scale(categories[i], options)
+            <= crowd_at_min_scale(categories[j], options) {
         result[i] <= result[j]
       }
     }
@@ -308,7 +316,7 @@ fn needs_of(
   }
 
   crowds = List.filled_by(spreads.size, at => {
-    if spreads[at] is none { crowd_at_smallest(categories[at], options) } else { F64.infinity() }
+    if spreads[at] is none { crowd_at_min_scale(categories[at], options) } else { F64.infinity() }
   })
 
   smallest = crowds.min() else limit
@@ -328,15 +336,15 @@ fn needs_of(
   )
 }
 
-fn crowd_at_smallest(discs: [Disc], options: Options) -> F64 {
-  needs.crowd_of(scaled(discs, options.min_scale), least_tolerance(options))
+fn crowd_at_min_scale(discs: [Disc], options: Options) -> F64 {
+  needs.crowd_of(scaled(discs, options.min_scale), tolerance_at_min_scale(options))
 }
 
-fn spread_at_smallest(discs: [Disc], limit: F64, options: Options) -> Packing? {
-  packing.spread(scaled(discs, options.min_scale), limit, least_tolerance(options))
+fn spread_at_min_scale(discs: [Disc], limit: F64, options: Options) -> Packing? {
+  packing.spread(scaled(discs, options.min_scale), limit, tolerance_at_min_scale(options))
 }
 
-fn least_tolerance(options: Options) -> F64 { options.tolerance * options.min_scale }
+fn tolerance_at_min_scale(options: Options) -> F64 { options.tolerance * options.min_scale }
 
 // Packing takes time in proportion to the number of dots and their swarm's width, so the fewer dots
 // there are, the wider a swarm can be measured.
@@ -348,20 +356,20 @@ fn measuring_limit(count: F64, room: F64) -> F64 {
 
 // Packs a swarm whose band is narrower than its need, with a lane for markers unless it squeezes
 // in.
-fn confined(discs: [Disc], least_need: F64, width: F64, options: Options) -> Share {
+fn confined_share(discs: [Disc], need_lower_bound: F64, width: F64, options: Options) -> Share {
   claim result.packed.offsets.size == discs.size
   claim result.has_lane_if_needed()
 
   // Squeezing only evens out a lopsided swarm, so one that needs twice its band isn't worth a try.
-  if least_need <= 2.0 * width
-      and packing.pack_all(discs, width * rounding_slack, least_tolerance(options))
+  if need_lower_bound <= 2.0 * width
+      and packing.pack_all(discs, width * rounding_slack, tolerance_at_min_scale(options))
         is some(packed) {
     return Share { packed, width }
   }
 
   lane = Lane(discs, width, options.marker_radius)
   Share {
-    packed: packing.pack(discs, lane.room_beside(width), least_tolerance(options)),
+    packed: packing.pack(discs, lane.room_beside(width), tolerance_at_min_scale(options)),
     width,
     lane,
   }
@@ -415,11 +423,11 @@ spec fn Fit.favors_the_busy(self, categories: [List<Disc>], room: F64, options: 
 spec fn is_no_busier(a: [Disc], b: [Disc], limit: F64, options: Options) -> Bool {
   if a.size > Size.max_items() or b.size > Size.max_items() { return false }
 
-  match (spread_at_smallest(a, limit, options), spread_at_smallest(b, limit, options)) {
+  match (spread_at_min_scale(a, limit, options), spread_at_min_scale(b, limit, options)) {
     (some(of_a), some(of_b)) => of_a.width() <= of_b.width()
     (some(_), none) => true
     (none, some(_)) => false
-    (none, none) => crowd_at_smallest(a, options) <= crowd_at_smallest(b, options)
+    (none, none) => crowd_at_min_scale(a, options) <= crowd_at_min_scale(b, options)
   }
 }
 
@@ -429,7 +437,7 @@ pub spec fn is_quiet(categories: [List<Disc>], at: Int, room: F64, options: Opti
   if discs.size > Size.max_items() or not room.is_finite() { return false }
 
   limit = measuring_limit(categories.sum(each => F64(each.size)), room)
-  spread_at_smallest(discs, limit, options) is some(packed)
+  spread_at_min_scale(discs, limit, options) is some(packed)
     and packed.width() <= room / F64(categories.size)
 }
 

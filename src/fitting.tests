@@ -14,7 +14,7 @@ test "needs and crowds keep their order, wherever measuring stops" (seed: Int) {
   limit = 100.0 * rng.float().powi(2)
   found = needs_of(
     categories,
-    categories.map(discs => spread_at_smallest(discs, limit, options)),
+    categories.map(discs => spread_at_min_scale(discs, limit, options)),
     limit,
     options,
   )

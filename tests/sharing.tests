@@ -39,10 +39,10 @@ fn expect_no_needless_loss(plot: Plot) {
   room = room_of(plot, layout)
   if needs_of(plot, layout, 1.0).sum() <= room { expect layout.scale == 1.0 }
 
-  least_needs = needs_of(plot, layout, plot.options.min_scale)
-  if least_needs.sum() <= room { expect not has_overflow(layout) }
+  needs_at_min_scale = needs_of(plot, layout, plot.options.min_scale)
+  if needs_at_min_scale.sum() <= room { expect not has_overflow(layout) }
   for at, group in layout.swarms {
-    if least_needs[at] <= room / F64(layout.swarms.size) { expect group.markers.is_empty() }
+    if needs_at_min_scale[at] <= room / F64(layout.swarms.size) { expect group.markers.is_empty() }
   }
 }
 
