@@ -8,7 +8,10 @@ pub module
 must only panic explicitly
 
 import ./src/bands
-import ./src/fitting { Share }
+import ./src/fitting/fitting
+import ./src/fitting/overcrowding
+import ./src/fitting/scaling
+import ./src/fitting/sharing { Share }
 import ./src/geometry { Disc }
 import ./src/input
 import ./src/markers
@@ -270,8 +273,9 @@ fn build_swarm(
   center_line = min(max(band.middle(), band.low - packed.low), high_limit - packed.high)
 
   // The packing keeps every dot out of the lane, but those that are alone may have the whole band.
-  // They're in no other dot's way, so nothing else moves for them.
-  is_alone = if share.lane is some(lane) and lane.width() > 0.0 {
+  // They're in no other dot's way, so nothing else moves for them. Beside a lane of no width,
+  // they had the whole band already.
+  is_alone = if share.lane is some(lane) and lane.marker_radius > 0.0 {
     discs = group.members.map(index => disc_at(observations[index], scale))
     outliers.find_alone(discs, lane.width())
   } else {
@@ -338,7 +342,7 @@ spec fn would_fit(
 ) -> Bool {
   categories = swarms.map(each => discs_in(each.category, observations))
   room = width - options.gap * F64(max(swarms.size - 1, 0))
-  fitting.fits(categories, room, scale, options.tolerance)
+  scaling.fits(categories, room, scale, options.tolerance)
 }
 
 spec fn fits_equal_share(
@@ -350,7 +354,7 @@ spec fn fits_equal_share(
 ) -> Bool {
   categories = swarms.map(each => discs_in(each.category, observations))
   room = width - options.gap * F64(max(swarms.size - 1, 0))
-  fitting.is_quiet(categories, at, room, options)
+  overcrowding.is_quiet(categories, at, room, options)
 }
 
 spec fn discs_in(category: Str, observations: [Observation]) -> [Disc] {

@@ -6,6 +6,10 @@ import ./rounding { closeness, is_shorter }
 // A dot that has yet to be placed.
 pub data Disc { position: F64, radius: F64, priority: F64 = 0.0 }
 
+pub fn scaled(discs: [Disc], scale: F64) -> List<Disc> {
+  discs.map(disc => Disc { ..disc, radius: disc.radius * scale })
+}
+
 // The part of a disc that no other core may enter. Its radius is negative if the disc is small
 // enough to hide within the tolerance.
 pub data Core { position: F64, radius: F64 }

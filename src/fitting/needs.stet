@@ -2,9 +2,9 @@
 // when nothing confines it, and packing it to find out can take time that's quadratic in its number
 // of dots.
 
-import ./exact { Sum }
-import ./geometry { Core, Disc, core_of }
-import ./rounding { closeness }
+import ../exact { Sum }
+import ../geometry { Core, Disc, core_of }
+import ../rounding { closeness }
 
 // Returns the greatest sum of the diameters of the cores that one line across the axis passes
 // through.
