@@ -181,7 +181,6 @@ pub fn lay_out(observations: [Observation], width: F64, options: Options = Optio
 
   // Crowding is never a reason to fail.
   claim if input.is_valid(observations, width, options) { succeeds or fails :gaps_fill_width }
-  claim if input.is_valid(observations, width, options) and options.gap == 0.0 { succeeds }
 
   // Nor is a gap, if the bands are left some width.
   spec gap_count = max(input.group(observations, options.categories).size - 1, 0)
