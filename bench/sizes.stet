@@ -1,7 +1,8 @@
 // Times every mix of sizes below on every shape of data, with priorities and with none. It fails if
-// priorities take over ten times as long, unless one of the two exceptions in README.md applies.
+// priorities take over ten times as long, unless `is_excepted` excuses them.
 import random
-import swarm { Layout, Observation }
+import swarm { Observation }
+import ./timing { Comparison }
 
 const count = 100_000
 
@@ -67,32 +68,16 @@ fn observations_of(shape: Shape, mix: Mix, order: Order) -> List<Observation> {
   })
 }
 
-fn timed(observations: [Observation], width: F64) -> (Layout, Duration) {
-  start = Clock.monotonic()
-  layout = swarm.lay_out(observations, width)
-  (layout, Clock.monotonic() - start)
-}
-
-// The priorities make the dots shrink, or draw far more of them.
-fn is_excepted(layout: Layout, plain: Layout) -> Bool {
+// README.md excuses priorities that make the dots shrink, and putting the smallest first if that
+// draws far more. It also excuses that order for radii over 15 or more powers of ten, but the ones
+// here don't need that, so they're held to the limit.
+fn is_excepted(order: Order, found: Comparison) -> Bool {
+  Comparison { layout, plain, .. } = found
   (plain.scale == 1.0 and layout.scale < 1.0)
-    or layout.swarms[0].dots.size > 10 * plain.swarms[0].dots.size
+    or (order is :smallest_first and layout.swarms[0].dots.size > 10 * plain.swarms[0].dots.size)
 }
 
-// Has up to three tries, since the machine may be busy.
-fn is_quick(name: Str, observations: [Observation], width: F64) -> Bool {
-  plain_observations = observations.map(each => Observation { ..each, priority: 0.0 })
-  var best = 1h, plain_best = 1h
-  for _ in 0..3 {
-    (plain, plain_time) = timed(plain_observations, width)
-    (layout, time) = timed(observations, width)
-    (best, plain_best) = (min(best, time), min(plain_best, plain_time))
-    Console.print("{name}: {time} with priorities, and {plain_time} with none")
-    if best <= plain_best * 10 or is_excepted(layout, plain) { return true }
-  }
-
-  false
-}
+fn passes(order: Order, found: Comparison) -> Bool { found.is_quick() or is_excepted(order, found) }
 
 fn main() {
   var slow = List<Text>()
@@ -102,7 +87,9 @@ fn main() {
       order = Order.all[(Int(shape) + Int(mix)) % Order.all.size]
       for width in [400.0, 1200.0] {
         name = "{shape}, {mix}, {order}, {width} wide"
-        if not is_quick(name, observations_of(shape, mix, order), width) { slow.push(name) }
+        observations = observations_of(shape, mix, order)
+        best = timing.compare(name, observations, width, found => passes(order, found))
+        if not passes(order, best) { slow.push(name) }
       }
     }
   }

@@ -1,59 +1,11 @@
 // Times large plots in which every observation has a priority of its own, against the same plots
 // with none, and checks that the highest priorities stay in view.
 import swarm { Layout, Observation }
+import ../bench/hard_plots { run_long_axis, run_two_sizes }
+import ../bench/timing { check_quick }
 
-// Takes the best of three, since the machine may be busy.
-fn timed(observations: [Observation], width: F64) -> (Layout, Duration) {
-  var layout: Layout? = none, best = 1h
-  for _ in 0..3 {
-    start = Clock.monotonic()
-    layout = swarm.lay_out(observations, width)
-    best = min(best, Clock.monotonic() - start)
-  }
-
-  (layout else panic("it ran three times"), best)
-}
-
-// Returns the layouts with priorities and with none.
-fn compare(name: Str, observations: [Observation], width: F64) -> (Layout, Layout) {
-  (plain, plain_time) =
-    timed(observations.map(each => Observation { ..each, priority: 0.0 }), width)
-  (layout, time) = timed(observations, width)
-  Console.print("{name}: {time} with priorities, and {plain_time} with none")
-  if time > plain_time * 10 { panic("that's over ten times as long") }
-  (layout, plain)
-}
-
-fn run(name: Str, observations: [Observation]) -> Layout { compare(name, observations, 600.0).0 }
-
-// Returns how many dots are drawn with priorities, and how many with none.
-fn run_two_sizes(count: Size, large: F64, small: F64) -> (Int, Int) {
-  observations = List.filled_by(count, i => Observation {
-    position: 800.0 * F64(i) / F64(count),
-    radius: if i % 5 < 3 { large } else { small },
-    priority: F64(7919 * i % count),
-  })
-
-  (layout, plain) = compare("{count} of two sizes", observations, 1200.0)
-  if layout.scale != 0.5 or plain.scale != 0.5 { panic("the scale isn't 0.5") }
-  (layout.swarms[0].dots.size, plain.swarms[0].dots.size)
-}
-
-fn run_long_axis(count: Size) {
-  period = count / 250
-  observations = List.filled_by(count, i => Observation {
-    position: 300.0 * F64(i),
-    radius: if i % period == 0 { 4.0 * F64(2.0).powi(i / period % 7) } else { 2.0 },
-    priority: F64(7919 * i % count),
-  })
-
-  (layout, plain) = compare("{count} along a long axis", observations, 400.0)
-  group = layout.swarms[0]
-  if layout != plain { panic("the priorities changed the layout") }
-  if not layout.scale.is_near(0.7795, 1e-4) { panic("the scale is {layout.scale}") }
-  if group.dots.count(dot => dot.across == group.center_line) != count {
-    panic("not every dot is on the center line")
-  }
+fn run(name: Str, observations: [Observation]) -> Layout {
+  check_quick(name, observations, 600.0).layout
 }
 
 fn check_highest_drawn(observations: [Observation], layout: Layout) {
@@ -63,13 +15,6 @@ fn check_highest_drawn(observations: [Observation], layout: Layout) {
 }
 
 fn main() {
-  // test/million.sh asks for these, which take a minute in a development build.
-  if Env.args().first() is some("million") {
-    _ = run_two_sizes(1_000_000, 40.0, 0.2)
-    run_long_axis(1_000_000)
-    return
-  }
-
   crowd = List.filled_by(100_000, i => Observation {
     position: F64(i % 8000) / 10.0,
     radius: 3.0,
@@ -110,7 +55,7 @@ fn main() {
     Observation { position: 0.1 * F64(i), radius, priority: -radius }
   })
 
-  _ = compare("two sizes, the smallest first", small_first, 400.0)
+  _ = check_quick("two sizes, the smallest first", small_first, 400.0)
 
   run_long_axis(100_000)
 }
