@@ -1,5 +1,7 @@
 // Puts the cores in order of position, and divides them into queues, whose members are alike in
 // size and position. The rest of the search is set up from this, and only reads it.
+//
+// A change to how they're divided changes the last bits of some layouts, as queues.stet explains.
 
 import sorted
 import ../float_bits { exponent_of, sort_key }

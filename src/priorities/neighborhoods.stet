@@ -6,7 +6,7 @@
 // the speed, which is best where a neighborhood is one whole queue.
 
 import ../geometry { Core, Placed, Window }
-import ../rounding { closeness, is_shorter }
+import ../rounding { closeness }
 import ./column { Column }
 import ./contacts
 import ./grouping { Group }
