@@ -140,8 +140,3 @@ No two dots overlap by more than `layout.tolerance`, which is proved to be your 
 - Swarms stay in their bands, as near the middle as they can be beside any lane, and the bands fill the width.
 - An outline contains its dots and stays in its band.
 - A marker covers the positions that it counts, and overlaps no dot or other marker.
-
-## Checking that it can be added
-After any change to the code or its claims, run `slow/add.sh`. `stet add` proves the package in its own way, so it can fail even though `stet prove` and `stet test` pass here.
-
-The script adds this folder to a new project with an empty cache, runs the first example above and a plot with priorities, and proves all the claims there. Then it adds the folder over the version from before priorities, which it takes from git's history. It ends with "All passed.", or else exits with an error. It takes about five minutes on four cores, so `stet test --scripts` doesn't run it.
