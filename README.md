@@ -1,20 +1,10 @@
 # swarm
-Lays out swarm plots, in which every observation is a dot of its own. You give each observation's position on the value axis, its radius and its category, and the total width. You get back dots, outlines and overflow markers, to draw with whatever you like.
+This Stet package lays out swarm plots. A swarm plot shows every observation as a dot of its own, so that clusters and outliers are visible at once. Each dot keeps its position on the value axis, and moves sideways just far enough to clear the others.
 
-1. Each dot keeps its position, and moves sideways to the nearest free place. Those of higher priority go first.
-2. Each category gets a band as wide as its swarm needs, plus an equal part of the spare width. You can ask for a least width, to leave room for labels.
-3. If the swarms don't fit, all the dots shrink together, down to `min_scale`.
-4. If they still don't fit, the dots that have no place are withheld, and markers beside the swarm count them. Busier categories still get wider bands. **The dots that are left can mislead,** in two ways:
-   - With no priorities, lower positions crowd out nearby higher ones. In a width of 200, with a radius of 5, 40 observations at position 0 get all 36 dots, and 1,000 at position 2 get none. Evenly spread whole numbers can look like a few clusters.
-   - Small dots crowd out large ones. In a width of 600, with 100,000 observations spread evenly from 0 to 800 and radii of 2 and 6 in turn, half are large, but only 14% of the dots are.
+You give each observation's position, radius and category, and the total width. You get back the dots, an outline around each category, and markers that count any dots there was no room for. You can draw them with whatever you like.
 
-   [Random priorities](#priorities) mend the first, and only part of the second: about 30% of those dots are then large.
-5. An outlier is still drawn, unless it's wider than its whole band. That's any dot that is *alone*: along the value axis, it's at least a marker's diameter clear of every other in its category.
-
-From a few thousand observations up, a swarm that's wider than the whole plot may take too long to measure. It then counts as busier than any that's measured, and two such swarms are compared by their *crowds*: the greatest sum of diameters that one line across the value axis passes through. A crowd isn't the width that a swarm needs, so **two swarms with near needs may come out in the other order.** Two rows that barely meet are one crowd, though they need little more width than one of them.
-
-## Using it
-Add this folder to your project with `stet add DIR plots/swarm`. That proves part of the package on your machine, which takes a minute or two on four cores.
+## Laying out a plot
+Add this folder to your project with `stet add DIR plots/swarm`. That proves part of the package on your machine, which takes a minute or two on four cores. Then put this in src/main.stet, and run it with `stet run`.
 
 ```stet
 import plots/swarm { Observation, Options }
@@ -40,48 +30,70 @@ bus: 14 dots, from 0 to 85
   +17 at x = 75, y = 120
 train: 1 dots, from 95 to 100
 ```
-Positions, radii and the width share one unit, so turn your values into pixels first. A `position` is along the value axis, and `across` is sideways, from 0 to the width. Either can be your x. Draw each dot at its own `radius`, which is already scaled, and **draw the markers too,** or a crowded plot will hide data.
+Each category's dots form a *swarm*, which gets its own strip of the width, called its *band*. Here the 30 buses at 120 don't fit side by side even at half size, so 13 of them are drawn and a marker counts the other 17.
 
-demo/main.stet draws a whole plot as SVG, at three widths, with three labeled dots that stay in view. Build it with `stet build demo/main.stet -o tmp/demo`, and run `tmp/demo > tmp/demo.svg`.
-
-| Option | Default | What it sets |
-|-|-|-|
-| `categories` | none | The first bands, in order, even if they're empty. Others follow in order of first appearance. |
-| `gap` | 0 | The space between bands. |
-| `min_band_width` | 0 | The least width of a band. Use it to leave [room for labels](#room-for-labels), since a band can otherwise be as narrow as its swarm. |
-| `min_scale` | 0.5 | How far dots may shrink. At 1, they never do. |
-| `tolerance` | 0 | How deeply two dots may overlap at full size. Keep it well below their smallest radius. It shrinks with them, so `layout.tolerance` is this times the scale, plus a billionth of the width, for rounding. |
-| `marker_radius` | 10 | The size of a marker. It's smaller in a [narrow band](#narrow-bands). |
+Positions, radii and the width share one unit, so turn your values into pixels first. A `position` is along the value axis, and `across` is sideways, from 0 to the width. Either can be your x. Draw each dot and each marker at its own `radius`, which is already scaled. **Do draw the markers,** or a crowded plot will hide data.
 
 | A swarm's field | What it holds |
 |-|-|
-| `category`, `band`, `center_line` | Its name, its share of the width, and the line that it spreads out from. |
-| `dots` | Each one's center and radius, and the index of its `observation`, in the order that you gave. |
-| `outline` | A polygon around the dots. |
-| `markers` | Circles beside the swarm, each with a `count()` and the indexes of the `observations` that it stands for, from the highest priority down. |
+| `category`, `band`, `center_line` | These are its name, its band, and the line that it spreads out from. |
+| `dots` | Each has a center, a radius and the index of its `observation`. They're in the order that you gave. |
+| `outline` | This is a polygon around the dots. |
+| `markers` | These are circles beside the swarm. Each has a `count()`, and lists the indexes of the `observations` that it stands for, from the highest [priority](#priorities) down. |
+
+| Option | Default | What it does |
+|-|-|-|
+| `categories` | none | These get the first bands, in order, even if they're empty. Others follow in order of first appearance. |
+| `gap` | 0 | This much space is left between bands. |
+| `min_band_width` | 0 | Narrower bands are widened to this, to leave [room for labels](#room-for-labels). |
+| `min_scale` | 0.5 | Dots may shrink to this fraction of their size. At 1, they never do. |
+| `tolerance` | 0 | Two dots may overlap this deeply at full size. Keep it well below their smallest radius. It shrinks with them, so `layout.tolerance` is this times the scale, plus a billionth of the width for rounding. |
+| `marker_radius` | 10 | Markers are this size, or smaller in a [narrow band](#markers-and-outliers). |
 
 `lay_out` fails with a `Problem` if a number is NaN, beyond 1e100 or outside its range, as a negative radius is, or if the gaps take up the whole width.
 
-The time grows with the number of observations times the number of dots that sit side by side. In a width of 1,200, ten thousand observations take under 0.1 s, and a million take 1 to 4 s, at a radius of 4 (test/large.stet). Smaller dots take longer, since more are drawn: a million of radius 0.5 can take 50 s. Ties take much longer if `min_scale` is so small that thousands fit in one row: 100,000 observations of five values take over 30 s at a `min_scale` of 0.001.
+For a larger example, demo/main.stet draws a whole plot as SVG, at three widths, with three labeled dots that stay in view. Build it with `stet build demo/main.stet -o tmp/demo`, and run `tmp/demo > tmp/demo.svg`.
 
-## Narrow bands
-Markers stand in a lane at the high side of their band. At full size, their radius is `marker_radius`, or a quarter of the band's width if that's less. If that would leave no room beside the lane for the category's smallest dot, at the layout's scale, that band's markers shrink until the dot fits exactly.
+## How the width is shared
+A swarm's *need* is the width that it spreads over when nothing confines it. One category is *busier* than another if it needs more, whatever its number of observations: a thousand dots in single file need only one dot's width. The *room* is your width less the gaps, and the swarms *fit* if their needs add up to no more than the room. An *equal share* is the room divided by the number of categories.
 
-**They shrink to half of their full size at most,** so that you can still see them. If that isn't enough, they stay at full size, and the band shows only the dots that are alone. So in a band of 20, ties that are up to 15 across get one dot, and larger ones get none. Draw each marker at its own `radius`.
+1. If the swarms fit, each band is as wide as its swarm needs, plus an equal part of the spare width.
+2. If they don't fit, all the dots shrink together, down to `min_scale`.
+3. If they still don't fit, the plot is *overcrowded*. A category that needs no more than an equal share keeps all of its dots, and busier categories still get wider bands. The dots that have no place are *withheld*, and markers beside the swarm count them.
+
+**When dots are withheld, the ones that are left can mislead,** in two ways:
+- With no priorities, lower positions crowd out nearby higher ones. In a width of 200, with a radius of 5, 40 observations at position 0 get all 36 dots, and 1,000 at position 2 get none. Evenly spread whole numbers can look like a few clusters.
+- Small dots crowd out large ones. In a width of 600, with 100,000 observations spread evenly from 0 to 800 and radii of 2 and 6 in turn, half are large, but only 14% of the dots are.
+
+[Random priorities](#priorities) mend the first, and only part of the second: about 30% of those dots are then large.
+
+### Markers and outliers
+A lopsided swarm can sometimes squeeze into less than it needs, though that isn't promised. If a swarm can't squeeze into its band, a strip along the band's high side is set aside for the markers. That's their *lane*, and it's one marker wide.
+
+The only dots that may enter the lane are outliers, which we call *alone*. A dot is alone if, along the value axis, it's at least a marker's diameter clear of every other in its category. Such a dot is always drawn, unless it's wider than its whole band.
+
+At full size, a marker's radius is `marker_radius`, or a quarter of the band's width if that's less. If that would leave no room beside the lane for the category's smallest dot, at the layout's scale, that band's markers shrink until the dot fits exactly.
+
+**Markers shrink to half of their full size at most,** so that you can still see them. If that isn't enough, they stay at full size, and the band shows only the dots that are alone. Take *ties*, which are observations at one position. In a band of 20, ties that are up to 15 across get one dot, and larger ones get none.
+
+### Very large swarms
+From a few thousand observations up, it may take too long to measure the need of a swarm that's wider than the whole plot. It then counts as busier than any that's measured. Two such swarms are compared by their *crowds*. A swarm's crowd is the greatest sum of diameters that one line across the value axis passes through.
+
+A crowd isn't the width that a swarm needs, so **two swarms with near needs may come out in the other order.** Two rows that barely meet are one crowd, though they need little more width than one of them.
 
 ## Room for labels
-To write each category's name under its band, set `min_band_width` to the width of the longest name. It may be from 0 to 1e100. With `min_band_width: 20.0` in the example above, train's band is from 80 to 100, and bus has 11 dots, from 0 to 70.
+A band can be as narrow as its swarm. To write each category's name under its band, set `min_band_width` to the width of the longest name. This is the *least width*, and it may be from 0 to 1e100. With `min_band_width: 20.0` in the example above, train's band is from 80 to 100, and bus has 11 dots, from 0 to 70.
 
-Any narrower band is widened to exactly that, even if its category is empty. The widest band gives up what this takes, and the next widest joins in once they're level. If you ask for more than an equal share of the width less the gaps, you get an equal share. A plot whose bands are all wide enough doesn't change.
+Any narrower band is widened to exactly that, even if its category is empty. The widest band gives up what this takes, and the next widest joins in once they're level. If you ask for more than an equal share, you get an equal share. A plot whose bands are all wide enough doesn't change.
 
-The widest swarms may not fit in what's left. Dots that had to shrink anyway then shrink further, which can double the time, and a plot that's overcrowded anyway withholds more. **That can hide dots that were all drawn before,** if a swarm had only just squeezed into a band that's narrower than it needs.
+The widest swarms may not fit in what's left. Dots that had to shrink anyway then shrink further, and a plot that's overcrowded anyway withholds more. **That can hide dots that were all drawn before,** if a swarm had only just squeezed into a band that's narrower than it needs.
 
 **A band can still be narrower than you asked,** because dots that fit at full size never shrink, and none is withheld if they all fit at `min_scale`. Each band then gives only what its swarm doesn't need, and the narrow ones are widened as far as that goes. So in a width of 120, beside 11 ties of radius 5, a band is 10 wide whatever you ask. Check `band.width()` if a name mustn't overflow.
 
 ## Priorities
-An observation may have a `priority`, from -1e100 to 1e100, which is otherwise 0. A category's dots are placed from the highest priority down, so only the order within a category matters. In its band and beside any lane, a dot leaves the center line, or is withheld, only for dots of its own priority or higher.
+An observation may have a `priority`, from -1e100 to 1e100, which is otherwise 0. A category's dots are placed from the highest priority down, so only the order within a category matters. In its band and beside any lane, a dot leaves the center line, or is withheld, only for dots of its own priority or higher. Set priorities before you call `lay_out`, as in these three fragments.
 
-**To keep a few observations in view,** raise theirs above the rest.
+**To keep a few observations in view,** raise theirs above the rest. Here `chosen` is a list of their indexes.
 ```stet
 for index in chosen { observations[index].priority = 1.0 }
 ```
@@ -98,11 +110,20 @@ for edit each in observations { each.priority = rng.float() }
 
 **Even the highest priority is withheld** if its dot is too wide for the part of its band beside the markers' lane, or if others of the same priority leave it no place there. Priority doesn't open the lane. Only a dot that's alone may use it, and that's drawn however low its priority is, unless it's wider than the whole band.
 
-With a priority for every observation, most large plots take one to four times as long as with none, whatever the sizes of the dots (test/priorities.stet and bench/sizes.stet). Two kinds can take over ten times as long, because the priorities change what there is to do:
-- A plot that only just fits with no priorities, and has to shrink with them, is packed about ten times to find its scale. Those that we timed took 4 to 16 times as long.
-- Putting the smallest dots first can take that long only if it draws far more dots side by side, or if the radii span 15 or more powers of ten. Where it drew hundreds of times as many, 100,000 ties of mixed sizes took 4 times as long, 30 times with a tolerance as large as a typical radius, and 130 times with radii over 15 powers of ten. Where it drew no more, radii that were spread evenly over 15 or more powers of ten took up to 16 times as long, and log-normal ones up to 9 times.
+## How long it takes
+The time grows with the number of observations times the number of dots that sit side by side. These times are for what `stet build` makes.
 
-These times are for what `stet build` makes. In a development build, as from `stet run`, the ratios can be up to three times as high.
+- In a width of 1,200, at a radius of 4, ten thousand observations take under 0.1 s, and a million take 1 to 4 s.
+- Smaller dots take longer, since more are drawn. A million of radius 0.5 can take 50 s.
+- Ties take much longer if `min_scale` is so small that thousands fit in one row. At a `min_scale` of 0.001, 100,000 observations of five values take over 30 s.
+- A least width can double the time, if it makes the dots shrink further.
+
+With a priority for every observation, most large plots take one to four times as long as with none, whatever the sizes of the dots. Putting the smallest dots first tends to be the slowest order, and took up to 9 times as long with log-normal radii. Priorities take at most ten times as long, with two exceptions:
+
+- **The priorities make dots shrink that would fit at full size with none.** The plot is then packed about ten times to find its scale. Those that we timed took 4 to 16 times as long.
+- **The smallest dots go first, and either that draws far more dots side by side, or the radii span 15 or more powers of ten.** That order can draw hundreds of times as many. With 100,000 ties of mixed sizes, it took 4 times as long, 30 times with a tolerance as large as a typical radius, and 130 times with radii over 15 powers of ten. Where no more were drawn, radii that were spread evenly over 15 or more powers of ten took up to 16 times as long.
+
+In a development build, as from `stet run`, these ratios can be up to three times as high.
 
 ## What's proved
 These hold for every call, or for every layout that's returned. The proofs take Stet's standard library as given, and suppose that memory doesn't run out.
@@ -114,7 +135,7 @@ These hold for every call, or for every layout that's returned. The proofs take 
 - The call fails with a `Problem` if a number, such as a priority or a least width, is out of range. It never does if they're in range and the gaps leave some of the width.
 - The call comes to an end, and nothing in it can panic but the overlap check below.
 
-The next three hold whatever the least width. The *room* is your width less the gaps, and an *equal share* is the room divided by the number of categories. Swarms *fit* if the widths that they need add up to no more than the room. A swarm can sometimes squeeze into less than it needs, so a plot may have all of its dots drawn and still not fit.
+The next three hold whatever the least width. A swarm can sometimes squeeze into less than it needs, so a plot may have all of its dots drawn and still not fit.
 - If the swarms fit at full size, no dot shrinks or is withheld.
 - If they fit at `min_scale`, no dot is withheld.
 - A category that needs no more than an equal share at `min_scale` keeps all of its dots.
@@ -134,9 +155,10 @@ No two dots overlap by more than `layout.tolerance`, which is proved to be your 
 - A dot is at the nearest free place in its band, even one that it fits exactly, and is withheld only if there's none. Dots of lower priority never count as in its way. The lane that holds a band's markers doesn't count as free, except to a dot that's alone.
 - Priorities that are equal within each category change nothing, and otherwise only their order matters. A marker lists equal ones by position and then as given.
 - A `Problem` names the number that's out of range, and its observation.
-- Markers have the size that's given [above](#narrow-bands), and a category whose smallest dot fits beside markers of half size has at least one dot.
+- Markers have the size that's given [above](#markers-and-outliers), and a category whose smallest dot fits beside markers of half size has at least one dot.
 - A dot that's alone is as near to the center line as its band allows, and no other dot enters the lane.
 - Dots that shrink are within half a percent of a size that doesn't fit, in the width or in the bands that a least width leaves. Now and then a larger size would fit too, and isn't found.
 - Swarms stay in their bands, as near the middle as they can be beside any lane, and the bands fill the width.
 - An outline contains its dots and stays in its band.
 - A marker covers the positions that it counts, and overlaps no dot or other marker.
+- Priorities take at most ten times as long as none, apart from the [two exceptions](#how-long-it-takes).
