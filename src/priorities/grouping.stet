@@ -17,8 +17,8 @@ const fewest_tiny = 96
 // Up to this many classes cost less than mixing queues in one list, which breaks up their batches.
 const most_classes = 32
 
-// The members are indexes into the lineup, in rising order.
-internal data Group { kind: Kind, members: List<Size> }
+// The members are indexes into the lineup, in rising order. The radius is that of the largest.
+internal data Group { kind: Kind, members: List<Size>, radius: F64 }
 
 // A coarse group's number is the exponent of a radius, divided by the halvings.
 internal type Kind = by_class(SizeClass) | coarse(i16)
@@ -33,6 +33,8 @@ internal fn groups_of(line: Lineup, indexes: [Size]) -> List<Group> {
 
   claim every group in result { group.is_within(line.by_position.size) }
 
+  if indexes.is_empty() { return [] }
+
   var tiny_counts = List.filled(line.queue_count, 0)
   for at, index in indexes {
     invariant every count in tiny_counts { count <= at }
@@ -41,17 +43,25 @@ internal fn groups_of(line: Lineup, indexes: [Size]) -> List<Group> {
     if is_tiny(each.core.radius, each.class) { tiny_counts[each.queue] += 1 }
   }
 
-  var members_of = Map<Kind, List<Size>>()
+  var groups = List<Group>(), group_of = Map<Kind, Size>(), current: Size = 0
   for index in indexes {
-    invariant every _, members in members_of {
-      every member in members { member < line.by_position.size }
-    }
+    invariant every group in groups { group.is_within(line.by_position.size) }
 
-    kind = kind_at(line, index, tiny_counts[line.by_position[index].queue])
-    members_of.get_or_insert(kind, []).push(index)
+    Pending { core, queue, .. } = line.by_position[index]
+    kind = kind_at(line, index, tiny_counts[queue])
+
+    // Neighbors are usually of one kind, which saves looking it up.
+    if groups.get(current)?.kind != kind { current = group_of.get(kind) else groups.size }
+    if edit groups.get(current) is some(group) {
+      group.members.push(index)
+      if core.radius > group.radius { group.radius = core.radius }
+    } else {
+      group_of[kind] = groups.size
+      groups.push(Group { kind, members: [index], radius: core.radius })
+    }
   }
 
-  members_of.map((kind, members) => Group { kind, members })
+  groups
 }
 
 fn kind_at(line: Lineup, index: Size, tiny_in_queue: Int) -> Kind {

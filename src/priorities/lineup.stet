@@ -43,7 +43,9 @@ internal fn Lineup.new(cores: [Core], room: F64) -> Lineup {
   var radii = cores.map(core => core.radius)
   sorted.select_nth(edit radii, cores.size / 2, (a, b) => a < b)
   typical = radii[cores.size / 2]
-  largest = largest_radii(radii, typical, room)
+
+  // The largest radii only say when a queue is full, and with few cores none ever is.
+  largest = if cores.size > fewest_members { largest_radii(radii, typical, room) } else { Map() }
 
   var turns = List.filled_by(cores.size, turn => (sort_key(cores[turn].position), Size(turn)))
   turns.sort_by_int(((key, _)) => key)
@@ -97,7 +99,7 @@ fn largest_radii(radii: [F64], typical: F64, room: F64) -> Map<SizeClass, F64> {
   for radius in radii {
     if 0.0 < radius <= typical { continue }
     edit most = largest.get_or_insert(size_class(radius, typical, room), radius)
-    most = max(most, radius)
+    if radius > most { most = radius }
   }
 
   largest

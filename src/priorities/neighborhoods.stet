@@ -93,10 +93,14 @@ internal fn Neighborhoods.new(
   for at, group in groups {
     invariant every district in districts { district.start <= district.end <= extents.size }
 
-    radius = group.members.map(index => line.by_position[index].core.radius).max() else continue
     start = extents.size
-    divide(line, group, radius, edit extents, edit homes)
-    districts.push(District { bit: 1 << contacts.bit_of(at), radius, start, end: extents.size })
+    divide(line, group, edit extents, edit homes)
+    districts.push(District {
+      bit: 1 << contacts.bit_of(at),
+      radius: group.radius,
+      start,
+      end: extents.size,
+    })
   }
 
   all = move_in(cores, edit homes, extents.size)
@@ -104,13 +108,7 @@ internal fn Neighborhoods.new(
 }
 
 // Gives the group's members homes in new neighborhoods. Only a coarse group's may mix queues.
-fn divide(
-  line: Lineup,
-  group: Group,
-  radius: F64,
-  edit extents: List<Extent>,
-  edit homes: [Home?],
-) {
+fn divide(line: Lineup, group: Group, edit extents: List<Extent>, edit homes: [Home?]) {
   proved require line.by_position.size == homes.size and group.is_within(homes.size)
   proved require are_among(homes, extents.size)
 
@@ -122,7 +120,7 @@ fn divide(
     if previous_queue is some(previous)
         and (previous == queue or group.kind is :coarse(_))
         and edit extents.last() is some(open)
-        and not lineup.is_full(count, core.position - open.first, radius) {
+        and not lineup.is_full(count, core.position - open.first, group.radius) {
       open.last = core.position
       count += 1
     } else {
