@@ -33,7 +33,7 @@ README.md gives the rest, and explains the terms.
 - For a crowd, the dots are taken at their smallest, less the tolerance at that size, whatever their priorities. One that the line only touches doesn't count.
 - The crowd of a swarm that's too large to measure stands in for its need. If any such crowd is below the most that's measured, they're all raised by the same amount, so that none is.
 - Equal crowds get equal bands. Crowds are told apart only up to rounding, so beside one that's 1e16 times as large, two others may get equal bands.
-- A band that's short of the least width by under a trillionth of the room is wide enough.
+- The bands are first worked out as they would be with no least width. One that's then short of it by under a trillionth of the room is wide enough.
 - When dots shrink further for a least width, the bands stay as they are. Should that make a narrower band's swarm the busier, rule 6 comes first, and the width is shared afresh at the new scale, still with the least width.
 - Where rule 3 holds a least width back, the dots are at full size if they fit so, and otherwise at their smallest. The width is shared at that scale, and the widest bands are the first to give what they can spare.
 - An empty category has no dots and no outline, and its band has no width unless there's some to spare or a least width.
