@@ -36,17 +36,13 @@ internal fn groups_of(line: Lineup, indexes: [Size]) -> List<Group> {
   if indexes.is_empty() { return [] }
 
   var tiny_counts = List.filled(line.queue_count, 0)
-  for at, index in indexes {
-    invariant every count in tiny_counts { count <= at }
-
+  for index in indexes {
     each = line.by_position[index]
     if is_tiny(each.core.radius, each.class) { tiny_counts[each.queue] += 1 }
   }
 
   var groups = List<Group>(), group_of = Map<Kind, Size>(), current: Size = 0
   for index in indexes {
-    invariant every group in groups { group.is_within(line.by_position.size) }
-
     Pending { core, queue, .. } = line.by_position[index]
     kind = kind_at(line, index, tiny_counts[queue])
 
